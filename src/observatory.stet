@@ -1,0 +1,77 @@
+// The observatory's side of the protocol: each line is a detection, and gets one line in reply.
+import tasks
+import server/listener
+import server/rules
+import ./protocol { Detection, Problem, max_line_size }
+import ./seen { Verdict, database }
+
+// The lines that have already arrived are saved together, so that a flood needs few disk syncs.
+const max_batch_size = 500
+const save_timeout = 30s
+
+type Report = valid(Detection) | invalid(Problem)
+
+pub fn serve(edit connection: listener.Connection) {
+  connection.idle_timeout = forever  // The telescope is silent all day.
+  loop {
+    connection.mark_idle()
+    reports = read_batch(edit connection)
+    detections = reports.filter_map(report => if report is :valid(found) { found } else { none })
+    verdicts = accept(detections) catch e {
+      Log.line("couldn't save the ids of {detections.size} detections: {e}")
+      return connection.send("BYE down\n")
+    }
+
+    connection.send(replies(reports, verdicts))
+  }
+}
+
+// Waits for one line, and takes any others that have arrived whole.
+fn read_batch(edit connection: listener.Connection) -> List<Report> {
+  var reports = List<Report>()
+  loop {
+    reports.push(parse_report(connection.read_line(max_line_size)))
+
+    // A line that's too long ends the connection, so the ones before it are answered first.
+    has_next = connection.buffered().first_items(max_line_size + 1).has('\n')
+    if reports.size == max_batch_size or not has_next { return reports }
+  }
+}
+
+fn parse_report(line: [u8]) -> Report {
+  detection = protocol.parse_detection(line) catch problem { return :invalid(problem) }
+  :valid(detection)
+}
+
+// Returns a verdict for each detection, once their ids are on disk.
+fn accept(detections: [Detection]) -> List<Verdict> {
+  ids = detections.map(detection => detection.id)
+  tasks.uncanceled(save_timeout, () => {
+    database.change(
+      rules.no_caller(),
+      (state, _) => ids.map(id => state.admit(id, seen.max_remembered)),
+    )
+  })
+}
+
+// `verdicts` has one for each valid report.
+fn replies(reports: [Report], verdicts: [Verdict]) -> Text {
+  var text = "", next = 0
+  for report in reports {
+    match report {
+      :invalid(problem) => text.add("ERR {problem.name}\n")
+      :valid(detection) => {
+        text.add("{reply_word(verdicts[next])} {detection.id}\n")
+        next += 1
+      }
+    }
+  }
+
+  text
+}
+
+table reply_word(verdict: Verdict) -> Str {
+  :fresh     => "OK"
+  :duplicate => "DUPLICATE"
+  :stale     => "STALE"
+}

@@ -1,0 +1,43 @@
+// The ids of past detections. They're saved, so that a repeat is recognized even after a restart.
+import server/saved_state
+import server/store
+
+pub const max_remembered = 1_000_000
+
+pub type Verdict = fresh | duplicate | stale
+
+// `ids` has the highest ids that were admitted. To make room, the lowest is forgotten, and from
+// then on every id up to that one is refused.
+pub type Seen { ids: store.Table<Int, Bool> = store.Table(), highest_forgotten: Int = -1 }
+
+pub Seen is store.Tables
+
+pub Seen is saved_state.Stored {
+  fn rules(_before: Seen, _after: Seen, edit _tx: saved_state.Tx) {}
+}
+
+pub const database = saved_state.Database<Seen>.new()
+
+pub fn Seen.refuses(self, id: Int) -> Bool { id <= @highest_forgotten or @ids.has(id) }
+
+pub fn Seen.admit(edit self, id: Int, capacity: Size) -> Verdict {
+  // An id is fresh unless it's refused. After that it's refused for good.
+  claim (result is :fresh) == not (old self).refuses(id)
+  claim @refuses(id)
+  claim every other: Int {
+    if (old self).refuses(other) { @refuses(other) }
+  }
+
+  if id <= @highest_forgotten { return :stale }
+  if @ids.has(id) { return :duplicate }
+
+  @ids.insert(id, true)
+  if @ids.size() > capacity {
+    for lowest in @ids.all().limit(1).keys() {
+      @ids.remove(lowest)
+      @highest_forgotten = max(@highest_forgotten, lowest)
+    }
+  }
+
+  :fresh
+}
