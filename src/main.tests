@@ -4,8 +4,15 @@ import server/scenarios { checkpoint, power_loss, send_sigterm, set_disk_fault, 
 
 with scenarios
 
+const observatory_token = "rubin-0123456789abcdef"
+
+// Starts the broker, with the observatory signed in on the connection "rubin".
 fn with_broker(scenario: fn()) {
-  scenarios.run(main, settings: ["--listen", "127.0.0.1:8090"], scenario)
+  settings = ["--listen", "127.0.0.1:8090", "OBSERVATORY_TOKENS=rubin:rubin-0123456789abcdef"]
+  scenarios.run(main, settings: settings, () => {
+    connect_observatory("rubin")
+    scenario()
+  })
 }
 
 fn restart() { start(["--listen", "127.0.0.1:8090"]) }
@@ -16,6 +23,21 @@ fn send(connection: Str, text: Str) -> Text {
 }
 
 fn receive(connection: Str) -> Text { send(connection, "") }
+
+fn connect_observatory(connection: Str) {
+  expect send(connection, "PUBLISH {observatory_token}\n") == "OK\n"
+}
+
+// ## Signing in
+
+test "a stranger can't report a detection, or use up its id" {
+  with_broker(() => {
+    (greeting, goodbye) = each(("PUBLISH guess\n", "BYE denied\n"), ("", "BYE bad_greeting\n"))
+    reply = write_bytes("stranger", "{greeting}1 61000 10 0\n", 1s)
+    expect reply.bytes() == goodbye.bytes and reply.is_closed()
+    expect send("rubin", "1 61000 10 0\n") == "OK 1\n"
+  })
+}
 
 // ## The observatory
 
@@ -37,6 +59,7 @@ test "an id is remembered through a power loss" {
     expect send("rubin", "1 61000 10 0\n") == "OK 1\n"
     power_loss()
     restart()
+    connect_observatory("again")
     expect send("again", "1 61000 10 0\n") == "DUPLICATE 1\n"
   })
 }
@@ -46,12 +69,14 @@ test "a detection that can't be saved can be sent again" {
     set_disk_fault(:full)
     expect send("rubin", "1 61000 10 0\n") == "BYE down\n"
     set_disk_fault(:ok)
+    connect_observatory("again")
     expect send("again", "1 61000 10 0\n") == "OK 1\n"
   })
 }
 
 test "of the connections that report one detection at once, just one is first" {
   with_broker(() => {
+    for i in 0..3 { connect_observatory("rubin-{i}") }
     replies = simulate(only: [], () => tasks.map_index(3, i => send("rubin-{i}", "1 61000 10 0\n")))
     expect replies.sorted() == ["DUPLICATE 1\n", "DUPLICATE 1\n", "OK 1\n"]
   })

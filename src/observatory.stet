@@ -13,6 +13,7 @@ type Report = valid(Detection) | invalid(Problem)
 
 pub fn serve(edit connection: listener.Connection) {
   connection.idle_timeout = forever  // The telescope is silent all day.
+  connection.send("OK\n")
   loop {
     connection.mark_idle()
     reports = read_batch(edit connection)

@@ -1,7 +1,10 @@
 // The start and the end of each connection.
 import net
+import server/auth_throttle
+import server/config
 import server/listener
 import ./observatory
+import ./protocol { max_line_size }
 
 pub const options: listener.Options = listener.Options {
   shutdown_timeout: 4s,
@@ -9,8 +12,30 @@ pub const options: listener.Options = listener.Options {
   files_per_connection: 0,
 }
 
-pub fn handle_connection(edit connection: listener.Connection) {
-  observatory.serve(edit connection)
+pub data Tokens { observatory: config.Tokens }
+
+// The first line says who the client is, and which side of the protocol it speaks.
+pub fn handle_connection(edit connection: listener.Connection, tokens: Tokens) {
+  connection.mark_idle()
+  line = connection.read_line(max_line_size).utf8_lossy()
+  match line.words().list() {
+    ["PUBLISH", token] => {
+      if sign_in(edit connection, token, tokens.observatory) is none { return }
+      observatory.serve(edit connection)
+    }
+    else => connection.send("BYE bad_greeting\n")
+  }
+}
+
+// Returns the name of the token's owner, or else says goodbye.
+fn sign_in(edit connection: listener.Connection, token: Str, tokens: config.Tokens) -> Text? {
+  match auth_throttle.verify_token_text(connection.socket, token, tokens) {
+    :valid(name) => return name
+    :invalid => connection.send("BYE denied\n")
+    :try_later => connection.send("BYE try_later\n")
+  }
+
+  none
 }
 
 // The listener calls this whenever a connection ends, unless handle_connection returned normally.
