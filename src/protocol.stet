@@ -1,13 +1,23 @@
 // Reads the lines that clients send. README.md describes them.
-import ./sky { Declination, RightAscension, Year }
+import ./sky { Declination, RightAscension, Sighting, Year }
+import ./target { Drift, Motion, Radius, Target }
 
 pub const max_line_size = 1024
 
 // What's wrong with a line. The client is told the case's name.
-pub type Problem = bad_text | bad_fields | bad_id | bad_date | bad_ra | bad_dec
+pub type Problem =
+  | bad_text
+  | bad_fields
+  | bad_id
+  | bad_date
+  | bad_ra
+  | bad_dec
+  | bad_radius
+  | bad_drift
+  | bad_epoch
 
 // `text` is what subscribers are sent: the observatory's own words, from the id on.
-pub data Detection { id: Int, year: Year, ra: RightAscension, dec: Declination, text: Text }
+pub data Detection { id: Int, sighting: Sighting, text: Text }
 
 // Some of a line is passed on to others, so it can't hold anything that could pass for a line
 // break.
@@ -20,23 +30,56 @@ fn printable(line: [u8]) -> Str {
   text
 }
 
+fn number(word: Str, problem: Problem) -> F64 { word.to_float() else fail problem }
+
+fn parse_ra(word: Str) -> RightAscension {
+  RightAscension.of(number(word, :bad_ra)) else fail Problem.bad_ra
+}
+
+fn parse_dec(word: Str) -> Declination {
+  Declination.of(number(word, :bad_dec)) else fail Problem.bad_dec
+}
+
+fn parse_drift(word: Str) -> Drift {
+  Drift.of(number(word, :bad_drift)) else fail Problem.bad_drift
+}
+
 fn parse_id(word: Str) -> Int? { Int.of(try word.to_u64()) }
-
-fn parse_date(word: Str) -> Year? { sky.year_of_mjd(try word.to_float()) }
-
-fn parse_ra(word: Str) -> RightAscension? { RightAscension.of(try word.to_float()) }
-
-fn parse_dec(word: Str) -> Declination? { Declination.of(try word.to_float()) }
 
 // Reads `ID MJD RA DEC [NOTES]`.
 pub fn parse_detection(line: [u8]) -> Detection fails Problem {
   text = printable(line).trim()
-  [id, date, ra, dec, ..] = text.words().list() else fail Problem.bad_fields
+  [id_word, mjd, ra, dec, ..] = text.words().list() else fail Problem.bad_fields
+  id = parse_id(id_word) else fail Problem.bad_id
+  year = sky.year_of_mjd(number(mjd, :bad_date)) else fail Problem.bad_date
   Detection {
-    id: parse_id(id) else fail Problem.bad_id,
-    year: parse_date(date) else fail Problem.bad_date,
-    ra: parse_ra(ra) else fail Problem.bad_ra,
-    dec: parse_dec(dec) else fail Problem.bad_dec,
+    id,
+    sighting: Sighting { place: sky.place(parse_ra(ra), parse_dec(dec)), year },
     text,
+  }
+}
+
+// Reads `NAME RA DEC RADIUS [PMRA PMDEC EPOCH]`.
+pub fn parse_target(line: [u8]) -> Target fails Problem {
+  words = printable(line).words().list()
+  [name, ra, dec, radius, ..] = words else fail Problem.bad_fields
+  Target(
+    name,
+    parse_ra(ra),
+    parse_dec(dec),
+    Radius.of(number(radius, :bad_radius)) else fail Problem.bad_radius,
+    parse_motion(words[4..]),
+  )
+}
+
+fn parse_motion(words: [Str]) -> Motion {
+  match words {
+    [] => target.at_rest
+    [east, north, epoch] => Motion {
+      east: parse_drift(east),
+      north: parse_drift(north),
+      epoch: Year.of(number(epoch, :bad_epoch)) else fail Problem.bad_epoch,
+    }
+    else => fail Problem.bad_fields
   }
 }

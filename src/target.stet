@@ -1,0 +1,65 @@
+// One entry of a watchlist, and the rule for when a sighting matches it.
+import ./sky { Declination, Direction, Point, RightAscension, Sighting, Year }
+
+// In arcseconds, up to a hemisphere. Much beyond that, a chord can't tell angles apart.
+pub type Radius = F64 where 0.0 < it <= 324_000.0
+
+// Separations are reported to a millionth of an arcsecond. One that rounds to the radius matches.
+const radius_allowance = 0.5e-6
+
+// In milliarcseconds a year. The fastest known star moves about 10,400.
+pub type Drift = F64 where -100_000.0 <= it <= 100_000.0
+
+// Proper motion as catalogs give it: `east` already includes the cosine of the declination.
+pub data Motion { east: Drift, north: Drift, epoch: Year }
+
+pub const at_rest = Motion { east: 0.0, north: 0.0, epoch: 2000.0 }
+
+type Speed = F64 where 0.0 <= it <= 0.0007  // in radians a year
+type Chord = F64 where 0.0 <= it <= 2.0
+
+pub type Target {
+  pub readonly name: Text,
+  pub readonly place: Direction,  // where it is at `epoch`
+  epoch: Year,
+  heading: Direction,
+  speed: Speed,
+  max_chord: Chord,  // its radius, as a straight line
+}
+
+pub fn Target.new(
+  name: Str,
+  ra: RightAscension,
+  dec: Declination,
+  radius: Radius,
+  motion: Motion = at_rest,
+) -> Target {
+  Target {
+    name,
+    place: sky.place(ra, dec),
+    epoch: motion.epoch,
+    heading: sky.heading(ra, dec, motion.east.atan2(motion.north)),
+    speed: sky.radians_of_arcseconds(motion.east.hypot(motion.north) / 1000.0),
+    max_chord: 2.0 * (sky.radians_of_arcseconds(radius + radius_allowance) / 2.0).sin(),
+  }
+}
+
+// A star travels in a straight line through space, at right angles to our line of sight at its
+// epoch. This is where that line appears on the sky.
+pub fn Target.place_in(self, year: Year) -> Point {
+  travel = @speed * (year - @epoch)
+  distance = (1.0 + travel * travel).sqrt()
+  Point {
+    x: (@place.x + @heading.x * travel) / distance,
+    y: (@place.y + @heading.y * travel) / distance,
+    z: (@place.z + @heading.z * travel) / distance,
+  }
+}
+
+pub fn Target.matches(self, sighting: Sighting) -> Bool {
+  sky.chord(@place_in(sighting.year), sighting.place) <= @max_chord
+}
+
+pub fn Target.separation(self, sighting: Sighting) -> sky.Arcseconds {
+  sky.separation(@place_in(sighting.year), sighting.place)
+}
