@@ -63,3 +63,11 @@ pub fn Target.matches(self, sighting: Sighting) -> Bool {
 pub fn Target.separation(self, sighting: Sighting) -> sky.Arcseconds {
   sky.separation(@place_in(sighting.year), sighting.place)
 }
+
+// How far a sighting that matches can be from `place` along any axis, whatever its date.
+pub fn Target.reach(self) -> F64 {
+  longest_travel = @speed * max(@epoch - sky.first_year, sky.last_year - @epoch)
+
+  // The extra quarter covers the sphere's curve, and the last term covers rounding.
+  @max_chord + 1.25 * longest_travel + 1e-9
+}
