@@ -10,6 +10,7 @@ import tasks
 import server/config
 import server/listener
 import server/saved_state
+import ./feed
 import ./seen { database }
 import ./talk
 
@@ -37,7 +38,8 @@ fn main() {
   options = cli.read<Options>("broker")
   tokens = talk.Tokens { observatory: config.tokens_from_env("OBSERVATORY_TOKENS") }
   folder: Path = options.data?.path() else "data"
-  with saved_state.Store = database.open_in(folder, saved_state.Options {}) {
+  with saved_state.Store = database.open_in(folder, saved_state.Options {}),
+      feed.Shared = feed.new() {
     database.upkeep().run(() => serve(options.listen, tokens))
   }
 }

@@ -2,8 +2,9 @@
 import tasks
 import server/listener
 import server/rules
+import ./feed
 import ./protocol { Detection, Problem, max_line_size }
-import ./seen { Verdict, database }
+import ./seen { Verdict, database, max_remembered }
 
 // The lines that have already arrived are saved together, so that a flood needs few disk syncs.
 const max_batch_size = 500
@@ -44,15 +45,21 @@ fn parse_report(line: [u8]) -> Report {
   :valid(detection)
 }
 
-// Returns a verdict for each detection, once their ids are on disk.
+// Publishes the detections that are fresh, and returns a verdict for each. Their ids are saved
+// first, so a crash can lose a detection, but can't let it be published twice.
 fn accept(detections: [Detection]) -> List<Verdict> {
   ids = detections.map(detection => detection.id)
-  tasks.uncanceled(save_timeout, () => {
-    database.change(
-      rules.no_caller(),
-      (state, _) => ids.map(id => state.admit(id, seen.max_remembered)),
-    )
+  verdicts = tasks.uncanceled(save_timeout, () => {
+    database.change(rules.no_caller(), (state, _) => ids.map(id => state.admit(id, max_remembered)))
   })
+
+  var fresh = List<Detection>()
+  for i, detection in detections {
+    if verdicts[i] is :fresh { fresh.push(detection) }
+  }
+
+  feed.publish(fresh)
+  verdicts
 }
 
 // `verdicts` has one for each valid report.

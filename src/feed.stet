@@ -1,0 +1,58 @@
+// The latest detections, in the order that they were accepted. Each subscriber reads them at its
+// own pace, so the observatory never waits for one, and a slow one takes no extra memory.
+import shared_state { Queue, SharedState, Visitor }
+import tasks
+import ./protocol { Detection }
+
+// How far a subscriber can fall behind. That's some ten minutes of a large survey's night.
+const max_kept = 200_000
+
+pub const has_grown = tasks.Notify.new()
+
+pub shared port Shared = SharedState<Feed>
+
+// A detection's position is the number that came before it. `first` is that of `recent`'s oldest.
+pub type Feed { recent: Queue<Frozen<Detection>> = Queue(), first: Int = 0 }
+
+// What a reader gets in one turn. `missed` counts those that were dropped before it got to them,
+// and `next` is the position for its next turn.
+pub data Batch { missed: Int, detections: List<Frozen<Detection>>, next: Int }
+
+fn Feed.visit_tables(edit self, edit visitor: Visitor) { @recent.visit(edit visitor) }
+
+pub fn new() -> SharedState<Feed> { shared_state.new(Feed {}, Feed.visit_tables) }
+
+fn Feed.end(self) -> Int { @first + @recent.size() }
+
+fn Feed.push(edit self, take detection: Frozen<Detection>, capacity: Size) {
+  @recent.push_back(detection)
+  if @recent.size() > capacity {
+    @recent.pop_front()
+    @first += 1
+  }
+}
+
+fn Feed.batch_from(self, position: Int, max_size: Size) -> Batch {
+  start = max(position, @first)
+  next = min(start + max_size, @end())
+  var detections = List<Frozen<Detection>>()
+  for at in start..next {
+    detections.push(@recent.get(at - @first) else panic("it's between the first and the end"))
+  }
+
+  Batch { missed: start - position, detections, next }
+}
+
+pub fn publish(detections: [Detection]) {
+  shared_state.change(Shared, (feed, tx) => {
+    for detection in detections { feed.push(Frozen.of(detection), max_kept) }
+    tx.wake_all(has_grown)
+  })
+}
+
+// The position that the next detection will have.
+pub fn end() -> Int { shared_state.read(Shared, feed => feed.end()) }
+
+pub fn batch_from(position: Int, max_size: Size) -> Batch {
+  shared_state.read(Shared, feed => feed.batch_from(position, max_size))
+}

@@ -1,0 +1,25 @@
+type Step = publish | take_one | take_two
+
+test "a reader gets each detection once and in order, or counts it as missed" (steps: List<Step>) {
+  capacity = 3
+  var feed = Feed {}, published = 0, position = 0, accounted_for = 0
+  for step in steps {
+    if step is :publish {
+      feed.push(Frozen.of(protocol.parse_detection("{published} 61000 10 0")), capacity)
+      published += 1
+      continue
+    }
+
+    max_size = if step is :take_one { 1 } else { 2 }
+    batch = feed.batch_from(position, max_size)
+    expect batch.missed == max(published - accounted_for - capacity, 0)
+    accounted_for += batch.missed
+    expect batch.detections.size == min(max_size, published - accounted_for)
+    for detection in batch.detections {
+      expect detection.id == accounted_for
+      accounted_for += 1
+    }
+
+    position = batch.next
+  }
+}
