@@ -1,7 +1,7 @@
 // broker --listen HOST:PORT [--data DIR]
 //
 // Matches an observatory's detections against astronomers' watchlists. README.md has the protocol.
-// OBSERVATORY_TOKENS holds the `name:token` pairs that may sign in.
+// OBSERVATORY_TOKENS and ASTRONOMER_TOKENS hold the `name:token` pairs that may sign in.
 
 import cli
 import net
@@ -36,7 +36,11 @@ fn serve(address: net.Address, tokens: talk.Tokens) {
 fn main() {
   system.private_file_modes()  // so that this machine's other users can't read what it saves
   options = cli.read<Options>("broker")
-  tokens = talk.Tokens { observatory: config.tokens_from_env("OBSERVATORY_TOKENS") }
+  tokens = talk.Tokens {
+    observatory: config.tokens_from_env("OBSERVATORY_TOKENS"),
+    astronomers: config.tokens_from_env("ASTRONOMER_TOKENS"),
+  }
+
   folder: Path = options.data?.path() else "data"
   with saved_state.Store = database.open_in(folder, saved_state.Options {}),
       feed.Shared = feed.new() {

@@ -1,6 +1,8 @@
 // These tests run the real main on a simulated network, disk and clock.
 import tasks
-import server/scenarios { checkpoint, power_loss, send_sigterm, set_disk_fault, start, write_bytes }
+import server/scenarios {
+  checkpoint, close, power_loss, send_sigterm, set_disk_fault, start, write_bytes,
+}
 
 with scenarios
 
@@ -8,7 +10,10 @@ const observatory_token = "rubin-0123456789abcdef"
 
 // Starts the broker, with the observatory signed in on the connection "rubin".
 fn with_broker(scenario: fn()) {
-  settings = ["--listen", "127.0.0.1:8090", "OBSERVATORY_TOKENS=rubin:rubin-0123456789abcdef"]
+  settings = [
+    "--listen", "127.0.0.1:8090", "OBSERVATORY_TOKENS=rubin:rubin-0123456789abcdef",
+    "ASTRONOMER_TOKENS=ann:ann-0123456789abcdef,bo:bo-0123456789abcdef",
+  ]
   scenarios.run(main, settings: settings, () => {
     connect_observatory("rubin")
     scenario()
@@ -28,6 +33,18 @@ fn connect_observatory(connection: Str) {
   expect send(connection, "PUBLISH {observatory_token}\n") == "OK\n"
 }
 
+// Connects an astronomer, who uploads these lines.
+fn subscribe(connection: Str, targets: Str, astronomer: Str = "ann") {
+  expect send(connection, "SUBSCRIBE {astronomer}-0123456789abcdef\nWATCHLIST\n{targets}END\n")
+    == "OK\nOK {targets.count("\n")}\n"
+}
+
+// Reports a new detection at RA 10, Dec 0.
+fn report(id: Int) { expect send("rubin", "{id} 61000 10 0\n") == "OK {id}\n" }
+
+// The notice for such a detection, if just one target is there.
+fn notice(id: Int, target: Str) -> Text { "MATCH 1 {id} 61000 10 0\nNEAREST {target} 0.000000\n" }
+
 // ## Signing in
 
 test "a stranger can't report a detection, or use up its id" {
@@ -36,6 +53,28 @@ test "a stranger can't report a detection, or use up its id" {
     reply = write_bytes("stranger", "{greeting}1 61000 10 0\n", 1s)
     expect reply.bytes() == goodbye.bytes and reply.is_closed()
     expect send("rubin", "1 61000 10 0\n") == "OK 1\n"
+  })
+}
+
+test "a token is only good for its own side" {
+  with_broker(() => {
+    expect send("a", "PUBLISH ann-0123456789abcdef\n") == "BYE denied\n"
+    expect send("b", "SUBSCRIBE {observatory_token}\n") == "BYE denied\n"
+
+    subscribe("ann", "star 10 0 1\n")
+    expect send("ann", "1 61000 10 0\n") == "ERR bad_command\n"
+    report(1)
+  })
+}
+
+test "an astronomer has eight connections at most, which leaves room for others" {
+  with_broker(() => {
+    for i in 0..8 { subscribe("ann-{i}", "") }
+    expect send("ninth", "SUBSCRIBE ann-0123456789abcdef\n") == "BYE too_many_connections\n"
+    subscribe("bo", "", "bo")
+
+    close("ann-0")
+    subscribe("ann-again", "")
   })
 }
 
@@ -90,5 +129,52 @@ test "a shutdown doesn't wait for an idle client" {
     expect since.exit_codes() == [0]
     expect checkpoint().at - since.at < 1000
     expect receive("rubin") == "BYE shutdown\n"
+  })
+}
+
+// ## Subscribers
+
+test "each subscriber hears of its own targets, from the time that it uploads them" {
+  with_broker(() => {
+    report(1)
+    subscribe("ann", "star 10 0 1\n")
+    subscribe("bo", "galaxy 10 0.01 60\nwrap 359.9999 0 1\n", "bo")
+    expect send("rubin", "2 61000 10 0\n3 61000 50 0\n4 61000 0.0001 0 g=19.5\n")
+      == "OK 2\nOK 3\nOK 4\n"
+    expect receive("ann") == notice(2, "star")
+    expect receive("bo")
+      == "MATCH 1 2 61000 10 0\nNEAREST galaxy 36.000000\nMATCH 1 4 61000 0.0001 0 g=19.5\nNEAREST wrap 0.720000\n"
+  })
+}
+
+test "the old watchlist holds until the new one has ended" {
+  with_broker(() => {
+    subscribe("ann", "old 10 0 1\n")
+    expect send("ann", "WATCHLIST\nnew 10 0 1\nhalf a li") == ""
+    report(1)
+    expect receive("ann") == notice(1, "old")
+    expect send("ann", "ne\nEND\n") == "ERR bad_fields 2\n"
+    report(2)
+    expect receive("ann") == notice(2, "old")
+
+    expect send("ann", "WATCHLIST\nnew 10 0 1\nEND\n") == "OK 1\n"
+    report(3)
+    expect receive("ann") == notice(3, "new")
+
+    expect send("ann", "WATCHLIST\nEND\n") == "OK 0\n"
+    report(4)
+    expect send("ann", "END\n") == "ERR bad_command\n"
+  })
+}
+
+test "a repeat reaches nobody, even after a new upload or a new connection" {
+  with_broker(() => {
+    subscribe("ann", "star 10 0 1\n")
+    expect send("rubin", "1 61000 10 0\n1 61000 10 0\n") == "OK 1\nDUPLICATE 1\n"
+    expect send("ann", "WATCHLIST\nstar 10 0 1\nEND\n") == notice(1, "star") + "OK 1\n"
+    subscribe("ann-again", "star 10 0 1\n")
+
+    expect send("rubin", "1 61001 10 0 corrected\n") == "DUPLICATE 1\n"
+    expect receive("ann") == "" and receive("ann-again") == ""
   })
 }

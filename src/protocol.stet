@@ -15,6 +15,8 @@ pub type Problem =
   | bad_radius
   | bad_drift
   | bad_epoch
+  | too_many_targets
+  | full
 
 // `text` is what subscribers are sent: the observatory's own words, from the id on.
 pub data Detection { id: Int, sighting: Sighting, text: Text }

@@ -3,8 +3,13 @@ import net
 import server/auth_throttle
 import server/config
 import server/listener
+import server/slots
 import ./observatory
 import ./protocol { max_line_size }
+import ./subscriber
+
+// Each has a watchlist, so this limits the memory that one astronomer can take.
+const subscriptions = slots.Limit { name: "subscriptions", max_per_key: 8 }
 
 pub const options: listener.Options = listener.Options {
   shutdown_timeout: 4s,
@@ -12,7 +17,7 @@ pub const options: listener.Options = listener.Options {
   files_per_connection: 0,
 }
 
-pub data Tokens { observatory: config.Tokens }
+pub data Tokens { observatory: config.Tokens, astronomers: config.Tokens }
 
 // The first line says who the client is, and which side of the protocol it speaks.
 pub fn handle_connection(edit connection: listener.Connection, tokens: Tokens) {
@@ -22,6 +27,12 @@ pub fn handle_connection(edit connection: listener.Connection, tokens: Tokens) {
     ["PUBLISH", token] => {
       if sign_in(edit connection, token, tokens.observatory) is none { return }
       observatory.serve(edit connection)
+    }
+    ["SUBSCRIBE", token] => {
+      name = sign_in(edit connection, token, tokens.astronomers) else return
+      if slots.try_run(subscriptions, name, () => subscriber.serve(edit connection)) is none {
+        connection.send("BYE too_many_connections\n")
+      }
     }
     else => connection.send("BYE bad_greeting\n")
   }

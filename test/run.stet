@@ -8,7 +8,10 @@ fn main() {
   program = Env.get("PROGRAM") else panic("PROGRAM isn't set")
   port = settings.port("PORT") else panic("PORT isn't set")
   command = exec.any_program(program, ["--listen", "127.0.0.1:{port}"])
-  tokens = [exec.EnvVar { name: "OBSERVATORY_TOKENS", value: "rubin:rubin-0123456789abcdef" }]
+  tokens = [
+    exec.EnvVar { name: "OBSERVATORY_TOKENS", value: "rubin:rubin-0123456789abcdef" },
+    exec.EnvVar { name: "ASTRONOMER_TOKENS", value: "ann:ann-0123456789abcdef" },
+  ]
   start = exec.Start { output: :pipe, error: :inherit, settings: tokens }
   :started(broker) = exec.start(command, start) else panic("the broker didn't start")
   if Exec.stream(broker, :output)?.next() is none { panic("the broker didn't start") }

@@ -1,0 +1,34 @@
+// A watchlist that's still arriving. It has no effect until it's whole.
+import ./protocol { Problem }
+import ./target { Target }
+
+pub const max_targets = 1_000_000
+
+// The first line that was wrong. The line after WATCHLIST is number 1.
+pub data Refusal { problem: Problem, line_number: Int }
+
+pub type Upload { targets: List<Target> = [], line_count: Int = 0, refusal: Refusal? = none }
+
+pub fn Upload.new() -> Upload { Upload {} }
+
+// After a bad line, the rest are only counted, so that the client gets one reply, at the end.
+pub fn Upload.add_line(edit self, line: [u8], has_memory: Bool) {
+  @line_count += 1
+  if @refusal is not none { return }
+  @add_target(line, has_memory) catch problem {
+    @refusal = Refusal { problem, line_number: @line_count }
+    @targets = []
+  }
+}
+
+fn Upload.add_target(edit self, line: [u8], has_memory: Bool) fails Problem {
+  target = protocol.parse_target(line)
+  if @targets.size == max_targets { fail Problem.too_many_targets }
+  if not has_memory { fail Problem.full }
+  @targets.push(target)
+}
+
+pub fn Upload.finish(take self) -> List<Target> fails Refusal {
+  if @refusal is some(refusal) { fail refusal }
+  take @targets
+}
