@@ -1,7 +1,7 @@
 // These tests run the real main on a simulated network, disk and clock.
 import tasks
 import server/scenarios {
-  checkpoint, close, power_loss, send_sigterm, set_disk_fault, start, write_bytes,
+  checkpoint, close, power_loss, send_sigterm, set_disk_fault, start, wait, write_bytes,
 }
 
 with scenarios
@@ -176,5 +176,90 @@ test "a repeat reaches nobody, even after a new upload or a new connection" {
 
     expect send("rubin", "1 61001 10 0 corrected\n") == "DUPLICATE 1\n"
     expect receive("ann") == "" and receive("ann-again") == ""
+  })
+}
+
+// ## Races and failures
+
+test "detections that race with an upload each meet one whole watchlist, in order" {
+  with_broker(() => {
+    subscribe("ann", "old-a 10 0 1\nold-b 10 0 1\n")
+    connect_observatory("rubin-2")
+    expect send("ann", "WATCHLIST\nnew-a 10 0 1\n") == ""
+    replies = simulate(
+      only: [],
+      () => tasks.map(
+        [
+          ("rubin", "1 61000 10 0\n"),
+          ("ann", "new-b 10 0 1\nEND\n"),
+          ("rubin-2", "2 61000 10 0\n"),
+        ],
+        ((connection, text)) => send(connection, text),
+      ),
+    )
+    report(3)
+
+    var watchlist = "old", ids = List<Text>()
+    stream = replies[1] + receive("ann")
+    var lines = stream.lines()[..]
+    while not lines.is_empty() {
+      if lines[0] == "OK 2" {
+        watchlist = "new"
+        lines = lines[1..]
+        continue
+      }
+
+      ids.push(lines[0].words().get(2) else "")
+      expect lines[1..3] == ["NEAREST {watchlist}-a 0.000000", "ALSO {watchlist}-b 0.000000"]
+      lines = lines[3..]
+    }
+
+    expect watchlist == "new" and ids.sorted() == ["1", "2", "3"]
+  })
+}
+
+test "whatever fails, a detection that's sent again reaches an astronomer at most once" {
+  with_broker(() => {
+    subscribe("ann", "star 10 0 1\n")
+    first_reply = simulate(() => send("rubin", "1 61000 10 0\n"))
+    before = receive("ann")
+
+    power_loss()
+    restart()
+    connect_observatory("again")
+    subscribe("ann-again", "star 10 0 1\n")
+    second_reply = send("again", "1 61000 10 0\n")
+    after = receive("ann-again")
+
+    expect (before + after).count("MATCH") <= 1
+    if first_reply == "OK 1\n" { expect second_reply == "DUPLICATE 1\n" }
+    expect (second_reply, after) == ("OK 1\n", notice(1, "star"))
+      or (second_reply, after) == ("DUPLICATE 1\n", "")
+  })
+}
+
+test "a subscriber that stops reading holds nobody up, and loses nothing when it carries on" {
+  with_broker(() => {
+    name = "x".repeat(900)
+    subscribe("stalled", "{name} 10 0 1\n")
+    subscribe("bo", "star 10 0 1\n", "bo")
+    ids = List.filled_by(300, id => id)
+    expect send("rubin", ids.map(id => "{id} 61000 10 0\n").join("")).count("OK") == 300
+    expect receive("bo") == ids.map(id => notice(id, "star")).join("")
+    report(300)
+    expect receive("bo") == notice(300, "star")
+
+    expect receive("stalled") == (ids + [300]).map(id => notice(id, name)).join("")
+  })
+}
+
+test "connections last through a silent day, and are told of a shutdown" {
+  with_broker(() => {
+    subscribe("ann", "star 10 0 1\n")
+    wait(14h)
+    report(1)
+    expect receive("ann") == notice(1, "star")
+    send_sigterm()
+    expect receive("ann") == "BYE shutdown\n"
   })
 }
