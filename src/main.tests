@@ -147,6 +147,16 @@ test "each subscriber hears of its own targets, from the time that it uploads th
   })
 }
 
+test "a detection with very many matches lists them all" {
+  with_broker(() => {
+    names = List.filled_by(1001, i => i.zero_pad(4))
+    subscribe("ann", names.map(name => "{name} 10 0 1\n").join(""))
+    report(1)
+    others = names[1..].map(name => "ALSO {name} 0.000000\n").join("")
+    expect receive("ann") == "MATCH 1001 1 61000 10 0\nNEAREST 0000 0.000000\n{others}"
+  })
+}
+
 test "the old watchlist holds until the new one has ended" {
   with_broker(() => {
     subscribe("ann", "old 10 0 1\n")

@@ -9,10 +9,14 @@ import server/listener
 import ./feed
 import ./index { Index }
 import ./notice
-import ./protocol { max_line_size }
+import ./protocol { Detection, max_line_size }
 import ./upload { Upload }
 
 const max_batch_size = 1000
+
+// A notice with more matches than this is composed on a helper thread, so that it doesn't hold up
+// the other connections.
+const max_quick_matches = 1000
 
 // `position` is that of the next detection in the feed to check.
 type Subscriber { watchlist: Frozen<Index>, position: Int, upload: Upload? = none }
@@ -72,9 +76,24 @@ fn Subscriber.catch_up(edit self, edit connection: listener.Connection) {
     @position = batch.next
     if batch.missed > 0 { connection.send("MISSED {batch.missed}\n") }
     for detection in batch.detections {
-      text = notice.compose(@watchlist, detection)
-      if not text.is_empty() { connection.send(text) }
+      @check(edit connection, detection)
       if not tasks.yield_now() { fail listener.EndReason.draining }
     }
   }
+}
+
+fn Subscriber.check(self, edit connection: listener.Connection, detection: Detection) {
+  match_count = @watchlist.search(detection.sighting).size
+  if match_count == 0 { return }
+
+  if match_count <= max_quick_matches {
+    connection.send(notice.compose(@watchlist, detection))
+  } else {
+    connection.flush()
+    text = cores.compute(() => Frozen.of(notice.compose(@watchlist, detection)))
+      else fail listener.EndReason.draining
+    connection.send(text.value)
+  }
+
+  connection.mark_idle()  // A shutdown needn't wait for a subscriber that's far behind.
 }
