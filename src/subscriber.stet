@@ -42,7 +42,7 @@ fn Subscriber.handle_line(edit self, edit connection: listener.Connection, line:
   if command == "END" and @upload.take() is some(upload) {
     @replace_watchlist(edit connection, upload)
   } else if edit @upload is some(upload) {
-    upload.add_line(line, config.has_memory_for_growth())
+    upload.add_line(line, config.has_memory_for_growth(upload.peak_memory()))
   } else if command == "WATCHLIST" {
     @upload = Upload()
   } else {

@@ -4,12 +4,22 @@ import ./target { Target }
 
 pub const max_targets = 1_000_000
 
+const bytes_per_target = 128  // in an index, apart from its name
+
 // The first line that was wrong. The line after WATCHLIST is number 1.
 pub data Refusal { problem: Problem, line_number: Int }
 
-pub type Upload { targets: List<Target> = [], line_count: Int = 0, refusal: Refusal? = none }
+pub type Upload {
+  targets: List<Target> = [],
+  bytes: Int = 0,
+  line_count: Int = 0,
+  refusal: Refusal? = none,
+}
 
 pub fn Upload.new() -> Upload { Upload {} }
+
+// While the index is built, the targets are here, on a helper thread, and in its result.
+pub fn Upload.peak_memory(self) -> Int { 3 * @bytes }
 
 // After a bad line, the rest are only counted, so that the client gets one reply, at the end.
 pub fn Upload.add_line(edit self, line: [u8], has_memory: Bool) {
@@ -18,6 +28,7 @@ pub fn Upload.add_line(edit self, line: [u8], has_memory: Bool) {
   @add_target(line, has_memory) catch problem {
     @refusal = Refusal { problem, line_number: @line_count }
     @targets = []
+    @bytes = 0
   }
 }
 
@@ -25,6 +36,7 @@ fn Upload.add_target(edit self, line: [u8], has_memory: Bool) fails Problem {
   target = protocol.parse_target(line)
   if @targets.size == max_targets { fail Problem.too_many_targets }
   if not has_memory { fail Problem.full }
+  @bytes += bytes_per_target + target.name.size
   @targets.push(target)
 }
 
