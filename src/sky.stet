@@ -51,7 +51,13 @@ pub fn heading(ra: RightAscension, dec: Declination, bearing: F64) -> Direction 
 
 pub fn radians_of_arcseconds(arcseconds: F64) -> F64 { (arcseconds / 3600.0).to_radians() }
 
-fn length(x: F64, y: F64, z: F64) -> F64 { (x * x + y * y + z * z).sqrt() }
+fn length(x: F64, y: F64, z: F64) -> F64 {
+  claim if x.abs() <= 4.0 and y.abs() <= 4.0 and z.abs() <= 4.0 {
+    x.abs() <= result + 1e-12 and z.abs() <= result + 1e-12
+  }
+
+  (x * x + y * y + z * z).sqrt()
+}
 
 // The distance in a straight line through the sphere.
 pub fn chord(a: Point, b: Direction) -> F64 { length(a.x - b.x, a.y - b.y, a.z - b.z) }

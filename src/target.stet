@@ -1,5 +1,5 @@
 // One entry of a watchlist, and the rule for when a sighting matches it.
-import ./sky { Declination, Direction, Point, RightAscension, Sighting, Year }
+import ./sky { Component, Declination, Direction, Point, RightAscension, Sighting, Year }
 
 // In arcseconds, up to a hemisphere. Much beyond that, a chord can't tell angles apart.
 pub type Radius = F64 where 0.0 < it <= 324_000.0
@@ -48,12 +48,20 @@ pub fn Target.new(
 // epoch. This is where that line appears on the sky.
 pub fn Target.place_in(self, year: Year) -> Point {
   travel = @speed * (year - @epoch)
-  distance = (1.0 + travel * travel).sqrt()
   Point {
-    x: (@place.x + @heading.x * travel) / distance,
-    y: (@place.y + @heading.y * travel) / distance,
-    z: (@place.z + @heading.z * travel) / distance,
+    x: moved(@place.x, @heading.x, travel),
+    y: moved(@place.y, @heading.y, travel),
+    z: moved(@place.z, @heading.z, travel),
   }
+}
+
+fn moved(start: Component, heading: Component, travel: F64) -> F64 {
+  claim if travel.abs() <= 0.22 { (result - start).abs() <= 1.2 * travel.abs() + 1e-12 }
+
+  distance = (1.0 + travel * travel).sqrt()
+  prove if travel.abs() <= 0.22 { 1.0 <= distance <= 1.0 + 0.15 * travel.abs() + 1e-14 }
+  prove if travel.abs() <= 0.22 { (heading * travel).abs() <= 1.002 * travel.abs() + 1e-14 }
+  (start + heading * travel) / distance
 }
 
 pub fn Target.matches(self, sighting: Sighting) -> Bool {
@@ -70,4 +78,22 @@ pub fn Target.reach(self) -> F64 {
 
   // The extra quarter covers the sphere's curve, and the last term covers rounding.
   @max_chord + 1.25 * longest_travel + 1e-9
+}
+
+// The index relies on this.
+pub proof fn matches_are_in_reach(target: Target, sighting: Sighting) {
+  require target.matches(sighting)
+  claim (sighting.place.x - target.place.x).abs() <= target.reach()
+  claim (sighting.place.z - target.place.z).abs() <= target.reach()
+
+  travel = target.speed * (sighting.year - target.epoch)
+  longest = target.speed * max(target.epoch - sky.first_year, sky.last_year - target.epoch)
+  prove travel.abs() <= 0.22
+  prove travel.abs() <= longest + 1e-12
+  then = target.place_in(sighting.year)
+  prove then.x.abs() <= 2.0 and then.y.abs() <= 2.0 and then.z.abs() <= 2.0
+  prove (then.x - sighting.place.x).abs() <= target.max_chord + 1e-11
+  prove (then.z - sighting.place.z).abs() <= target.max_chord + 1e-11
+  prove (then.x - target.place.x).abs() <= 1.2 * longest + 1e-11
+  prove (then.z - target.place.z).abs() <= 1.2 * longest + 1e-11
 }
