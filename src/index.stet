@@ -7,6 +7,8 @@
 // A search has to look as far as any target can reach, by its radius and its drift. So that one
 // wide or fast target doesn't widen the search for all, targets are put in tiers by their reach,
 // and each tier has bands of its own height.
+part proofs/index
+
 import ./sky { Component, Sighting }
 import ./target { Target }
 
@@ -34,10 +36,15 @@ table reach_of(tier: Tier) -> Int {
 }
 
 fn step_of(component: Component) -> Step {
+  claim never panics
+  claim (F64(result) + 0.5 - (component + 2.0) * steps_per_unit).abs() <= 0.51
+
   ((component + 2.0) * steps_per_unit).floor().to_int() else panic("a component is about 1 at most")
 }
 
 fn tier_of(target: Target) -> Tier {
+  claim result == tier_count - 1 or target.reach() * steps_per_unit + 2.0 <= F64(reach_of(result))
+
   steps = target.reach() * steps_per_unit + 2.0  // Rounding down to steps can add to a distance.
   for tier in 0..tier_count - 1 {
     if steps <= F64(reach_of(tier)) { return tier }
@@ -68,25 +75,68 @@ pub type Index {
   keys: List<Int>,                     // apart from the targets, so a search reads less memory
   has_tier: [Bool; tier_count],
 }
+  claim @keys.size == @targets.size
+  claim every i in 0..@targets.size { @keys[i] == target_key(@targets[i]) }
+  claim every i in 0..@keys.size {
+    every j in i..@keys.size { @keys[i] <= @keys[j] }
+  }
+  claim every target in @targets { @has_tier[tier_of(target)] }
 
 pub fn Index.new(take targets: List<Target>) -> Index {
+  // No target is lost or repeated.
+  claim is_permutation(result.targets, old targets)
+
   targets.sort_by_int(target => target_key(target))
   keys = targets.map(target => target_key(target))
   var has_tier = [false; tier_count]
-  for target in targets { has_tier[tier_of(target)] = true }
+  for at, target in targets {
+    invariant every done in targets[..at] { has_tier[tier_of(done)] }
+
+    has_tier[tier_of(target)] = true
+  }
 
   Index { targets, keys, has_tier }
 }
 
+pub spec fn is_rising(positions: [Int]) -> Bool {
+  every i in 0..positions.size {
+    every j in i + 1..positions.size { positions[i] < positions[j] }
+  }
+}
+
 // Returns the positions in `targets` of those that match.
 pub fn Index.search(self, sighting: Sighting) -> List<Int> {
+  // It finds just what checking every target would, and each one once.
+  claim every at in 0..@targets.size { result.has(at) == @targets[at].matches(sighting) }
+  claim every at in result { 0 <= at < @targets.size }
+  claim is_rising(result)
+
   var found = List<Int>()
   for tier in 0..tier_count {
+    invariant @has_found_below(found, sighting, band_start(tier, 0))
+
+    proof matches_are_in_windows(self, sighting, tier)
     if not @has_tier[tier] { continue }
     (left, right) = window(tier, sighting.place.x)
     (bottom, top) = window(tier, sighting.place.z)
     for band in band_of(tier, bottom)..band_of(tier, top) + 1 {
+      invariant @has_found_below(found, sighting, band_start(tier, band))
+
+      proof extend_search(
+        self,
+        found,
+        sighting,
+        band_start(tier, band),
+        band_start(tier, band) + left,
+      )
       @scan(key_of(tier, band, left), key_of(tier, band, right), sighting, edit found)
+      proof extend_search(
+        self,
+        found,
+        sighting,
+        band_start(tier, band) + right + 1,
+        band_start(tier, band + 1),
+      )
     }
   }
 
@@ -95,8 +145,20 @@ pub fn Index.search(self, sighting: Sighting) -> List<Int> {
 
 // Checks the targets whose keys are from `first` to `last`.
 fn Index.scan(self, first: Int, last: Int, sighting: Sighting, edit found: List<Int>) {
+  proved require first <= last and @has_found_below(found, sighting, first)
+  claim @has_found_below(found, sighting, last + 1)
+
   var at = @keys.partition_point(key => key < first)
   while at < @keys.size and @keys[at] <= last {
+    invariant is_rising(found)
+    invariant every i in found {
+      0 <= i < at and @keys[i] <= last and @targets[i].matches(sighting)
+    }
+
+    invariant every i in 0..at {
+      if @targets[i].matches(sighting) { found.has(i) }
+    }
+
     if @targets[at].matches(sighting) { found.push(at) }
     at += 1
   }
