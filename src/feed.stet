@@ -33,6 +33,11 @@ fn Feed.push(edit self, take detection: Frozen<Detection>, capacity: Size) {
 }
 
 fn Feed.batch_from(self, position: Int, max_size: Size) -> Batch {
+  require position <= @end()
+
+  // A reader only moves forward, and by just as many as it's given or told that it missed.
+  claim result.missed >= 0 and result.next == position + result.missed + result.detections.size
+
   start = max(position, @first)
   next = min(start + max_size, @end())
   var detections = List<Frozen<Detection>>()

@@ -48,11 +48,9 @@ fn parse_report(line: [u8]) -> Report {
 // Publishes the detections that are fresh, and returns a verdict for each. Their ids are saved
 // first, so a crash can lose a detection, but can't let it be published twice.
 fn accept(detections: [Detection]) -> List<Verdict> {
-  ids = detections.map(detection => detection.id)
-  verdicts = tasks.uncanceled(save_timeout, () => {
-    database.change(rules.no_caller(), (state, _) => ids.map(id => state.admit(id, max_remembered)))
-  })
+  claim before feed.publish(_) { save_ids returned _ }
 
+  verdicts = save_ids(detections.map(detection => detection.id))
   var fresh = List<Detection>()
   for i, detection in detections {
     if verdicts[i] is :fresh { fresh.push(detection) }
@@ -60,6 +58,13 @@ fn accept(detections: [Detection]) -> List<Verdict> {
 
   feed.publish(fresh)
   verdicts
+}
+
+// A shutdown waits for this, so that it doesn't cut off a detection whose id has been used up.
+fn save_ids(ids: [Int]) -> List<Verdict> {
+  tasks.uncanceled(save_timeout, () => {
+    database.change(rules.no_caller(), (state, _) => ids.map(id => state.admit(id, max_remembered)))
+  })
 }
 
 // `verdicts` has one for each valid report.
