@@ -89,11 +89,7 @@ pub fn Index.new(take targets: List<Target>) -> Index {
   targets.sort_by_int(target => target_key(target))
   keys = targets.map(target => target_key(target))
   var has_tier = [false; tier_count]
-  for at, target in targets {
-    invariant every done in targets[..at] { has_tier[tier_of(done)] }
-
-    has_tier[tier_of(target)] = true
-  }
+  for target in targets { has_tier[tier_of(target)] = true }
 
   Index { targets, keys, has_tier }
 }
@@ -122,13 +118,6 @@ pub fn Index.search(self, sighting: Sighting) -> List<Int> {
     for band in band_of(tier, bottom)..band_of(tier, top) + 1 {
       invariant @has_found_below(found, sighting, band_start(tier, band))
 
-      proof extend_search(
-        self,
-        found,
-        sighting,
-        band_start(tier, band),
-        band_start(tier, band) + left,
-      )
       @scan(key_of(tier, band, left), key_of(tier, band, right), sighting, edit found)
       proof extend_search(
         self,

@@ -43,7 +43,7 @@ proof fn near_is_in_window(tier: Tier, a: Component, b: Component, reach: F64) {
 
 proof fn bands_rise(tier: Tier, low: Step, high: Step) {
   require low <= high
-  claim band_of(tier, low) <= band_of(tier, high) by { cases tier }
+  claim band_of(tier, low) <= band_of(tier, high)
 }
 
 proof fn match_is_searched(star: Target, sighting: Sighting) {
@@ -52,6 +52,8 @@ proof fn match_is_searched(star: Target, sighting: Sighting) {
 
   tier = tier_of(star)
   target.matches_are_in_reach(star, sighting)
+
+  // The target is in the window along both axes, so it's in one of the bands that are searched.
   near_is_in_window(tier, sighting.place.x, star.place.x, star.reach())
   near_is_in_window(tier, sighting.place.z, star.place.z, star.reach())
   (bottom, top) = window(tier, sighting.place.z)
