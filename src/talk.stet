@@ -15,6 +15,7 @@ pub const options: listener.Options = listener.Options {
   shutdown_timeout: 4s,
   read_timeout: 60s,
   files_per_connection: 0,
+  memory_per_connection: 128 << 10,  // for its buffers. An upload checks for its own room.
 }
 
 pub data Tokens { observatory: config.Tokens, astronomers: config.Tokens }
