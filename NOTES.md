@@ -4,7 +4,7 @@
 SPEC.md is a short brief. These were decided without the owner.
 - **Do the observatory's detections have whole-number ids that roughly rise?** We assume so. The broker remembers the highest million ids, and refuses any id below those, since it can't tell whether it's a repeat. Random ids would soon be refused.
 - **Should a watchlist outlive its connection?** We assume not. A subscriber is one connection with one watchlist, and gets nothing that arrived while it was away.
-- **Is losing a detection better than repeating one?** We read "at most once" that way. An id is saved before its detection is sent, so a crash between the two loses it.
+- **Is losing a detection better than repeating one?** We read "at most once" that way. An id is saved before its detection is sent, so a crash between the two loses it, and so can a disk error during the save.
 - **Is "nearest target" the nearest of those whose radius holds the detection?** We assume so. A closer target with too small a radius isn't reported, and a detection that matches nothing isn't sent.
 
 ## Rules that must always hold
@@ -13,5 +13,14 @@ SPEC.md is a short brief. These were decided without the owner.
 3. The target that's called nearest is the nearest one that matches, and all the others are listed.
 4. I never get the same detection twice, even if the observatory sends it again or the broker restarts.
 5. Each detection is checked against one whole watchlist of mine, the old or the new, and a bad upload leaves the old one in place.
-6. While I'm connected, I never miss a detection without being told, and a slow subscriber doesn't hold me up.
+6. While I'm connected, I never miss a detection that the observatory was told `OK` for without being told, and a slow subscriber doesn't hold me up.
 7. Only the observatory can report a detection, and nobody else sees my targets.
+
+## Other rules
+- A detection is known by its id alone, so a correction under the same id is a duplicate.
+- Two connections of one astronomer are two subscribers, and each gets its own notice.
+- A target's name is one word, and needn't be unique.
+- A star drifts in a straight line through space, across our line of sight. Parallax and radial velocity are ignored, so a near star's radius has to cover them.
+- A line with a control character, other than a tab, is `bad_text`. A blank line among detections or targets is `bad_fields`.
+- A client that has signed in may be silent for good. One is disconnected if it takes 60 s to greet, pauses that long within a line, or leaves its output unread that long.
+- If large uploads end together while memory is nearly full, one of their connections may be reset.

@@ -1,3 +1,87 @@
 # Sky Watchlist Matcher
 
-A broker that matches each new telescope detection against astronomers' lists of sky positions.
+A broker that matches each new telescope detection against astronomers' lists of sky positions, allowing for stars that move. An observatory reports detections over TCP. Each astronomer uploads a watchlist, stays connected, and is sent the detections that match it, with the nearest target, its separation and any other targets that could be the match.
+
+## Running it
+
+    stet build
+    export OBSERVATORY_TOKENS=rubin:rubin-0123456789abcdef
+    export ASTRONOMER_TOKENS=ann:ann-0123456789abcdef,bo:bo-0123456789abcdef
+    tmp/main --listen 127.0.0.1:7400 --data data
+
+Use random tokens of your own. There's no TLS, so put a tunnel in front of it on an open network. The data folder holds only the ids of past detections.
+
+In a second terminal, watch Barnard's Star and the field that it's crossing. This needs bash.
+
+    exec 3<>/dev/tcp/127.0.0.1/7400
+    printf '%s\n' 'SUBSCRIBE ann-0123456789abcdef' WATCHLIST \
+      'barnard 269.448503 4.739420 1 -801.551 10362.394 2016' \
+      'field-7 269.45 4.77 60' END >&3
+    cat <&3
+
+In a third, report a detection from January 2027, when the star has moved 114 arcseconds.
+
+    exec 3<>/dev/tcp/127.0.0.1/7400
+    printf '%s\n' 'PUBLISH rubin-0123456789abcdef' '1001 61412.35 269.44604 4.77114 band=r' >&3
+    head -2 <&3
+
+The astronomer sees:
+
+    OK
+    OK 2
+    MATCH 2 1001 61412.35 269.44604 4.77114 band=r
+    NEAREST barnard 0.033114
+    ALSO field-7 14.787517
+
+## The protocol
+Lines are UTF-8 words, up to 1,024 bytes, and end in LF or CR LF. The first is `PUBLISH token` or `SUBSCRIBE token`, and the reply is `OK`. Keep reading while you send, and keep your sending side open while you listen.
+
+| Field | Meaning | Range |
+|-|-|-|
+| ID | The observatory's number for a detection. Ids have to roughly rise | 0 to 2^63 - 1 |
+| MJD | The modified Julian date of the observation | the years 1900 to 2200 |
+| RA, DEC | Degrees, in the same frame for everyone, such as ICRS | 0 to 360, -90 to 90 |
+| RADIUS | Arcseconds. The edge counts as inside | over 0, up to 324,000 |
+| PMRA, PMDEC | Milliarcseconds a year. PMRA includes cos(Dec), as Gaia's does | within 100,000 of 0 |
+| EPOCH | The Julian year in which the target was at RA, DEC | 1900 to 2200 |
+
+**The observatory** sends `ID MJD RA DEC [NOTES]` for each detection. The notes are passed on as they are. Each line gets one reply, in order:
+- `OK id`: it's new, and subscribers will check it.
+- `DUPLICATE id`: that id was accepted before, so this is dropped.
+- `STALE id`: a million higher ids have been accepted, so it can't be told from a repeat, and is dropped.
+- `ERR reason`: the reason is `bad_text`, `bad_fields`, `bad_id`, `bad_date`, `bad_ra` or `bad_dec`.
+
+It's always safe to send a detection again if no reply came.
+
+**An astronomer** sends `WATCHLIST`, a line `NAME RA DEC RADIUS [PMRA PMDEC EPOCH]` for each of up to a million targets, and `END`. That can be done again at any time. A watchlist lasts as long as its connection, and an astronomer may have eight connections. The broker sends:
+- `OK count`: the watchlist has been replaced. Notices before this line are from the old one, and those after it are from the new.
+- `ERR reason line`: the upload was refused at that line of targets, and the old watchlist stays. The reason is `bad_text`, `bad_fields`, `bad_ra`, `bad_dec`, `bad_radius`, `bad_drift`, `bad_epoch`, `too_many_targets`, or `full` if memory is short. Any other line outside an upload gets `ERR bad_command`.
+- `MATCH count ID MJD RA DEC [NOTES]` and then `count` lines: one `NEAREST name separation`, and an `ALSO name separation` for each other target whose radius holds the detection. They go by separation, in arcseconds, and then by name.
+- `MISSED count`: you fell over 200,000 detections behind, and that many weren't checked for you.
+
+Before it closes a connection, the broker sends `BYE reason` if it can. That's `bad_greeting`, `denied`, `try_later`, `too_many_connections`, `too_long`, `timeout`, `full`, `shutdown`, or `down` if it couldn't save.
+
+## How it works
+- **sky** and **target** have the geometry. Places are unit vectors, so the poles and 0h aren't special.
+- **index** sorts a watchlist into bands of declination, in tiers by how far a target's radius and drift can reach.
+- **observatory** saves each id in **seen**, and then adds the detection to the **feed**.
+- **subscriber** follows the feed with its own watchlist, which comes from an **upload**, and sends each **notice**.
+- **protocol** parses lines, and **talk** signs clients in.
+
+On a four-core machine, a million targets load in 1.5 s and take 135 MB, or three times that while they load. The broker takes about 35,000 detections a second with three such watchlists, and 3,000 with a hundred of 100,000 targets.
+
+## What's proved, and what's tested
+Proved, for every place, date, radius and drift:
+- The index keeps every target that it's given, and finds just those that checking every one would, each once. That includes the poles, 0h and floating-point rounding.
+- The list that a notice is made from has every target that matches and no other, in order of separation. No target that matches is nearer than its first.
+- The record of ids calls an id new unless it has had it or it's stale, and never calls it new again. This assumes that the store's tables work as documented.
+- Detections are added to the feed only after a save of their batch's ids has succeeded.
+- A read of the feed moves a subscriber forward by just as many detections as it's given or has missed.
+
+Only tested:
+- That the match rule, the drift and the separations are right. They're compared with spherical trigonometry, to two millionths of an arcsecond, and with Barnard's Star.
+- That those parts add up to "at most once", with repeats, races, crashes, power losses and a bad disk, and that an id is stale only behind enough higher ones.
+- That a watchlist is replaced whole between two detections, and that a stalled subscriber holds nobody up.
+- Parsing, the text of replies and notices, signing in, and the limits. test/run.stet runs the built broker with a million targets and 250,000 detections.
+
+Checked at run time: the range of each number that comes in, and of the vectors that are worked out from them.
