@@ -57,9 +57,9 @@ It's always safe to send a detection again if no reply came.
 - `OK count`: the watchlist has been replaced. Notices before this line are from the old one, and those after it are from the new.
 - `ERR reason line`: the upload was refused at that line of targets, and the old watchlist stays. The reason is `bad_text`, `bad_fields`, `bad_ra`, `bad_dec`, `bad_radius`, `bad_drift`, `bad_epoch`, `too_many_targets`, or `full` if memory is short. Any other line outside an upload gets `ERR bad_command`.
 - `MATCH count ID MJD RA DEC [NOTES]` and then `count` lines: one `NEAREST name separation`, and an `ALSO name separation` for each other target whose radius holds the detection. They go by separation, in arcseconds, and then by name.
-- `MISSED count`: you fell over 200,000 detections behind, and that many weren't checked for you.
+- `MISSED count`: that many detections weren't checked for you. You fell over 200,000 behind, or a `BYE` is next and you didn't catch up in the two seconds before it.
 
-Before it closes a connection, the broker sends `BYE reason` if it can. That's `bad_greeting`, `denied`, `try_later`, `too_many_connections`, `too_long`, `timeout`, `full`, `shutdown`, or `down` if it couldn't save.
+Before it closes a connection, the broker sends `BYE reason` if it can. That's `bad_greeting`, `denied`, `try_later`, `too_many_connections`, `too_long`, `timeout`, `full`, `shutdown`, or `down` if it couldn't save. By an astronomer's `BYE`, every detection has been checked or counted in a `MISSED`. If a connection ends without one, as when you've stopped reading or the broker has crashed, any number may have been lost.
 
 ## How it works
 - **sky** and **target** have the geometry. Places are unit vectors, so the poles and 0h aren't special.

@@ -8,11 +8,15 @@ import ./protocol { Detection }
 const max_kept = 200_000
 
 pub const has_grown = tasks.Notify.new()
+const has_settled = tasks.Notify.new()
 
 pub shared port Shared = SharedState<Feed>
 
 // A detection's position is the number that came before it. `first` is that of `recent`'s oldest.
-pub type Feed { recent: Queue<Frozen<Detection>> = Queue(), first: Int = 0 }
+pub type Feed { recent: Queue<Frozen<Detection>> = Queue(), first: Int = 0, pending_count: Int = 0 }
+
+// Held while a batch's ids are being saved, so that a shutdown can wait for its detections.
+pub unique type Pending { is_held: Bool } cleanup count_pending(-1)
 
 // What a reader gets in one turn. `missed` counts those that were dropped before it got to them,
 // and `next` is the position for its next turn.
@@ -60,4 +64,24 @@ pub fn end() -> Int { shared_state.read(Shared, feed => feed.end()) }
 
 pub fn batch_from(position: Int, max_size: Size) -> Batch {
   shared_state.read(Shared, feed => feed.batch_from(position, max_size))
+}
+
+pub fn Pending.new() -> Pending {
+  count_pending(1)
+  Pending { is_held: true }
+}
+
+fn count_pending(change: Int) {
+  shared_state.change(Shared, (feed, tx) => {
+    feed.pending_count += change
+    if feed.pending_count == 0 { tx.wake_all(has_settled) }
+  })
+}
+
+// Waits until no batch is on its way, or the task's time is up.
+pub fn wait_for_pending() {
+  _ = has_settled.wait_until(
+    forever,
+    () => shared_state.read(Shared, feed => feed.pending_count == 0),
+  )
 }

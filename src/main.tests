@@ -2,6 +2,7 @@
 import tasks
 import server/scenarios {
   checkpoint, close, power_loss, send_sigterm, set_disk_fault, start, wait, write_bytes,
+  write_bytes_until,
 }
 
 with scenarios
@@ -271,5 +272,119 @@ test "connections last through a silent day, and are told of a shutdown" {
     expect receive("ann") == notice(1, "star")
     send_sigterm()
     expect receive("ann") == "BYE shutdown\n"
+  })
+}
+
+// ## Goodbyes
+
+// A name so long that 300 notices don't fit in a connection's buffer.
+const long_name = "x".repeat(900)
+
+fn detection_lines(from: Int, to: Int) -> Text {
+  List.filled_by(to - from, i => "{from + i} 61000 10 0\n").join("")
+}
+
+fn notices(from: Int, to: Int, target: Str) -> Text {
+  List.filled_by(to - from, i => notice(from + i, target)).join("")
+}
+
+// Sends text after a pause, and returns all that arrives until the broker closes the connection.
+fn read_to_end(connection: Str, pause: Duration = 0s, text: Str = "") -> Text {
+  _ = tasks.sleep(pause)
+  write_bytes_until(connection, text, 60s, _ => false).bytes().utf8_lossy()
+}
+
+test "a subscriber that's behind at a shutdown is sent the rest before its goodbye" {
+  with_broker(() => {
+    subscribe("ann", "{long_name} 10 0 1\n")
+    expect send("rubin", detection_lines(0, 300)).count("OK") == 300
+    (_, stream) = tasks.all(send_sigterm, () => read_to_end("ann", each(0s, 1s, 3s)))
+    expect stream == notices(0, 300, long_name) + "BYE shutdown\n"
+  })
+}
+
+test "a detection that's being saved at a shutdown is sent, and a later one isn't used up" {
+  with_broker(() => {
+    subscribe("ann", "star 10 0 1\n")
+    set_disk_fault(:slow(2s))
+    expect send("rubin", detection_lines(1, 2)) == ""
+    (_, replies, stream) = tasks.all(
+      send_sigterm,
+      () => read_to_end("rubin", text: detection_lines(2, 3)),
+      () => read_to_end("ann"),
+    )
+    expect replies == "OK 1\nBYE shutdown\n"
+    expect stream == notice(1, "star") + "BYE shutdown\n"
+
+    set_disk_fault(:ok)
+    restart()
+    connect_observatory("again")
+    expect send("again", detection_lines(1, 3)) == "DUPLICATE 1\nOK 2\n"
+  })
+}
+
+test "a save that outlasts a shutdown's time still reaches the subscribers" {
+  with_broker(() => {
+    subscribe("ann", "star 10 0 1\n")
+    set_disk_fault(:slow(10s))
+    expect send("rubin", detection_lines(1, 2)) == ""
+    (_, stream) = tasks.all(send_sigterm, () => read_to_end("ann"))
+    expect stream == notice(1, "star") + "BYE shutdown\n"
+  })
+}
+
+test "a subscriber that can't catch up in time for its goodbye is told how many it missed" {
+  with_broker(() => {
+    subscribe("ann", "big 10 0 1\n" + "{long_name} 10 0 1\n".repeat(9))
+    set_disk_fault(:slow(1100ms))
+    expect send("rubin", detection_lines(0, 50)) == ""
+    (_, stream) = tasks.all(send_sigterm, () => read_to_end("ann", 2600ms))
+
+    sent = stream.count("MATCH")
+    others = "ALSO {long_name} 0.000000\n".repeat(9)
+    whole = List.filled_by(sent, id => "MATCH 10 {id} 61000 10 0\nNEAREST big 0.000000\n{others}")
+    expect 0 < sent < 50
+    expect stream == whole.join("") + "MISSED {50 - sent}\nBYE shutdown\n"
+  })
+}
+
+test "a subscriber that never reads doesn't stop a shutdown, and gets no goodbye" {
+  with_broker(() => {
+    subscribe("ann", "{long_name} 10 0 1\n")
+    expect send("rubin", detection_lines(0, 300)).count("OK") == 300
+    since = checkpoint()
+    send_sigterm()
+    expect since.exit_codes() == [0] and checkpoint().at - since.at < 5000
+    expect notices(0, 300, long_name).starts_with(read_to_end("ann"))
+  })
+}
+
+test "a subscriber that's sent away for a bad line gets its notices first" {
+  with_broker(() => {
+    subscribe("ann", "{long_name} 10 0 1\n")
+    expect send("rubin", detection_lines(0, 300)).count("OK") == 300
+    report(300)
+    (line, reason) = each(("x".repeat(2000), "too_long"), ("half a li", "timeout"))
+    expect write_bytes_until("ann", line, 90s, _ => false).bytes().utf8_lossy()
+      == notices(0, 301, long_name) + "BYE {reason}\n"
+  })
+}
+
+test "whichever way detections race with a shutdown, each that gets an OK is sent" {
+  with_broker(() => {
+    subscribe("ann", "star 10 0 1\n")
+    connect_observatory("rubin-2")
+    (_, first, second, stream) = simulate(
+      only: [],
+      () => tasks.all(
+        send_sigterm,
+        () => read_to_end("rubin", text: detection_lines(1, 2)),
+        () => read_to_end("rubin-2", text: detection_lines(2, 3)),
+        () => read_to_end("ann"),
+      ),
+    )
+    expect stream.count(notice(1, "star")) == first.count("OK 1\n")
+    expect stream.count(notice(2, "star")) == second.count("OK 2\n")
+    expect stream.ends_with("BYE shutdown\n")
   })
 }

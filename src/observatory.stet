@@ -8,7 +8,7 @@ import ./seen { Verdict, database, max_remembered }
 
 // The lines that have already arrived are saved together, so that a flood needs few disk syncs.
 const max_batch_size = 500
-const save_timeout = 30s
+pub const save_timeout = 30s
 
 type Report = valid(Detection) | invalid(Problem)
 
@@ -18,6 +18,10 @@ pub fn serve(edit connection: listener.Connection) {
   loop {
     connection.mark_idle()
     reports = read_batch(edit connection)
+
+    // The subscribers are leaving, so an id that was used up now would reach nobody.
+    if listener.is_draining() { fail listener.EndReason.draining }
+
     detections = reports.filter_map(report => if report is :valid(found) { found } else { none })
     verdicts = accept(detections) catch e {
       Log.line("couldn't save the ids of {detections.size} detections: {e}")
@@ -50,6 +54,7 @@ fn parse_report(line: [u8]) -> Report {
 fn accept(detections: [Detection]) -> List<Verdict> {
   claim before feed.publish(_) { save_ids returned _ }
 
+  _pending = feed.Pending()
   verdicts = save_ids(detections.map(detection => detection.id))
   var fresh = List<Detection>()
   for i, detection in detections {

@@ -9,6 +9,7 @@ import server/listener
 import ./feed
 import ./index { Index }
 import ./notice
+import ./observatory
 import ./protocol { Detection, max_line_size }
 import ./upload { Upload }
 
@@ -18,23 +19,63 @@ const max_batch_size = 1000
 // the other connections.
 const max_quick_matches = 1000
 
+// Before a goodbye, a subscriber has this long to catch up, and then this long for each last write.
+const last_catch_up_time = 2s
+const last_write_time = 1s
+
 // `position` is that of the next detection in the feed to check.
 type Subscriber { watchlist: Frozen<Index>, position: Int, upload: Upload? = none }
+
+// What ends a catch-up early.
+type Cutoff = shutdown | deadline(MonotonicTime)
+
+fn Cutoff.has_come(self) -> Bool {
+  match self {
+    :shutdown => listener.is_draining()
+    :deadline(time) => Clock.monotonic() >= time
+  }
+}
 
 pub fn serve(edit connection: listener.Connection) fails listener.EndReason {
   var subscriber = Subscriber { watchlist: Frozen.of(Index([])), position: feed.end() }
 
   // A subscriber may only listen. TCP keepalive drops a dead one.
   connection.idle_timeout = forever
-  connection.send("OK\n")
+  tell(edit connection, "OK\n")
+  subscriber.follow(edit connection) catch reason {
+    if reason is not :closed | :aborted { subscriber.settle_up(edit connection) }
+    fail reason
+  }
+}
+
+fn Subscriber.follow(edit self, edit connection: listener.Connection) fails listener.EndReason {
   loop {
-    subscriber.catch_up(edit connection)
+    @catch_up(edit connection, :shutdown)
     connection.mark_idle()
-    position = subscriber.position
+    position = @position
     line = connection.read_line_or(max_line_size, feed.has_grown, () => feed.end() > position)
       else continue
-    subscriber.handle_line(edit connection, line)
+    @handle_line(edit connection, line)
   }
+}
+
+// Runs before a goodbye. Each detection that's left is checked, or else counted as missed. The
+// listener cancels a session at a shutdown, so each part has a time limit of its own.
+fn Subscriber.settle_up(edit self, edit connection: listener.Connection) {
+  if listener.is_draining() {
+    tasks.uncanceled(observatory.save_timeout, feed.wait_for_pending)
+  }
+
+  // The deadline is only looked at between notices, so that it doesn't cut one in two.
+  deadline = Clock.monotonic() + last_catch_up_time
+  tasks.uncanceled(last_catch_up_time + last_write_time, () => {
+    @catch_up(edit connection, :deadline(deadline)) catch :draining {}
+  })
+
+  tasks.uncanceled(last_write_time, () => {
+    @skip(edit connection, feed.end() - @position)
+    connection.flush()
+  })
 }
 
 fn Subscriber.handle_line(edit self, edit connection: listener.Connection, line: [u8]) {
@@ -46,7 +87,7 @@ fn Subscriber.handle_line(edit self, edit connection: listener.Connection, line:
   } else if command == "WATCHLIST" {
     @upload = Upload()
   } else {
-    connection.send("ERR bad_command\n")
+    tell(edit connection, "ERR bad_command\n")
   }
 }
 
@@ -56,30 +97,38 @@ fn Subscriber.replace_watchlist(
   take upload: Upload,
 ) {
   targets = upload.finish() catch refusal {
-    return connection.send("ERR {refusal.problem.name} {refusal.line_number}\n")
+    return tell(edit connection, "ERR {refusal.problem.name} {refusal.line_number}\n")
   }
 
   connection.flush()
   watchlist = cores.compute(() => Frozen.of(Index(targets))) else fail listener.EndReason.draining
 
   // Whatever has been accepted so far belongs to the old watchlist.
-  @catch_up(edit connection)
+  @catch_up(edit connection, :shutdown)
   @watchlist = watchlist
-  connection.send("OK {@watchlist.targets.size}\n")
+  tell(edit connection, "OK {@watchlist.targets.size}\n")
 }
 
-// Checks the detections that are in the feed now, and sends the notices.
-fn Subscriber.catch_up(edit self, edit connection: listener.Connection) {
+// Checks the detections that are in the feed now, and sends the notices. If it's cut off, it fails
+// with `:draining`, and `position` is that of the first detection that it didn't finish.
+fn Subscriber.catch_up(edit self, edit connection: listener.Connection, cutoff: Cutoff) {
   end = feed.end()
   while @position < end {
     batch = feed.batch_from(@position, max_batch_size)
-    @position = batch.next
-    if batch.missed > 0 { connection.send("MISSED {batch.missed}\n") }
+    @skip(edit connection, batch.missed)
     for detection in batch.detections {
+      if not tasks.yield_now() or cutoff.has_come() { fail listener.EndReason.draining }
       @check(edit connection, detection)
-      if not tasks.yield_now() { fail listener.EndReason.draining }
+      @position += 1
     }
   }
+}
+
+// Passes over some detections, and says so.
+fn Subscriber.skip(edit self, edit connection: listener.Connection, count: Int) {
+  if count == 0 { return }
+  tell(edit connection, "MISSED {count}\n")
+  @position += count
 }
 
 fn Subscriber.check(self, edit connection: listener.Connection, detection: Detection) {
@@ -87,13 +136,17 @@ fn Subscriber.check(self, edit connection: listener.Connection, detection: Detec
   if match_count == 0 { return }
 
   if match_count <= max_quick_matches {
-    connection.send(notice.compose(@watchlist, detection))
+    tell(edit connection, notice.compose(@watchlist, detection))
   } else {
     connection.flush()
     text = cores.compute(() => Frozen.of(notice.compose(@watchlist, detection)))
       else fail listener.EndReason.draining
-    connection.send(text.value)
+    tell(edit connection, text.value)
   }
+}
 
-  connection.mark_idle()  // A shutdown needn't wait for a subscriber that's far behind.
+// Sends a whole message. Unless it's marked as whole, a goodbye after it would be a reset.
+fn tell(edit connection: listener.Connection, text: Str) {
+  connection.send(text)
+  connection.mark_idle()
 }

@@ -1,9 +1,9 @@
 // Tries the built broker on real sockets, at its largest sizes. It's given the program's path in
 // PROGRAM, and a free port in PORT.
-import error
 import exec
 import net
 import settings
+import tasks
 import server/listener
 
 const observatory_token: Literal = "rubin-0123456789abcdef"
@@ -99,30 +99,87 @@ fn run_short_of_memory(port: net.Port) {
   upload_grid(edit astronomer, 1_000_000)
   check(read_line(edit astronomer).starts_with("ERR full "), "the upload wasn't refused")
 
-  // This broker has the data folder of the one before it.
   observatory.send("0 61412.25 {grid_place(0)}\n{night_size} 61412.25 {grid_place(0)}\n")
   expect_line(edit observatory, "DUPLICATE 0")
   expect_line(edit astronomer, "MATCH 1 {night_size} 61412.25 {grid_place(0)}")
 }
 
-fn with_broker(memory: Setting, run: fn(net.Port) fails listener.EndReason | error.Error) {
+// A million fast stars, in a field two degrees wide. A search there has to check them all, though
+// none of them is ever at RA 150, Dec 2, where the target `center` is.
+fn upload_costly(edit connection: listener.Connection) {
+  var text = "WATCHLIST\ncenter 150 2 1\n"
+  for n in 1..1_000_000 {
+    ra = 149.001 + F64(n % grid_side) * 0.002
+    text.add("star-{n} {ra} {1.001 + F64(n / grid_side) * 0.002} 1 100000 0 2016\n")
+  }
+
+  connection.send("{text}END\n")
+  expect_line(edit connection, "OK 1000000")
+}
+
+fn at_center(id: Int) -> Text { "{id} 61412.25 150 2" }
+
+// Reports detections at the center of that field. Each has to be new.
+fn report_at_center(edit observatory: listener.Connection, first: Int, count: Int) {
+  for start in first..first + count by 2000 {
+    observatory.send(List.filled_by(2000, i => "{at_center(start + i)}\n").join(""))
+    for id in start..start + 2000 { expect_line(edit observatory, "OK {id}") }
+  }
+}
+
+// A subscriber is minutes behind when the broker is stopped. Every detection has to be accounted
+// for before its goodbye.
+fn run_shutdown(port: net.Port, broker: exec.Child) {
+  sockets = List.filled_by(2, _ => net.connect("127.0.0.1", port))
+  var observatory = sign_in(sockets[0], "PUBLISH {observatory_token}")
+  var costly = sign_in(sockets[1], "SUBSCRIBE {astronomer_token}")
+  upload_costly(edit costly)
+  first = 1_000_000
+  count = 10_000
+  report_at_center(edit observatory, first, count)
+  tasks.all(() => expect_accounted_for(edit costly, first, count), () => stop(broker))
+}
+
+fn expect_accounted_for(edit costly: listener.Connection, first: Int, count: Int) {
+  var sent = 0, line = read_line(edit costly)
+  while line == "MATCH 1 {at_center(first + sent)}" {
+    expect_line(edit costly, "NEAREST center 0.000000")
+    sent += 1
+    line = read_line(edit costly)
+  }
+
+  check(line == "MISSED {count - sent}", "after {sent} notices, got `{line}`")
+  expect_line(edit costly, "BYE shutdown")
+}
+
+// Each broker has the data folder of the one before it.
+fn start(port: net.Port, memory: Setting) -> exec.Child {
   program = Env.get("PROGRAM") else panic("PROGRAM isn't set")
-  port = settings.port("PORT") else panic("PORT isn't set")
   command = exec.any_program(program, ["--listen", "127.0.0.1:{port}"])
   variables = [
     exec.EnvVar { name: "OBSERVATORY_TOKENS", value: "rubin:{observatory_token}" },
     exec.EnvVar { name: "ASTRONOMER_TOKENS", value: "ann:{astronomer_token}" },
     exec.EnvVar { name: "STET_MEMORY", value: memory },
   ]
-  start = exec.Start { output: :pipe, error: :inherit, settings: variables }
-  :started(broker) = exec.start(command, start) else panic("the broker didn't start")
+  options = exec.Start { output: :pipe, error: :inherit, settings: variables }
+  :started(broker) = exec.start(command, options) else panic("the broker didn't start")
   check(Exec.stream(broker, :output)?.next() is not none, "the broker didn't start")
+  broker
+}
 
-  run(port)
+fn stop(broker: exec.Child) {
   check(exec.stop(broker, :term, 10s) is :exited(0), "the broker didn't stop cleanly")
 }
 
 fn main() {
-  with_broker("1000000000", port => run_night(port))
-  with_broker("250000000", port => run_short_of_memory(port))
+  port = settings.port("PORT") else panic("PORT isn't set")
+  roomy = start(port, "1000000000")
+  run_night(port)
+  stop(roomy)
+
+  cramped = start(port, "250000000")
+  run_short_of_memory(port)
+  stop(cramped)
+
+  run_shutdown(port, start(port, "1000000000"))
 }
