@@ -107,7 +107,18 @@ pub fn Index.search(self, sighting: Sighting) -> List<Int> {
   claim every at in result { 0 <= at < @targets.size }
   claim is_rising(result)
 
-  var found = List<Int>()
+  @search_up_to(sighting, @targets.size) else panic("no target is checked twice")
+}
+
+// Like `search`, but gives up if it would have to check more than `max_checks` targets.
+pub fn Index.search_up_to(self, sighting: Sighting, max_checks: Size) -> List<Int>? {
+  claim if result is some(found) {
+    is_rising(found)
+      and every at in found { 0 <= at < @targets.size }
+      and every at in 0..@targets.size { found.has(at) == @targets[at].matches(sighting) }
+  }
+
+  var found = List<Int>(), checks_left = max_checks
   for tier in 0..tier_count {
     invariant @has_found_below(found, sighting, band_start(tier, 0))
 
@@ -118,7 +129,8 @@ pub fn Index.search(self, sighting: Sighting) -> List<Int> {
     for band in band_of(tier, bottom)..band_of(tier, top) + 1 {
       invariant @has_found_below(found, sighting, band_start(tier, band))
 
-      @scan(key_of(tier, band, left), key_of(tier, band, right), sighting, edit found)
+      (first, last) = (key_of(tier, band, left), key_of(tier, band, right))
+      checks_left = try @scan(first, last, sighting, checks_left, edit found)
       proof extend_search(
         self,
         found,
@@ -132,12 +144,26 @@ pub fn Index.search(self, sighting: Sighting) -> List<Int> {
   found
 }
 
-// Checks the targets whose keys are from `first` to `last`.
-fn Index.scan(self, first: Int, last: Int, sighting: Sighting, edit found: List<Int>) {
+// Checks the targets whose keys are from `first` to `last`. Returns how many of `max_checks` are
+// left, or none, without checking any, if that's too few.
+fn Index.scan(
+  self,
+  first: Int,
+  last: Int,
+  sighting: Sighting,
+  max_checks: Size,
+  edit found: List<Int>,
+) -> Size? {
   proved require first <= last and @has_found_below(found, sighting, first)
-  claim @has_found_below(found, sighting, last + 1)
+  claim if result is not none { @has_found_below(found, sighting, last + 1) }
 
-  var at = @keys.partition_point(key => key < first)
+  start = @keys.partition_point(key => key < first)
+
+  // Most scans have nothing to check, and looking ahead would cost them a read of distant memory.
+  if start == @keys.size or @keys[start] > last { return max_checks }
+  if @keys.get(start + max_checks) is some(key) and key <= last { return none }
+
+  var at = start
   while at < @keys.size and @keys[at] <= last {
     invariant is_rising(found)
     invariant every i in found {
@@ -151,4 +177,6 @@ fn Index.scan(self, first: Int, last: Int, sighting: Sighting, edit found: List<
     if @targets[at].matches(sighting) { found.push(at) }
     at += 1
   }
+
+  max_checks - (at - start)
 }

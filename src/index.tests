@@ -66,3 +66,11 @@ test "a wide target doesn't put narrow ones in a wide tier" {
   expect tier_of(Target("narrow", 0.0, 0.0, 3.0)) == 0
   expect tier_of(Target("hemisphere", 0.0, 0.0, 324_000.0)) == tier_count - 1
 }
+
+test "a search gives up if it has too many targets to check, in one tier or in all together" {
+  near = List.filled_by(10, i => Target("near", 10.0, 0.0, if i < 6 { 1.0 } else { 60.0 }))
+  index = Index(near + List.filled(100, Target("far", 50.0, 0.0, 1.0)))
+  seen = sighting(Coordinates { ra: 10.0, dec: 0.0 }, 2027.0)
+  expect index.search_up_to(seen, each(0..10)) is none
+  expect index.search_up_to(seen, 10)?.size == 10
+}

@@ -158,6 +158,14 @@ test "a detection with very many matches lists them all" {
   })
 }
 
+test "a list that's costly to search gives the same notices as any other" {
+  with_broker(() => {
+    subscribe("ann", "beside 10 0.0003 1\n".repeat(20_000) + "star 10 0 1\n")
+    expect send("rubin", "1 61000 10 -0.0003\n2 61000 10 0\n") == "OK 1\nOK 2\n"
+    expect receive("ann") == notice(2, "star")
+  })
+}
+
 test "the old watchlist holds until the new one has ended" {
   with_broker(() => {
     subscribe("ann", "old 10 0 1\n")

@@ -15,8 +15,9 @@ import ./upload { Upload }
 
 const max_batch_size = 1000
 
-// A notice with more matches than this is composed on a helper thread, so that it doesn't hold up
-// the other connections.
+// A detection with more targets to check than this, or more matches, goes to a helper thread, so
+// that it doesn't hold up the other connections.
+const max_quick_checks = 20_000
 const max_quick_matches = 1000
 
 // Before a goodbye, a subscriber has this long to catch up, and then this long for each last write.
@@ -132,17 +133,17 @@ fn Subscriber.skip(edit self, edit connection: listener.Connection, count: Int) 
 }
 
 fn Subscriber.check(self, edit connection: listener.Connection, detection: Detection) {
-  match_count = @watchlist.search(detection.sighting).size
-  if match_count == 0 { return }
-
-  if match_count <= max_quick_matches {
-    tell(edit connection, notice.compose(@watchlist, detection))
-  } else {
-    connection.flush()
-    text = cores.compute(() => Frozen.of(notice.compose(@watchlist, detection)))
-      else fail listener.EndReason.draining
-    tell(edit connection, text.value)
+  if @watchlist.search_up_to(detection.sighting, max_quick_checks) is some(found) {
+    if found.is_empty() { return }
+    if found.size <= max_quick_matches {
+      return tell(edit connection, notice.compose(@watchlist, detection))
+    }
   }
+
+  connection.flush()
+  text = cores.compute(() => Frozen.of(notice.compose(@watchlist, detection)))
+    else fail listener.EndReason.draining
+  tell(edit connection, text.value)
 }
 
 // Sends a whole message. Unless it's marked as whole, a goodbye after it would be a reset.

@@ -127,17 +127,50 @@ fn report_at_center(edit observatory: listener.Connection, first: Int, count: In
   }
 }
 
-// A subscriber is minutes behind when the broker is stopped. Every detection has to be accounted
-// for before its goodbye.
-fn run_shutdown(port: net.Port, broker: exec.Child) {
-  sockets = List.filled_by(2, _ => net.connect("127.0.0.1", port))
+// Returns how long the quickest of three bursts took to reach a subscriber, so that a pause of the
+// machine doesn't count.
+fn time_bursts(
+  edit observatory: listener.Connection,
+  edit quick: listener.Connection,
+  first: Int,
+) -> Duration {
+  var best = forever
+  for start in first..first + 6000 by 2000 {
+    began = Clock.monotonic()
+    report_at_center(edit observatory, start, 2000)
+    for id in start..start + 2000 { expect_center(edit quick, id) }
+    best = min(best, Clock.monotonic() - began)
+  }
+
+  best
+}
+
+fn expect_center(edit subscriber: listener.Connection, id: Int) {
+  expect_line(edit subscriber, "MATCH 1 {at_center(id)}")
+  expect_line(edit subscriber, "NEAREST center 0.000000")
+}
+
+// A costly list mustn't hold up a quick one. Its subscriber is then minutes behind when the broker
+// is stopped, and every detection has to be accounted for before its goodbye.
+fn run_costly_list(port: net.Port, broker: exec.Child) {
+  sockets = List.filled_by(3, _ => net.connect("127.0.0.1", port))
   var observatory = sign_in(sockets[0], "PUBLISH {observatory_token}")
-  var costly = sign_in(sockets[1], "SUBSCRIBE {astronomer_token}")
+  var quick = sign_in(sockets[1], "SUBSCRIBE {astronomer_token}")
+  quick.send("WATCHLIST\ncenter 150 2 1\nEND\n")
+  expect_line(edit quick, "OK 1")
+  alone = time_bursts(edit observatory, edit quick, 994_000)
+
+  var costly = sign_in(sockets[2], "SUBSCRIBE {astronomer_token}")
   upload_costly(edit costly)
-  first = 1_000_000
-  count = 10_000
-  report_at_center(edit observatory, first, count)
-  tasks.all(() => expect_accounted_for(edit costly, first, count), () => stop(broker))
+  beside = time_bursts(edit observatory, edit quick, 1_000_000)
+
+  // It's about the same. With that list searched on the listener's thread, it's 50 times as long.
+  check(beside < alone * 10, "a burst took {alone} alone, and {beside} beside a costly list")
+
+  quick.send("WATCHLIST\nEND\n")
+  expect_line(edit quick, "OK 0")
+  report_at_center(edit observatory, 1_006_000, 94_000)
+  tasks.all(() => expect_accounted_for(edit costly, 1_000_000, 100_000), () => stop(broker))
 }
 
 fn expect_accounted_for(edit costly: listener.Connection, first: Int, count: Int) {
@@ -181,5 +214,5 @@ fn main() {
   run_short_of_memory(port)
   stop(cramped)
 
-  run_shutdown(port, start(port, "1000000000"))
+  run_costly_list(port, start(port, "1000000000"))
 }
