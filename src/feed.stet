@@ -5,7 +5,7 @@ import tasks
 import ./protocol { Detection }
 
 // How far a subscriber can fall behind. That's some ten minutes of a large survey's night.
-const max_kept = 200_000
+pub const max_kept = 200_000
 
 pub const has_grown = tasks.Notify.new()
 const has_settled = tasks.Notify.new()
@@ -13,7 +13,12 @@ const has_settled = tasks.Notify.new()
 pub shared port Shared = SharedState<Feed>
 
 // A detection's position is the number that came before it. `first` is that of `recent`'s oldest.
-pub type Feed { recent: Queue<Frozen<Detection>> = Queue(), first: Int = 0, pending_count: Int = 0 }
+pub type Feed {
+  capacity: Size,
+  recent: Queue<Frozen<Detection>> = Queue(),
+  first: Int = 0,
+  pending_count: Int = 0,
+}
 
 // Held while a batch's ids are being saved, so that a shutdown can wait for its detections.
 pub unique type Pending { is_held: Bool } cleanup count_pending(-1)
@@ -24,13 +29,15 @@ pub data Batch { missed: Int, detections: List<Frozen<Detection>>, next: Int }
 
 fn Feed.visit_tables(edit self, edit visitor: Visitor) { @recent.visit(edit visitor) }
 
-pub fn new() -> SharedState<Feed> { shared_state.new(Feed {}, Feed.visit_tables) }
+pub fn new(capacity: Size) -> SharedState<Feed> {
+  shared_state.new(Feed { capacity }, Feed.visit_tables)
+}
 
 fn Feed.end(self) -> Int { @first + @recent.size() }
 
-fn Feed.push(edit self, take detection: Frozen<Detection>, capacity: Size) {
+fn Feed.push(edit self, take detection: Frozen<Detection>) {
   @recent.push_back(detection)
-  if @recent.size() > capacity {
+  if @recent.size() > @capacity {
     @recent.pop_front()
     @first += 1
   }
@@ -54,7 +61,7 @@ fn Feed.batch_from(self, position: Int, max_size: Size) -> Batch {
 
 pub fn publish(detections: [Detection]) {
   shared_state.change(Shared, (feed, tx) => {
-    for detection in detections { feed.push(Frozen.of(detection), max_kept) }
+    for detection in detections { feed.push(Frozen.of(detection)) }
     tx.wake_all(has_grown)
   })
 }

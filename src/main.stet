@@ -19,13 +19,16 @@ data Options is cli.Cli {
   data: cli.File?,      // the folder for the ids of past detections (data by default)
 }
 
-fn serve(address: net.Address, tokens: talk.Tokens) {
+// How much of the past is kept. Tests pass smaller numbers, to reach what happens beyond them.
+data History { max_ids: Size = seen.max_remembered, max_detections: Size = feed.max_kept }
+
+fn serve(address: net.Address, tokens: talk.Tokens, max_ids: Size) {
   has_listened = listener.serve(
     address.host,
     address.port,
     talk.options,
     port => Console.line("listening on {address.line_with_port(port)}"),
-    connection => talk.handle_connection(edit connection, tokens),
+    connection => talk.handle_connection(edit connection, tokens, max_ids),
     talk.send_goodbye,
   )
   if not has_listened { tasks.quit(1) }
@@ -33,7 +36,9 @@ fn serve(address: net.Address, tokens: talk.Tokens) {
 
 // The exit code is 2 for a bad setting, 3 if the data is in use, 4 if it's damaged, and 1 for any
 // other failure.
-fn main() {
+fn main() { run(History {}) }
+
+fn run(history: History) {
   system.private_file_modes()  // so that this machine's other users can't read what it saves
   options = cli.read<Options>("broker")
   tokens = talk.Tokens {
@@ -43,7 +48,7 @@ fn main() {
 
   folder: Path = options.data?.path() else "data"
   with saved_state.Store = database.open_in(folder, saved_state.Options {}),
-      feed.Shared = feed.new() {
-    database.upkeep().run(() => serve(options.listen, tokens))
+      feed.Shared = feed.new(history.max_detections) {
+    database.upkeep().run(() => serve(options.listen, tokens, history.max_ids))
   }
 }

@@ -9,16 +9,34 @@ with scenarios
 
 const observatory_token = "rubin-0123456789abcdef"
 
+const settings: List<Text> = [
+  "--listen", "127.0.0.1:8090", "OBSERVATORY_TOKENS=rubin:rubin-0123456789abcdef",
+  "ASTRONOMER_TOKENS=ann:ann-0123456789abcdef,bo:bo-0123456789abcdef",
+]
+
 // Starts the broker, with the observatory signed in on the connection "rubin".
 fn with_broker(scenario: fn()) {
-  settings = [
-    "--listen", "127.0.0.1:8090", "OBSERVATORY_TOKENS=rubin:rubin-0123456789abcdef",
-    "ASTRONOMER_TOKENS=ann:ann-0123456789abcdef,bo:bo-0123456789abcdef",
-  ]
-  scenarios.run(main, settings: settings, () => {
+  scenarios.run(main, settings: settings.map(setting => setting[..]), () => {
     connect_observatory("rubin")
     scenario()
   })
+}
+
+// The same, for a broker that keeps less of the past.
+fn with_history(history: History, scenario: fn()) {
+  scenarios.run(
+    () => exit_code_with(history),
+    settings: settings.map(setting => setting[..]),
+    () => {
+      connect_observatory("rubin")
+      scenario()
+    },
+  )
+}
+
+fn exit_code_with(history: History) -> u8 {
+  run(history) catch _ { return 1 }
+  0
 }
 
 fn restart() { start(["--listen", "127.0.0.1:8090"]) }
@@ -195,6 +213,78 @@ test "a repeat reaches nobody, even after a new upload or a new connection" {
 
     expect send("rubin", "1 61001 10 0 corrected\n") == "DUPLICATE 1\n"
     expect receive("ann") == "" and receive("ann-again") == ""
+  })
+}
+
+// ## Forgotten ids
+
+type Stop = sigterm | crash | power_cut
+
+// Stops the broker and starts it again, with "rubin" and "ann" connected as before.
+fn stop_and_restart(stop: Stop) {
+  match stop {
+    :sigterm => send_sigterm()
+    :crash => scenarios.kill()
+    :power_cut => power_loss()
+  }
+
+  close("rubin")
+  close("ann")
+  restart()
+  connect_observatory("rubin")
+  subscribe("ann", "star 10 0 1\n")
+}
+
+test "an id that has been forgotten is stale, and reaches nobody even after a restart" {
+  with_history(History { max_ids: 3 }, () => {
+    subscribe("ann", "star 10 0 1\n")
+    expect send("rubin", detection_lines(1, 6)) == "OK 1\nOK 2\nOK 3\nOK 4\nOK 5\n"
+    expect receive("ann") == notices(1, 6, "star")
+    refusals = "STALE 0\nSTALE 1\nSTALE 2\nDUPLICATE 3\nDUPLICATE 4\nDUPLICATE 5\n"
+    expect send("rubin", detection_lines(0, 6)) == refusals
+    expect receive("ann") == ""
+
+    stop_and_restart(each(Stop.all))
+    expect send("rubin", detection_lines(0, 7)) == refusals + "OK 6\n"
+    expect receive("ann") == notice(6, "star")
+  })
+}
+
+type SmallId = Int where 0 <= it < 10
+type FewIds = List<SmallId> where 1 <= it.size <= 6
+type Event = batch(FewIds) | stop(Stop)
+type Events = List<Event> where it.size <= 8
+
+test "through any batches and restarts, just the ids that are new are sent" (events: Events) {
+  with_history(History { max_ids: 3 }, () => {
+    subscribe("ann", "star 10 0 1\n")
+    var accepted = List<Int>()
+    for event in events {
+      match event {
+        :stop(stop) => stop_and_restart(stop)
+        :batch(ids) => {
+          var lines = "", replies = "", stream = ""
+          for id in ids {
+            lines.add("{id} 61000 10 0\nnot a detection\n")
+            forgotten = accepted.sorted()[..max(accepted.size - 3, 0)]
+            if forgotten.any(other => other >= id) {
+              replies.add("STALE {id}\n")
+            } else if accepted.has(id) {
+              replies.add("DUPLICATE {id}\n")
+            } else {
+              replies.add("OK {id}\n")
+              stream.add(notice(id, "star"))
+              accepted.push(id)
+            }
+
+            replies.add("ERR bad_fields\n")
+          }
+
+          expect send("rubin", lines) == replies
+          expect receive("ann") == stream
+        }
+      }
+    }
   })
 }
 

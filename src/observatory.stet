@@ -4,7 +4,7 @@ import server/listener
 import server/rules
 import ./feed
 import ./protocol { Detection, Problem, max_line_size }
-import ./seen { Verdict, database, max_remembered }
+import ./seen { Verdict, database }
 
 // The lines that have already arrived are saved together, so that a flood needs few disk syncs.
 const max_batch_size = 500
@@ -12,7 +12,7 @@ pub const save_timeout = 30s
 
 type Report = valid(Detection) | invalid(Problem)
 
-pub fn serve(edit connection: listener.Connection) {
+pub fn serve(edit connection: listener.Connection, max_ids: Size) {
   connection.idle_timeout = forever  // The telescope is silent all day.
   connection.send("OK\n")
   loop {
@@ -23,7 +23,7 @@ pub fn serve(edit connection: listener.Connection) {
     if listener.is_draining() { fail listener.EndReason.draining }
 
     detections = reports.filter_map(report => if report is :valid(found) { found } else { none })
-    verdicts = accept(detections) catch e {
+    verdicts = accept(detections, max_ids) catch e {
       Log.line("couldn't save the ids of {detections.size} detections: {e}")
       return connection.send("BYE down\n")
     }
@@ -51,11 +51,11 @@ fn parse_report(line: [u8]) -> Report {
 
 // Publishes the detections that are fresh, and returns a verdict for each. Their ids are saved
 // first, so a crash can lose a detection, but can't let it be published twice.
-fn accept(detections: [Detection]) -> List<Verdict> {
+fn accept(detections: [Detection], max_ids: Size) -> List<Verdict> {
   claim before feed.publish(_) { save_ids returned _ }
 
   _pending = feed.Pending()
-  verdicts = save_ids(detections.map(detection => detection.id))
+  verdicts = save_ids(detections.map(detection => detection.id), max_ids)
   var fresh = List<Detection>()
   for i, detection in detections {
     if verdicts[i] is :fresh { fresh.push(detection) }
@@ -66,9 +66,9 @@ fn accept(detections: [Detection]) -> List<Verdict> {
 }
 
 // A shutdown waits for this, so that it doesn't cut off a detection whose id has been used up.
-fn save_ids(ids: [Int]) -> List<Verdict> {
+fn save_ids(ids: [Int], max_ids: Size) -> List<Verdict> {
   tasks.uncanceled(save_timeout, () => {
-    database.change(rules.no_caller(), (state, _) => ids.map(id => state.admit(id, max_remembered)))
+    database.change(rules.no_caller(), (state, _) => ids.map(id => state.admit(id, max_ids)))
   })
 }
 

@@ -21,13 +21,13 @@ pub const options: listener.Options = listener.Options {
 pub data Tokens { observatory: config.Tokens, astronomers: config.Tokens }
 
 // The first line says who the client is, and which side of the protocol it speaks.
-pub fn handle_connection(edit connection: listener.Connection, tokens: Tokens) {
+pub fn handle_connection(edit connection: listener.Connection, tokens: Tokens, max_ids: Size) {
   connection.mark_idle()
   line = connection.read_line(max_line_size).utf8_lossy()
   match line.words().list() {
     ["PUBLISH", token] => {
       if sign_in(edit connection, token, tokens.observatory) is none { return }
-      observatory.serve(edit connection)
+      observatory.serve(edit connection, max_ids)
     }
     ["SUBSCRIBE", token] => {
       name = sign_in(edit connection, token, tokens.astronomers) else return

@@ -185,6 +185,33 @@ fn expect_accounted_for(edit costly: listener.Connection, first: Int, count: Int
   expect_line(edit costly, "BYE shutdown")
 }
 
+// With these, the broker has had over a million ids, and forgets all but the highest million. That
+// leaves none from before.
+fn fill_history(port: net.Port) {
+  socket = net.connect("127.0.0.1", port)
+  var observatory = sign_in(socket, "PUBLISH {observatory_token}")
+  report_at_center(edit observatory, 2_000_000, 1_000_000)
+}
+
+fn run_after_forgetting(port: net.Port) {
+  sockets = List.filled_by(2, _ => net.connect("127.0.0.1", port))
+  var observatory = sign_in(sockets[0], "PUBLISH {observatory_token}")
+  var astronomer = sign_in(sockets[1], "SUBSCRIBE {astronomer_token}")
+  astronomer.send("WATCHLIST\ncenter 150 2 1\nEND\n")
+  expect_line(edit astronomer, "OK 1")
+  for (id, reply) in [
+    (0, "STALE"),
+    (1_099_999, "STALE"),
+    (2_000_000, "DUPLICATE"),
+    (3_000_000, "OK"),
+  ] {
+    observatory.send("{at_center(id)}\n")
+    expect_line(edit observatory, "{reply} {id}")
+  }
+
+  expect_center(edit astronomer, 3_000_000)
+}
+
 // Each broker has the data folder of the one before it.
 fn start(port: net.Port, memory: Setting) -> exec.Child {
   program = Env.get("PROGRAM") else panic("PROGRAM isn't set")
@@ -215,4 +242,12 @@ fn main() {
   stop(cramped)
 
   run_costly_list(port, start(port, "1000000000"))
+
+  filling = start(port, "1000000000")
+  fill_history(port)
+  stop(filling)
+
+  restarted = start(port, "1000000000")
+  run_after_forgetting(port)
+  stop(restarted)
 }
