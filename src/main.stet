@@ -11,8 +11,13 @@ import server/config
 import server/listener
 import server/saved_state
 import ./feed
+import ./observatory
 import ./seen { database }
 import ./talk
+
+// There's no other way to publish a detection, or to change the record of ids.
+claim never uses feed.publish except [observatory.accept]
+claim never uses saved_state.Database.change except [observatory.save_ids]
 
 data Options is cli.Cli {
   listen: net.Address,  // where the observatory and the astronomers connect

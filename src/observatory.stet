@@ -52,12 +52,25 @@ fn parse_report(line: [u8]) -> Report {
 // Publishes the detections that are fresh, and returns a verdict for each. Their ids are saved
 // first, so a crash can lose a detection, but can't let it be published twice.
 fn accept(detections: [Detection], max_ids: Size) -> List<Verdict> {
-  claim before feed.publish(_) { save_ids returned _ }
+  // What's published is just what the save of these ids called fresh, and it's published once.
+  claim before feed.publish(published) {
+    not feed.publish called and any save_ids(ids, _) returned verdicts {
+      ids == detections.map(detection => detection.id)
+        and verdicts.size == detections.size
+        and identical(published, fresh_ones(detections, verdicts))
+    }
+  }
+
+  // The verdicts that the observatory is told are those, and it's only told after the publishing.
+  claim save_ids.calls.size <= 1
+  claim if succeeds { feed.publish returned _ and save_ids returned result }
 
   _pending = feed.Pending()
   verdicts = save_ids(detections.map(detection => detection.id), max_ids)
   var fresh = List<Detection>()
   for i, detection in detections {
+    invariant identical(fresh, fresh_ones(detections[..i], verdicts))
+
     if verdicts[i] is :fresh { fresh.push(detection) }
   }
 
@@ -65,10 +78,23 @@ fn accept(detections: [Detection], max_ids: Size) -> List<Verdict> {
   verdicts
 }
 
+spec fn fresh_ones(detections: [Detection], verdicts: [Verdict]) -> [Detection] {
+  range_list(0, min(detections.size, verdicts.size))
+    .filter(i => verdicts[i] is :fresh)
+    .map(i => detections[i])
+}
+
 // A shutdown waits for this, so that it doesn't cut off a detection whose id has been used up.
 fn save_ids(ids: [Int], max_ids: Size) -> List<Verdict> {
+  claim if succeeds { result.size == ids.size }
+  claim if succeeds {
+    any seen.Seen.admit_all(_, admitted, _) returned verdicts {
+      admitted == ids and verdicts == result
+    }
+  }
+
   tasks.uncanceled(save_timeout, () => {
-    database.change(rules.no_caller(), (state, _) => ids.map(id => state.admit(id, max_ids)))
+    database.change(rules.no_caller(), (state, _) => state.admit_all(ids, max_ids))
   })
 }
 

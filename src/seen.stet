@@ -41,3 +41,23 @@ pub fn Seen.admit(edit self, id: Int, capacity: Size) -> Verdict {
 
   :fresh
 }
+
+// Returns a verdict for each id, in order.
+pub fn Seen.admit_all(edit self, ids: [Int], capacity: Size) -> List<Verdict> {
+  claim result.size == ids.size
+
+  // No id is fresh twice, whether in one batch or in two.
+  claim every i in 0..ids.size {
+    if result[i] is :fresh { not (old self).refuses(ids[i]) and not ids[..i].has(ids[i]) }
+  }
+
+  claim every id in ids { @refuses(id) }
+  claim every other: Int {
+    if (old self).refuses(other) { @refuses(other) }
+  }
+
+  var verdicts = List<Verdict>()
+  for id in ids { verdicts.push(@admit(id, capacity)) }
+
+  verdicts
+}
