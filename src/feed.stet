@@ -1,6 +1,6 @@
 // The latest detections, in the order that they were accepted. Each subscriber reads them at its
 // own pace, so the observatory never waits for one, and a slow one takes no extra memory.
-import shared_state { Queue, SharedState, Visitor }
+import shared_state { SharedState, Table, Visitor }
 import tasks
 import ./protocol { Detection }
 
@@ -12,13 +12,18 @@ const has_settled = tasks.Notify.new()
 
 pub shared port Shared = SharedState<Feed>
 
-// A detection's position is the number that came before it. `first` is that of `recent`'s oldest.
+// A detection's position is the number that came before it. `recent` has those from `first` up to
+// `end`, by position. For the proofs, `published` has all that there have ever been.
 pub type Feed {
   capacity: Size,
-  recent: Queue<Frozen<Detection>> = Queue(),
+  recent: Table<Int, Frozen<Detection>> = Table(),
   first: Int = 0,
+  end: Int = 0,
   pending_count: Int = 0,
+  published: ProofOnly<List<Frozen<Detection>>> = proof_only([]),
 }
+  claim @end == @published.size and @first == max(@end - @capacity, 0)
+  claim every at in @first..@end { identical(@recent.get(at), some(@published[at])) }
 
 // Held while a batch's ids are being saved, so that a shutdown can wait for its detections.
 pub unique type Pending { is_held: Bool } cleanup count_pending(-1)
@@ -33,27 +38,39 @@ pub fn new(capacity: Size) -> SharedState<Feed> {
   shared_state.new(Feed { capacity }, Feed.visit_tables)
 }
 
-fn Feed.end(self) -> Int { @first + @recent.size() }
-
 fn Feed.push(edit self, take detection: Frozen<Detection>) {
-  @recent.push_back(detection)
-  if @recent.size() > @capacity {
-    @recent.pop_front()
+  claim identical(@published, old @published + [old detection])
+
+  @published = proof_only(@published + [detection])
+  @recent.put(@end, detection)
+  @end += 1
+  if @end - @first > @capacity {
+    @recent.remove(@first)
     @first += 1
   }
 }
 
 fn Feed.batch_from(self, position: Int, max_size: Size) -> Batch {
-  require position <= @end()
+  require 0 <= position <= @end
 
   // A reader only moves forward, and by just as many as it's given or told that it missed.
   claim result.missed >= 0 and result.next == position + result.missed + result.detections.size
 
+  // It's given the very detections that were published at those positions, in order.
+  claim result.next <= @published.size
+    and identical(result.detections, @published[position + result.missed..result.next])
+
+  // It only misses those that are over the capacity behind, and gets as many others as it asks for.
+  claim result.missed == max(@published.size - position - @capacity, 0)
+  claim result.detections.size == max_size or result.next == @published.size
+
   start = max(position, @first)
-  next = min(start + max_size, @end())
+  next = min(start + max_size, @end)
   var detections = List<Frozen<Detection>>()
   for at in start..next {
-    detections.push(@recent.get(at - @first) else panic("it's between the first and the end"))
+    invariant identical(detections, @published[start..at])
+
+    detections.push(@recent.at(at))
   }
 
   Batch { missed: start - position, detections, next }
@@ -61,13 +78,15 @@ fn Feed.batch_from(self, position: Int, max_size: Size) -> Batch {
 
 pub fn publish(detections: [Detection]) {
   shared_state.change(Shared, (feed, tx) => {
+    claim identical(feed.published, old feed.published + detections.map(each => Frozen.of(each)))
+
     for detection in detections { feed.push(Frozen.of(detection)) }
     tx.wake_all(has_grown)
   })
 }
 
 // The position that the next detection will have.
-pub fn end() -> Int { shared_state.read(Shared, feed => feed.end()) }
+pub fn end() -> Int { shared_state.read(Shared, feed => feed.end) }
 
 pub fn batch_from(position: Int, max_size: Size) -> Batch {
   shared_state.read(Shared, feed => feed.batch_from(position, max_size))
