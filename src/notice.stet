@@ -1,4 +1,6 @@
 // What a subscriber is told about a detection.
+part proofs/notice
+
 import ./index { Index }
 import ./protocol { Detection }
 import ./sky { Arcseconds, Sighting }
@@ -26,26 +28,59 @@ pub fn ranked_matches(index: Index, sighting: Sighting) -> List<Match> {
     }
   }
 
+  // Each is listed once, even if it has the same name and place as another.
+  claim is_permutation(
+    result,
+    index.targets
+      .filter(target => target.matches(sighting))
+      .map(target => match_of(target, sighting)),
+  )
+
   // They're in order, so no target that matches is nearer than the first.
   claim every i in 1..result.size { result[i - 1].separation <= result[i].separation }
+  claim every i in 1..result.size {
+    if result[i - 1].separation == result[i].separation { result[i - 1].name <= result[i].name }
+  }
+
   claim every target in index.targets {
     if target.matches(sighting) {
       result.size > 0 and result[0].separation <= target.separation(sighting)
     }
   }
 
-  var matches = index.search(sighting).map(at => match_of(index.targets[at], sighting))
+  positions = index.search(sighting)
+  proof positions_are_filter(index.targets, positions, target => target.matches(sighting))
+  var matches = positions.map(at => match_of(index.targets[at], sighting))
   matches.sort_by(found => (found.separation.units, found.name[..]))
   matches
 }
 
+spec fn line_for(word: Str, found: Match) -> [u8] {
+  "{word} {found.name} {found.separation}\n".bytes
+}
+
+// The first match is called nearest, and each of the others has one line, in order.
+spec fn match_lines(matches: [Match]) -> [u8] {
+  if matches.is_empty() { return [] }
+  line_for("NEAREST", matches[0]) + matches[1..].flat_map(found => line_for("ALSO", found))
+}
+
 // Returns the lines to send, which are none if nothing matches.
 pub fn compose(index: Index, detection: Detection) -> Text {
+  claim result.is_empty()
+    == every target in index.targets { not target.matches(detection.sighting) }
+  claim if ranked_matches(index, detection.sighting) returns ranked and not ranked.is_empty() {
+    result.bytes == "MATCH {ranked.size} {detection.text}\n".bytes + match_lines(ranked)
+  }
+
   matches = ranked_matches(index, detection.sighting)
   if matches.is_empty() { return "" }
 
   var text = "MATCH {matches.size} {detection.text}\n"
   for rank, found in matches {
+    invariant text.bytes
+      == "MATCH {matches.size} {detection.text}\n".bytes + match_lines(matches[..rank])
+
     text.add("{if rank == 0 { "NEAREST" } else { "ALSO" }} {found.name} {found.separation}\n")
   }
 

@@ -29,3 +29,8 @@ test "which target is nearest depends on the date" {
 test "there's no notice if nothing matches" {
   expect notice_for(["star 10 20 2"], "7 61000 10 21") == ""
 }
+
+test "targets with the same name and place are each listed" {
+  expect notice_for(["twin 10 0 1", "twin 10 0 1", "twin 10 0 2"], "7 61000 10 0")
+    == "MATCH 3 7 61000 10 0\nNEAREST twin 0.000000\nALSO twin 0.000000\nALSO twin 0.000000\n"
+}
