@@ -327,6 +327,84 @@ test "detections that race with an upload each meet one whole watchlist, in orde
   })
 }
 
+// Version n of a watchlist has n targets, whose names say which version they're from.
+fn version_targets(version: Int) -> List<Text> {
+  List.filled_by(version, i => "v{version}-{i}-{long_name}")
+}
+
+fn version_lines(version: Int) -> Text {
+  version_targets(version).map(name => "{name} 10 0 1\n").join("")
+}
+
+// What a subscriber was sent: each notice's id and version, the other replies, and the total
+// missed.
+data Heard { notices: List<(Int, Int)> = [], replies: List<Text> = [], missed: Int = 0 }
+
+// Expects each notice to be from the whole of the version that the latest OK before it named.
+fn read_versions(stream: Str, first_version: Int) -> Heard {
+  var heard = Heard {}, version = first_version
+  all_lines = stream.lines()
+  var lines = all_lines[..]
+  while not lines.is_empty() {
+    line = lines[0]
+    lines = lines[1..]
+    match line.words().list() {
+      ["MISSED", count] => heard.missed += count.to_int() else panic("that's not a count")
+      ["MATCH", count, id, ..] => {
+        expect count == "{version}"
+        for rank, name in version_targets(version) {
+          expect lines[rank] == "{if rank == 0 { "NEAREST" } else { "ALSO" }} {name} 0.000000"
+        }
+
+        lines = lines[version..]
+        heard.notices.push((id.to_int() else panic("that's not an id"), version))
+      }
+      ["OK", count] => {
+        version = count.to_int() else panic("that's not a count")
+        heard.replies.push(line)
+      }
+      else => heard.replies.push(line)
+    }
+  }
+
+  heard
+}
+
+test "a subscriber that's behind replaces its watchlist whole, and loses nothing unawares" {
+  capacity = each(1000, 40)
+  with_history(History { max_detections: capacity }, () => {
+    subscribe("ann", version_lines(2))
+    for i in 0..3 { connect_observatory("rubin-{i}") }
+
+    // Her connection fills during the first burst, so the small feed moves on without her.
+    for first in 0..120 by 40 {
+      expect send("rubin", detection_lines(first, first + 40)).count("OK") == 40
+    }
+
+    uploads = [version_lines(3), version_lines(5) + "bad\n", version_lines(4)].map(
+      lines => "WATCHLIST\n{lines}END\n"
+    )
+    replies = simulate(only: [], () => tasks.map_index(4, i => {
+      if i == 3 { return send("ann", uploads.join("")) }
+      send("rubin-{i}", detection_lines(120 + 5 * i, 125 + 5 * i))
+    }))
+
+    expect replies[..3].all(reply => reply.count("OK") == 5)
+    stream = replies[3] + receive("ann")
+    report(135)
+
+    heard = read_versions(stream + receive("ann"), 2)
+    expect heard.replies == ["OK 3", "ERR bad_fields 6", "OK 4"]
+    expect Set.of(heard.notices.map(((id, _)) => id)).size == heard.notices.size
+    expect heard.notices.size + heard.missed == 136
+    expect (heard.missed > 0) == (capacity == 40)
+
+    // What was accepted before the uploads began belongs to the old watchlist.
+    expect heard.notices.all(((id, version)) => id >= 120 or version == 2)
+    expect heard.notices.last() == (135, 4)
+  })
+}
+
 test "whatever fails, a detection that's sent again reaches an astronomer at most once" {
   with_broker(() => {
     subscribe("ann", "star 10 0 1\n")

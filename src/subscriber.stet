@@ -26,6 +26,10 @@ const last_write_time = 1s
 
 // `position` is that of the next detection in the feed to check.
 type Subscriber { watchlist: Frozen<Index>, position: Int, upload: Upload? = none }
+  // The watchlist stays the same while detections are being checked.
+  claim every method except [follow, handle_line, replace_watchlist] {
+    identical(@watchlist, old @watchlist)
+  }
 
 // What ends a catch-up early.
 type Cutoff = shutdown | deadline(MonotonicTime)
@@ -80,6 +84,12 @@ fn Subscriber.settle_up(edit self, edit connection: listener.Connection) {
 }
 
 fn Subscriber.handle_line(edit self, edit connection: listener.Connection, line: [u8]) {
+  // Only an END replaces the watchlist, and by the upload that it ends.
+  claim identical(@watchlist, old @watchlist) or Subscriber.replace_watchlist called
+  claim before Subscriber.replace_watchlist(_, _, ended) {
+    line.trim() == "END" and identical(some(ended), old @upload)
+  }
+
   command = line.trim()
   if command == "END" and @upload.take() is some(upload) {
     @replace_watchlist(edit connection, upload)
@@ -97,6 +107,19 @@ fn Subscriber.replace_watchlist(
   edit connection: listener.Connection,
   take upload: Upload,
 ) {
+  // A bad upload leaves the old watchlist in place. A good one takes its place, whole.
+  claim identical(@watchlist, old @watchlist)
+    or ((old upload).refusal is none and is_permutation(@watchlist.targets, (old upload).targets))
+  claim if succeeds and (old upload).refusal is none {
+    is_permutation(@watchlist.targets, (old upload).targets)
+  }
+
+  // Until the OK, detections meet the old watchlist, and nothing is sent here after it.
+  claim before Subscriber.check(checker, _, _) { identical(checker.watchlist, old @watchlist) }
+  claim if succeeds and (old upload).refusal is none {
+    last tell(_, text) returned _ and text == "OK {(old upload).targets.size}\n"
+  }
+
   targets = upload.finish() catch refusal {
     return tell(edit connection, "ERR {refusal.problem.name} {refusal.line_number}\n")
   }
@@ -133,6 +156,13 @@ fn Subscriber.skip(edit self, edit connection: listener.Connection, count: Int) 
 }
 
 fn Subscriber.check(self, edit connection: listener.Connection, detection: Detection) {
+  // Whichever thread does the work, what's sent is the notice from the whole watchlist, once.
+  claim before tell(_, text) { text == notice.compose(@watchlist, detection) }
+  claim tell.calls.size <= 1
+  claim if succeeds {
+    tell returned _ or every target in @watchlist.targets { not target.matches(detection.sighting) }
+  }
+
   if @watchlist.search_up_to(detection.sighting, max_quick_checks) is some(found) {
     if found.is_empty() { return }
     if found.size <= max_quick_matches {

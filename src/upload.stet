@@ -10,10 +10,10 @@ const bytes_per_target = 128  // in an index, apart from its name
 pub data Refusal { problem: Problem, line_number: Int }
 
 pub type Upload {
-  targets: List<Target> = [],
+  pub readonly targets: List<Target> = [],
   bytes: Int = 0,
   line_count: Int = 0,
-  refusal: Refusal? = none,
+  pub readonly refusal: Refusal? = none,
 }
 
 pub fn Upload.new() -> Upload { Upload {} }
@@ -23,6 +23,17 @@ pub fn Upload.peak_memory(self) -> Int { 3 * @bytes }
 
 // After a bad line, the rest are only counted, so that the client gets one reply, at the end.
 pub fn Upload.add_line(edit self, line: [u8], has_memory: Bool) {
+  // A line is never passed over: it adds its target, or the whole upload is refused for good.
+  claim if old @refusal is not none { @refusal == old @refusal }
+  claim if @refusal is none {
+    protocol.parse_target(line) returns target and identical(@targets, old @targets + [target])
+  }
+
+  // A good line that there's room for isn't refused.
+  claim if old @refusal is none and has_memory and (old @targets).size < max_targets {
+    if protocol.parse_target(line) returns _ { @refusal is none }
+  }
+
   @line_count += 1
   if @refusal is not none { return }
   @add_target(line, has_memory) catch problem {
@@ -41,6 +52,9 @@ fn Upload.add_target(edit self, line: [u8], has_memory: Bool) fails Problem {
 }
 
 pub fn Upload.finish(take self) -> List<Target> fails Refusal {
+  claim fails == (old @refusal is not none)
+  claim if succeeds { identical(result, old @targets) }
+
   if @refusal is some(refusal) { fail refusal }
   take @targets
 }
