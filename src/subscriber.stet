@@ -42,13 +42,19 @@ fn Cutoff.has_come(self) -> Bool {
 }
 
 pub fn serve(edit connection: listener.Connection) fails listener.EndReason {
+  // A subscriber is never sent a goodbye before it has been settled up with.
+  claim if fails :draining | :too_long | :idle | :full {
+    Subscriber.settle_up returned _ or Subscriber.follow never called
+  }
+
   var subscriber = Subscriber { watchlist: Frozen.of(Index([])), position: feed.end() }
 
   // A subscriber may only listen. TCP keepalive drops a dead one.
   connection.idle_timeout = forever
   tell(edit connection, "OK\n")
   subscriber.follow(edit connection) catch reason {
-    if reason is not :closed | :aborted { subscriber.settle_up(edit connection) }
+    if reason is :closed | :aborted { fail reason }
+    subscriber.settle_up(edit connection) catch _ { fail listener.EndReason.aborted }
     fail reason
   }
 }
@@ -67,6 +73,8 @@ fn Subscriber.follow(edit self, edit connection: listener.Connection) fails list
 // Runs before a goodbye. Each detection that's left is checked, or else counted as missed. The
 // listener cancels a session at a shutdown, so each part has a time limit of its own.
 fn Subscriber.settle_up(edit self, edit connection: listener.Connection) {
+  claim if succeeds { last feed.end returned end and @position == end }
+
   if listener.is_draining() {
     tasks.uncanceled(observatory.save_timeout, feed.wait_for_pending)
   }
@@ -115,6 +123,7 @@ fn Subscriber.replace_watchlist(
   }
 
   // Until the OK, detections meet the old watchlist, and nothing is sent here after it.
+  claim if fails { identical(@watchlist, old @watchlist) }
   claim before Subscriber.check(checker, _, _) { identical(checker.watchlist, old @watchlist) }
   claim if succeeds and (old upload).refusal is none {
     last tell(_, text) returned _ and text == "OK {(old upload).targets.size}\n"
@@ -129,27 +138,63 @@ fn Subscriber.replace_watchlist(
 
   // Whatever has been accepted so far belongs to the old watchlist.
   @catch_up(edit connection, :shutdown)
+  tell(edit connection, "OK {watchlist.targets.size}\n")
   @watchlist = watchlist
-  tell(edit connection, "OK {@watchlist.targets.size}\n")
 }
 
-// Checks the detections that are in the feed now, and sends the notices. If it's cut off, it fails
-// with `:draining`, and `position` is that of the first detection that it didn't finish.
+// Checks the detections that are in the feed now, and sends the notices. It fails with `:draining`
+// if it's cut off.
 fn Subscriber.catch_up(edit self, edit connection: listener.Connection, cutoff: Cutoff) {
+  // Each batch is the one that the feed gave for the subscriber's own position.
+  claim before Subscriber.check_batch(checker, _, batch, _) {
+    last feed.batch_from(from, _) returned given
+      and from == checker.position
+      and identical(given, batch)
+  }
+
   end = feed.end()
   while @position < end {
-    batch = feed.batch_from(@position, max_batch_size)
-    @skip(edit connection, batch.missed)
-    for detection in batch.detections {
-      if not tasks.yield_now() or cutoff.has_come() { fail listener.EndReason.draining }
-      @check(edit connection, detection)
-      @position += 1
-    }
+    @check_batch(edit connection, feed.batch_from(@position, max_batch_size), cutoff)
+  }
+}
+
+fn Subscriber.check_batch(
+  edit self,
+  edit connection: listener.Connection,
+  batch: feed.Batch,
+  cutoff: Cutoff,
+) {
+  // The detections are checked in order, each once, and each while `position` is its own.
+  claim before Subscriber.check(checker, _, detection) {
+    Subscriber.check.calls.size < batch.detections.size
+      and identical(detection, batch.detections[Subscriber.check.calls.size].value)
+      and checker.position == old @position + batch.missed + Subscriber.check.calls.size
+  }
+
+  // Even if it's cut off, it has moved past just those that it checked or said were missed.
+  claim if succeeds { Subscriber.check.calls.size == batch.detections.size }
+  claim if Subscriber.skip(count: batch.missed) returned _ {
+    @position
+      == old @position + batch.missed + Subscriber.check.calls.size - Int(Subscriber.check failed _)
+  } else {
+    fails and @position == old @position
+  }
+
+  @skip(edit connection, batch.missed)
+  for detection in batch.detections {
+    if not tasks.yield_now() or cutoff.has_come() { fail listener.EndReason.draining }
+    @check(edit connection, detection)
+    @position += 1
   }
 }
 
 // Passes over some detections, and says so.
 fn Subscriber.skip(edit self, edit connection: listener.Connection, count: Int) {
+  claim @position == old @position + if succeeds { count } else { 0 }
+  claim if succeeds and count != 0 {
+    any tell(_, text) returned _ { text == "MISSED {count}\n" }
+  }
+
   if count == 0 { return }
   tell(edit connection, "MISSED {count}\n")
   @position += count
@@ -159,6 +204,9 @@ fn Subscriber.check(self, edit connection: listener.Connection, detection: Detec
   // Whichever thread does the work, what's sent is the notice from the whole watchlist, once.
   claim before tell(_, text) { text == notice.compose(@watchlist, detection) }
   claim tell.calls.size <= 1
+
+  // A check that's cut off is made again before the goodbye, so it mustn't have sent anything.
+  claim if fails { fails :aborted or listener.Connection.send never called }
   claim if succeeds {
     tell returned _ or every target in @watchlist.targets { not target.matches(detection.sighting) }
   }
@@ -178,6 +226,13 @@ fn Subscriber.check(self, edit connection: listener.Connection, detection: Detec
 
 // Sends a whole message. Unless it's marked as whole, a goodbye after it would be a reset.
 fn tell(edit connection: listener.Connection, text: Str) {
-  connection.send(text)
+  claim before listener.Connection.send(_, bytes) { bytes == text.bytes }
+  claim if succeeds { listener.Connection.send returned _ }
+  claim if fails { fails :aborted or listener.Connection.send never called }
+
+  if tasks.is_canceled() { fail listener.EndReason.draining }
+
+  // There's no knowing how much of it went, so nothing can safely follow.
+  connection.send(text) catch _ { fail listener.EndReason.aborted }
   connection.mark_idle()
 }
