@@ -19,6 +19,10 @@ import ./talk
 claim never uses feed.publish except [observatory.accept]
 claim never uses saved_state.Database.change except [observatory.save_ids]
 
+// Nor is there a way to report a detection without signing in.
+claim never uses observatory.accept except [observatory.serve]
+claim never uses observatory.serve except [talk.handle_connection]
+
 data Options is cli.Cli {
   listen: net.Address,  // where the observatory and the astronomers connect
   data: cli.File?,      // the folder for the ids of past detections (data by default)

@@ -3,6 +3,7 @@
 // The connection's task owns its watchlist and does its own matching. So nobody else can see the
 // targets, and the watchlist can only change between two detections.
 import cores
+import shared_state
 import tasks
 import server/config
 import server/listener
@@ -41,7 +42,19 @@ fn Cutoff.has_come(self) -> Bool {
   }
 }
 
-pub fn serve(edit connection: listener.Connection) fails listener.EndReason {
+pub fn serve(edit connection: listener.Connection) fails listener.EndReason
+    uses network.io, tasks, Clock, Log, feed.Shared {
+  // The targets can only leave by this connection. With those ports alone it can't save anything,
+  // and it only reads the state that it shares with the others.
+  claim never uses feed.Shared except [feed.end, feed.batch_from, feed.wait_for_pending]
+  claim never uses shared_state.change
+  claim never uses Log except [listener.Connection.send]
+  claim never uses network.io except [
+    listener.Connection.send,
+    listener.Connection.flush,
+    listener.Connection.read_line_or,
+  ]
+
   // A subscriber is never sent a goodbye before it has been settled up with.
   claim if fails :draining | :too_long | :idle | :full {
     Subscriber.settle_up returned _ or Subscriber.follow never called

@@ -22,6 +22,10 @@ pub data Tokens { observatory: config.Tokens, astronomers: config.Tokens }
 
 // The first line says who the client is, and which side of the protocol it speaks.
 pub fn handle_connection(edit connection: listener.Connection, tokens: Tokens, max_ids: Size) {
+  // Each side is only served after a token from its own list has been found valid.
+  claim before observatory.serve(_, _) { has_signed_in(tokens.observatory) }
+  claim before subscriber.serve(_) { has_signed_in(tokens.astronomers) }
+
   connection.mark_idle()
   line = connection.read_line(max_line_size).utf8_lossy()
   match line.words().list() {
@@ -36,6 +40,12 @@ pub fn handle_connection(edit connection: listener.Connection, tokens: Tokens, m
       }
     }
     else => connection.send("BYE bad_greeting\n")
+  }
+}
+
+spec fn has_signed_in(tokens: config.Tokens) -> Bool {
+  any auth_throttle.verify_token_text(_, _, allowed) returned :valid(_) {
+    identical(allowed, tokens)
   }
 }
 
