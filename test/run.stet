@@ -104,6 +104,25 @@ fn run_short_of_memory(port: net.Port) {
   expect_line(edit astronomer, "MATCH 1 {night_size} 61412.25 {grid_place(0)}")
 }
 
+// Astronomers take all the memory that they can get, and there's still room for a night.
+fn run_with_memory_filled(port: net.Port) {
+  sockets = List.filled_by(8, _ => net.connect("127.0.0.1", port))
+  var observatory = sign_in(sockets[0], "PUBLISH {observatory_token}")
+  var size = 1_000_000
+  for socket in sockets[1..] {
+    var astronomer = sign_in(socket, "SUBSCRIBE {astronomer_token}")
+    loop {
+      upload_grid(edit astronomer, size)
+      line = read_line(edit astronomer)
+      if line == "OK {size}" { break }
+      refused_at = line.strip_prefix("ERR full ")?.to_int() else panic("got `{line}`")
+      size = refused_at * 9 / 10
+    }
+  }
+
+  report_at_center(edit observatory, 300_000, night_size)
+}
+
 // A million fast stars, in a field two degrees wide. A search there has to check them all, though
 // none of them is ever at RA 150, Dec 2, where the target `center` is.
 fn upload_costly(edit connection: listener.Connection) {
@@ -239,6 +258,7 @@ fn main() {
 
   cramped = start(port, "250000000")
   run_short_of_memory(port)
+  run_with_memory_filled(port)
   stop(cramped)
 
   run_costly_list(port, start(port, "1000000000"))
