@@ -59,7 +59,7 @@ It's always safe to send a detection again if no reply came.
 - `MATCH count ID MJD RA DEC [NOTES]` and then `count` lines: one `NEAREST name separation`, and an `ALSO name separation` for each other target whose radius holds the detection. They go by separation, in arcseconds, and then by name.
 - `MISSED count`: that many detections weren't checked for you. You fell over 200,000 behind, or a `BYE` is next and you didn't catch up in the two seconds before it.
 
-Before it closes a connection, the broker sends `BYE reason` if it can. That's `bad_greeting`, `denied`, `try_later`, `too_many_connections`, `too_long`, `timeout`, `full`, `shutdown`, or `down` if it couldn't save. By an astronomer's `BYE`, every detection has been checked or counted in a `MISSED`. If a connection ends without one, as when you've stopped reading or the broker has crashed, any number may have been lost.
+Before it closes a connection, the broker sends `BYE reason` if it can. That's `bad_greeting`, `denied`, `try_later`, `too_many_connections`, `too_long`, `timeout`, `full`, `shutdown`, or `down` if it couldn't save. By an astronomer's `BYE`, every detection so far has been checked or counted in a `MISSED`. If a connection ends without one, as when you've stopped reading or the broker has crashed, any number may have been lost.
 
 ## How it works
 - **sky** and **target** have the geometry. Places are unit vectors, so the poles and 0h aren't special.
@@ -68,20 +68,36 @@ Before it closes a connection, the broker sends `BYE reason` if it can. That's `
 - **subscriber** follows the feed with its own watchlist, which comes from an **upload**, and sends each **notice**.
 - **protocol** parses lines, and **talk** signs clients in.
 
-On a four-core machine, a million targets load in 1.5 s and take 135 MB, or three times that while they load. The broker takes about 35,000 detections a second with three such watchlists, and 3,000 with a hundred of 100,000 targets.
+On a four-core machine, a million targets load in 1.5 s and take 135 MB, or three times that while they load. The broker takes about 35,000 detections a second with three such watchlists, and 3,000 with a hundred of 100,000 targets. A search of over 20,000 targets is done on a helper thread, so a costly list doesn't delay the rest. Lighter ones take turns of a millisecond on one core: 2,000 notices take 0.01 s alone, 0.02 s beside a million fast stars in one field, and 0.6 s beside eight lists that are each just under that limit.
 
 ## What's proved, and what's tested
-Proved, for every place, date, radius and drift:
-- The index keeps every target that it's given, and finds just those that checking every one would, each once. That includes the poles, 0h and floating-point rounding.
-- The list that a notice is made from has every target that matches and no other, in order of separation. No target that matches is nearer than its first.
-- The record of ids calls an id new unless it has had it or it's stale, and never calls it new again. This assumes that the store's tables work as documented.
-- Detections are added to the feed only after a save of their batch's ids has succeeded.
-- A read of the feed moves a subscriber forward by just as many detections as it's given or has missed.
+The numbers are those of the rules in NOTES.md. The proofs assume that the libraries' tables, saves and connections work as documented, and say nothing of a crash or of timing.
 
-Only tested:
-- That the match rule, the drift and the separations are right. They're compared with spherical trigonometry, to two millionths of an arcsecond, and with Barnard's Star.
-- That those parts add up to "at most once", with repeats, races, crashes, power losses and a bad disk, and that an id is stale only behind enough higher ones.
-- That a watchlist is replaced whole between two detections, and that a stalled subscriber holds nobody up.
-- Parsing, the text of replies and notices, signing in, and the limits. test/run.stet runs the built broker with a million targets and 250,000 detections.
+**Finding and listing targets (1 to 3)**
+- Proved, for every place, date, radius and drift: the index keeps every target that it's given, and finds just those that checking every one would, each once. That includes the poles, 0h and floating-point rounding.
+- Proved: a notice's text has the right count, and one line for each target that matches and no other, even if two have the same name and place. They go by separation and then by name, and only the first is called nearest. There's no notice if nothing matches.
+- Only tested: that the match rule, the drift and the separations are right. They're compared with spherical trigonometry, to two millionths of an arcsecond, and with Barnard's Star.
 
-Checked at run time: the range of each number that comes in, and of the vectors that are worked out from them.
+**At most once (4)**
+- Proved: the record of ids calls an id new unless it has had it or it's stale, and never calls it new again, in the same batch or a later one.
+- Proved: what's added to the feed for a batch is just the detections that were called new, once and in order, after their ids have been saved. The compiler checks that nothing else adds to the feed or changes the record.
+- Proved: a read of the feed gives the very detections that were added at those positions, and leaves out only those that are further behind than the feed keeps.
+- Only tested: that those parts add up to "at most once", with repeats, races, restarts, power losses and a bad disk. So are the observatory's replies, and that an id is stale only behind enough higher ones.
+
+**Whole watchlists (5)**
+- Proved: each line that's added to an upload gives it that line's target, or the upload is refused for good. A good line that there's room for isn't refused.
+- Proved: only an `END` replaces the watchlist, by exactly the upload's targets, and only once its `OK` has been sent. A refused upload leaves the old one. Each notice is made from the whole watchlist of the time.
+- Only tested: that each of a client's lines reaches its upload, and that what was accepted before an upload meets the old list. One race has three uploads, three observatory connections and a subscriber that's far behind.
+
+**Nothing missed unawares (6)**
+- Proved: a subscriber goes through each read of the feed in order, even if it's cut off, and moves past a detection only by sending its notice, finding no match or counting it in a `MISSED`. Once it's following the feed, it's only sent a `BYE` after it has reached the feed's end.
+- Only tested: that it's woken for each detection, that the last `MISSED` before a `BYE` counts all that are left, and that a shutdown waits for a save in progress. So is that neither a stalled subscriber nor a costly list holds anyone up.
+
+**Signing in and privacy (7)**
+- Proved: a client is only served as the observatory, or as an astronomer, after a token was found valid for that side. Checking the token is the library's job.
+- Checked by the compiler: the code that holds a watchlist can't use files, write its own lines to the log or change the feed, and only reaches the network through a connection's reads and sends.
+- Only tested: that what others are sent, and what's logged, is the same whatever an astronomer uploads. That leaves out what comes of sharing a machine. Large or costly lists can show in another client's timing, in a `MISSED`, or in a refusal for lack of memory.
+
+Parsing, the text of the other replies and the limits are only tested. test/run.stet runs the built broker with a million targets, over a million ids, its memory full, and a shutdown while a subscriber is minutes behind.
+
+Checked at run time: the range of each number that comes in, and of the vectors that are worked out from them, and that a full search checks no more targets than there are.
