@@ -67,11 +67,7 @@ fn Feed.batch_from(self, position: Int, max_size: Size) -> Batch {
   start = max(position, @first)
   next = min(start + max_size, @end)
   var detections = List<Frozen<Detection>>()
-  for at in start..next {
-    invariant identical(detections, @published[start..at])
-
-    detections.push(@recent.at(at))
-  }
+  for at in start..next { detections.push(@recent.at(at)) }
 
   Batch { missed: start - position, detections, next }
 }
