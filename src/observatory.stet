@@ -2,6 +2,7 @@
 import tasks
 import server/listener
 import server/rules
+import server/saved_state
 import ./feed
 import ./protocol { Detection, Problem, max_line_size }
 import ./seen { Verdict, database }
@@ -86,7 +87,12 @@ spec fn fresh_ones(detections: [Detection], verdicts: [Verdict]) -> [Detection] 
 
 // A shutdown waits for this, so that it doesn't cut off a detection whose id has been used up.
 fn save_ids(ids: [Int], max_ids: Size) -> List<Verdict> {
+  // The verdicts are those of these ids, and come from a change that was committed.
   claim if succeeds { result.size == ids.size }
+  claim if succeeds {
+    saved_state.Database<seen.Seen>.change<List<Verdict>> returned result
+  }
+
   claim if succeeds {
     any seen.Seen.admit_all(_, admitted, _) returned verdicts {
       admitted == ids and verdicts == result
