@@ -1,5 +1,6 @@
 // These tests run the real main on a simulated network, disk and clock.
 import tasks
+import server/slots
 import server/scenarios {
   checkpoint, close, power_loss, send_sigterm, set_disk_fault, start, wait, write_bytes,
   write_bytes_until,
@@ -34,8 +35,13 @@ fn with_history(history: History, scenario: fn()) {
   )
 }
 
+// A scene only gives new providers to a function that's named main. Without a table of its own,
+// this would go on counting the connections of a broker that was killed.
 fn exit_code_with(history: History) -> u8 {
-  run(history) catch _ { return 1 }
+  with slots.Slots = slots.SlotTable.new() {
+    run(history) catch _ { return 1 }
+  }
+
   0
 }
 
@@ -247,6 +253,13 @@ test "an id that has been forgotten is stale, and reaches nobody even after a re
     stop_and_restart(each(Stop.all))
     expect send("rubin", detection_lines(0, 7)) == refusals + "OK 6\n"
     expect receive("ann") == notice(6, "star")
+  })
+}
+
+test "an astronomer's connections don't count against her after a crash" {
+  with_history(History { max_ids: 3 }, () => {
+    subscribe("ann", "star 10 0 1\n")
+    for _ in 0..8 { stop_and_restart(:crash) }
   })
 }
 
