@@ -124,9 +124,9 @@ fn run_with_memory_filled(port: net.Port) {
 }
 
 // A million fast stars, in a field two degrees wide. A search there has to check them all, though
-// none of them is ever at RA 150, Dec 2, where the target `center` is.
-fn upload_costly(edit connection: listener.Connection) {
-  var text = "WATCHLIST\ncenter 150 2 1\n"
+// none of them is ever at its center, RA 150, Dec 2. `first_target` takes the place of one.
+fn upload_costly(edit connection: listener.Connection, first_target: Str) {
+  var text = "WATCHLIST\n{first_target}\n"
   for n in 1..1_000_000 {
     ra = 149.001 + F64(n % grid_side) * 0.002
     text.add("star-{n} {ra} {1.001 + F64(n / grid_side) * 0.002} 1 100000 0 2016\n")
@@ -180,7 +180,7 @@ fn run_costly_list(port: net.Port, broker: exec.Child) {
   alone = time_bursts(edit observatory, edit quick, 994_000)
 
   var costly = sign_in(sockets[2], "SUBSCRIBE {astronomer_token}")
-  upload_costly(edit costly)
+  upload_costly(edit costly, "center 150 2 1")
   beside = time_bursts(edit observatory, edit quick, 1_000_000)
 
   // It's about the same. With that list searched on the listener's thread, it's 50 times as long.
@@ -231,6 +231,64 @@ fn run_after_forgetting(port: net.Port) {
   expect_center(edit astronomer, 3_000_000)
 }
 
+// A list that's too costly to keep up with a flood can still be replaced.
+fn replace_in_a_flood(port: net.Port) {
+  socket = net.connect("127.0.0.1", port)
+  var astronomer = sign_in(socket, "SUBSCRIBE {astronomer_token}")
+  upload_costly(edit astronomer, "elsewhere 10 0 1")
+  tasks.cancel_when(
+    () => {
+      _ = tasks.sleep(100ms)
+      upload_grid(edit astronomer, 1000)
+      expect_line(edit astronomer, "OK 1000")
+    },
+    () => flood(port, 4_000_000) catch _ { check(tasks.is_canceled(), "the flood was cut off") },
+  )
+}
+
+// Reports a thousand detections a second, until it's canceled.
+fn flood(port: net.Port, first: Int) {
+  socket = net.connect("127.0.0.1", port)
+  var observatory = sign_in(socket, "PUBLISH {observatory_token}"), id = first
+  while tasks.sleep(20ms) is :woke {
+    observatory.send(List.filled_by(20, i => "{at_center(id + i)}\n").join(""))
+    for _ in 0..20 { _ = read_line(edit observatory) }
+    id += 20
+  }
+}
+
+// An astronomer who hangs up while she's minutes behind gets her connection back, though nothing
+// is being sent to her that would show that she has gone.
+fn hang_up_while_behind(port: net.Port, first: Int) {
+  sockets = List.filled_by(8, _ => net.connect("127.0.0.1", port))
+  var observatory = sign_in(sockets[0], "PUBLISH {observatory_token}")
+  for socket in sockets[1..] { _ = sign_in(socket, "SUBSCRIBE {astronomer_token}") }
+
+  eighth = net.connect("127.0.0.1", port)
+  var astronomer = sign_in(eighth, "SUBSCRIBE {astronomer_token}")
+  upload_costly(edit astronomer, "elsewhere 10 0 1")
+  report_at_center(edit observatory, first, 20_000)
+
+  // By this reply, the broker has started on the whole backlog.
+  astronomer.send("hello\n")
+  expect_line(edit astronomer, "ERR bad_command")
+  _ = take eighth
+
+  check(becomes_free(port), "a connection that had closed still counted after 10 s")
+}
+
+fn becomes_free(port: net.Port) -> Bool {
+  for _ in 0..100 {
+    _ = tasks.sleep(100ms)
+    socket = net.connect("127.0.0.1", port)
+    var connection = listener.wrap_outgoing(socket.id(), 60s)
+    connection.send("SUBSCRIBE {astronomer_token}\n")
+    if read_line(edit connection) == "OK" { return true }
+  }
+
+  false
+}
+
 // Each broker has the data folder of the one before it.
 fn start(port: net.Port, memory: Setting) -> exec.Child {
   program = Env.get("PROGRAM") else panic("PROGRAM isn't set")
@@ -269,5 +327,7 @@ fn main() {
 
   restarted = start(port, "1000000000")
   run_after_forgetting(port)
+  replace_in_a_flood(port)
+  hang_up_while_behind(port, 5_000_000)
   stop(restarted)
 }
