@@ -418,6 +418,41 @@ test "a subscriber that's behind replaces its watchlist whole, and loses nothing
   })
 }
 
+type LineCount = Int where 0 <= it <= 20
+type Request = stray_line | bad_upload(LineCount) | good_upload(LineCount)
+type Requests = List<Request> where 1 <= it.size <= 5
+
+test "whatever a subscriber asks, only a new watchlist waits for her backlog" (requests: Requests) {
+  with_broker(() => {
+    subscribe("ann", "{long_name} 10 0 1\n")
+    expect send("rubin", detection_lines(0, 300)).count("OK") == 300
+
+    var text = "", prompt = "", after_backlog = ""
+    for request in requests {
+      (lines, reply) = match request {
+        :stray_line => ("hello\n", "ERR bad_command\n")
+        :bad_upload(count) =>
+          ("WATCHLIST\n{"star 10 0 1\n".repeat(count)}bad\nEND\n", "ERR bad_fields {count + 1}\n")
+        :good_upload(count) => ("WATCHLIST\n{"star 10 0 1\n".repeat(count)}END\n", "OK {count}\n")
+      }
+
+      text.add(lines)
+      if request is :good_upload(_) or not after_backlog.is_empty() {
+        after_backlog.add(reply)
+      } else {
+        prompt.add(reply)
+      }
+    }
+
+    // Her connection had filled with some 70 notices before she spoke.
+    stream = send("ann", text)
+    at = stream.cut_text("ERR").0.count("MATCH")
+    expect prompt.is_empty() or at < 100
+    expect stream
+      == notices(0, at, long_name) + prompt + notices(at, 300, long_name) + after_backlog
+  })
+}
+
 test "whatever fails, a detection that's sent again reaches an astronomer at most once" {
   with_broker(() => {
     subscribe("ann", "star 10 0 1\n")
