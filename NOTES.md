@@ -22,6 +22,7 @@ SPEC.md is a short brief. These were decided without the owner.
 - A target's name is one word, and needn't be unique.
 - A star drifts in a straight line through space, across our line of sight. Parallax and radial velocity are ignored, so a near star's radius has to cover them.
 - A line with a control character, other than a tab, is `bad_text`. A blank line among detections or targets is `bad_fields`.
+- A subscriber that's behind is still heard, and gets its connection back if it hangs up. Only the `OK` for a new watchlist waits, with whatever was sent after it, until the old list has met the backlog.
 - A client that has signed in may be silent for good. One is disconnected if it takes 60 s to greet, pauses that long within a line, or leaves its output unread that long.
 - Once a shutdown begins, no more detections are accepted, even those that have arrived, so the observatory can send them again. Subscribers stay until the ones that were being saved have reached them, which a slow disk can stretch to 30 s.
 - An upload is refused as `full` unless it leaves 64 MB for the latest detections and the ids. Notes of over 100 bytes or so can need up to 200 MB more. If memory then runs out, the observatory is disconnected, and the batch that it was sending may be lost.

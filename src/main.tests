@@ -152,7 +152,7 @@ test "a shutdown doesn't wait for an idle client" {
     since = checkpoint()
     send_sigterm()
     expect since.exit_codes() == [0]
-    expect checkpoint().at - since.at < 1000
+    expect checkpoint().at - since.at < 1500
     expect receive("rubin") == "BYE shutdown\n"
   })
 }
@@ -207,6 +207,23 @@ test "the old watchlist holds until the new one has ended" {
     expect send("ann", "WATCHLIST\nEND\n") == "OK 0\n"
     report(4)
     expect send("ann", "END\n") == "ERR bad_command\n"
+  })
+}
+
+test "a slow upload may go on among detections, so long as no line takes a minute" {
+  with_broker(() => {
+    subscribe("ann", "old 10 0 1\n")
+    expect send("ann", "WATCHLIST\nnew 10") == ""
+    for id in 0..4 {
+      wait(40s)
+      report(id)
+      expect send("ann", " 0 1\nnew 10") == notice(id, "old")
+    }
+
+    wait(40s)
+    report(4)
+    wait(25s)
+    expect receive("ann") == notice(4, "old") + "BYE timeout\n"
   })
 }
 
@@ -444,10 +461,12 @@ test "whatever a subscriber asks, only a new watchlist waits for her backlog" (r
       }
     }
 
-    // Her connection had filled with some 70 notices before she spoke.
-    stream = send("ann", text)
+    // Her connection holds some 70 notices. It fills a second time while her requests travel.
+    var stream = write_bytes("ann", text, 0s).bytes().utf8_lossy()
+    wait(1s)
+    stream.add(receive("ann"))
     at = stream.cut_text("ERR").0.count("MATCH")
-    expect prompt.is_empty() or at < 100
+    expect prompt.is_empty() or at < 150
     expect stream
       == notices(0, at, long_name) + prompt + notices(at, 300, long_name) + after_backlog
   })

@@ -16,6 +16,9 @@ import ./upload { Upload }
 
 const max_batch_size = 1000
 
+// A subscriber that's behind stops checking this often, to hear what its client has to say.
+const turn_time = 100ms
+
 // A detection with more targets to check than this, or more matches, goes to a helper thread, so
 // that it doesn't hold up the other connections.
 const max_quick_checks = 20_000
@@ -32,19 +35,9 @@ const last_write_time = 1s
 // `position` is that of the next detection in the feed to check.
 type Subscriber { watchlist: Frozen<Index>, position: Int, upload: Upload? = none }
   // The watchlist stays the same while detections are being checked.
-  claim every method except [follow, handle_line, replace_watchlist] {
+  claim every method except [follow, listen, handle_line, replace_watchlist] {
     identical(@watchlist, old @watchlist)
   }
-
-// What ends a catch-up early.
-type Cutoff = shutdown | deadline(MonotonicTime)
-
-fn Cutoff.has_come(self) -> Bool {
-  match self {
-    :shutdown => listener.is_draining()
-    :deadline(time) => Clock.monotonic() >= time
-  }
-}
 
 pub fn serve(edit connection: listener.Connection) fails listener.EndReason
     uses network.io, tasks, Clock, Log, feed.Shared {
@@ -57,6 +50,8 @@ pub fn serve(edit connection: listener.Connection) fails listener.EndReason
     listener.Connection.send,
     listener.Connection.flush,
     listener.Connection.read_line_or,
+    listener.Connection.wait_for,
+    listener.Connection.wait_for_more_input_or,
   ]
 
   // A subscriber is never sent a goodbye before it has been settled up with.
@@ -78,13 +73,36 @@ pub fn serve(edit connection: listener.Connection) fails listener.EndReason
 
 fn Subscriber.follow(edit self, edit connection: listener.Connection) fails listener.EndReason {
   loop {
-    @catch_up(edit connection, :shutdown)
+    began = Clock.monotonic()
+    @take_turn(edit connection, feed.end())
+
+    // Its client gets as long as the detections took, so that neither can starve the other.
+    now = Clock.monotonic()
+    @listen(edit connection, now + (now - began))
+  }
+}
+
+// Handles lines until the deadline, or until there are none and a detection is waiting.
+fn Subscriber.listen(edit self, edit connection: listener.Connection, deadline: MonotonicTime) {
+  loop {
     connection.mark_idle()
     position = @position
+    is_behind = feed.end() > position
     line = connection.read_line_or(max_line_size, feed.has_grown, () => feed.end() > position)
-      else continue
-    @handle_line(edit connection, line)
+    if line is some(bytes) {
+      @handle_line(edit connection, bytes)
+    } else if not (is_behind and receive_more(edit connection)) {
+      return
+    }
+
+    if Clock.monotonic() >= deadline { return }
   }
+}
+
+// Returns whether there's more input to read, without waiting for any. A read that begins while a
+// detection is waiting only looks at what was received before.
+fn receive_more(edit connection: listener.Connection) -> Bool {
+  connection.wait_for_more_input_or(feed.has_grown, 0s, () => false) is :input
 }
 
 // Runs before a goodbye. Each detection that's left is checked, or else counted as missed. The
@@ -99,7 +117,7 @@ fn Subscriber.settle_up(edit self, edit connection: listener.Connection) {
   // The deadline is only looked at between notices, so that it doesn't cut one in two.
   deadline = Clock.monotonic() + last_catch_up_time
   tasks.uncanceled(last_catch_up_time + last_write_time, () => {
-    @catch_up(edit connection, :deadline(deadline)) catch :draining {}
+    @catch_up(edit connection, feed.end(), deadline) catch :draining {}
   })
 
   tasks.uncanceled(last_write_time, () => {
@@ -154,14 +172,40 @@ fn Subscriber.replace_watchlist(
   watchlist = cores.compute(() => Frozen.of(Index(targets))) else fail listener.EndReason.draining
 
   // Whatever has been accepted so far belongs to the old watchlist.
-  @catch_up(edit connection, :shutdown)
+  @finish_backlog(edit connection)
   tell(edit connection, "OK {watchlist.targets.size}\n")
   @watchlist = watchlist
 }
 
-// Checks the detections that are in the feed now, and sends the notices. It fails with `:draining`
-// if it's cut off.
-fn Subscriber.catch_up(edit self, edit connection: listener.Connection, cutoff: Cutoff) {
+// Checks the detections that are in the feed now, however long that takes, unless the client
+// leaves.
+fn Subscriber.finish_backlog(edit self, edit connection: listener.Connection) {
+  end = feed.end()
+  loop {
+    @take_turn(edit connection, end)
+    if @position >= end { return }
+    if connection.wait_for(feed.has_grown, 0s, () => false) is :peer_closed {
+      fail listener.EndReason.closed
+    }
+  }
+}
+
+// Catches up for one turn at most. At a shutdown, it leaves that to `settle_up`.
+fn Subscriber.take_turn(edit self, edit connection: listener.Connection, end: Int) {
+  if @position >= end { return }
+  if listener.is_draining() { fail listener.EndReason.draining }
+  @catch_up(edit connection, end, Clock.monotonic() + turn_time)
+  connection.flush()
+}
+
+// Checks detections and sends their notices, until it has reached `end` in the feed or the deadline
+// has come. It fails with `:draining` if it's canceled.
+fn Subscriber.catch_up(
+  edit self,
+  edit connection: listener.Connection,
+  end: Int,
+  deadline: MonotonicTime,
+) {
   // Each batch is the one that the feed gave for the subscriber's own position.
   claim before Subscriber.check_batch(checker, _, batch, _) {
     last feed.batch_from(from, _) returned given
@@ -169,9 +213,8 @@ fn Subscriber.catch_up(edit self, edit connection: listener.Connection, cutoff: 
       and identical(given, batch)
   }
 
-  end = feed.end()
-  while @position < end {
-    @check_batch(edit connection, feed.batch_from(@position, max_batch_size), cutoff)
+  while @position < end and Clock.monotonic() < deadline {
+    @check_batch(edit connection, feed.batch_from(@position, max_batch_size), deadline)
   }
 }
 
@@ -179,7 +222,7 @@ fn Subscriber.check_batch(
   edit self,
   edit connection: listener.Connection,
   batch: feed.Batch,
-  cutoff: Cutoff,
+  deadline: MonotonicTime,
 ) {
   // The detections are checked in order, each once, and each while `position` is its own.
   claim before Subscriber.check(checker, _, detection) {
@@ -189,7 +232,11 @@ fn Subscriber.check_batch(
   }
 
   // Even if it's cut off, it has moved past just those that it checked or said were missed.
-  claim if succeeds { Subscriber.check.calls.size == batch.detections.size }
+  claim if succeeds {
+    Subscriber.check.calls.size == batch.detections.size
+      or (last Clock.monotonic returned now and now >= deadline)
+  }
+
   claim if Subscriber.skip(count: batch.missed) returned _ {
     @position
       == old @position + batch.missed + Subscriber.check.calls.size - Int(Subscriber.check failed _)
@@ -199,7 +246,8 @@ fn Subscriber.check_batch(
 
   @skip(edit connection, batch.missed)
   for detection in batch.detections {
-    if not tasks.yield_now() or cutoff.has_come() { fail listener.EndReason.draining }
+    if not tasks.yield_now() { fail listener.EndReason.draining }
+    if Clock.monotonic() >= deadline { return }
     @check(edit connection, detection)
     @position += 1
   }
