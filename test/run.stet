@@ -104,7 +104,8 @@ fn run_short_of_memory(port: net.Port) {
   expect_line(edit astronomer, "MATCH 1 {night_size} 61412.25 {grid_place(0)}")
 }
 
-// Astronomers take all the memory that they can get, and there's still room for a night.
+// Astronomers take all the memory that they can get, and there's still room for a night, even with
+// the longest notes.
 fn run_with_memory_filled(port: net.Port) {
   sockets = List.filled_by(8, _ => net.connect("127.0.0.1", port))
   var observatory = sign_in(sockets[0], "PUBLISH {observatory_token}")
@@ -121,6 +122,7 @@ fn run_with_memory_filled(port: net.Port) {
   }
 
   report_at_center(edit observatory, 300_000, night_size)
+  report_at_center(edit observatory, 600_000, night_size, " {"n".repeat(1000)}")
 }
 
 // A million fast stars, in a field two degrees wide. A search there has to check them all, though
@@ -139,9 +141,14 @@ fn upload_costly(edit connection: listener.Connection, first_target: Str) {
 fn at_center(id: Int) -> Text { "{id} 61412.25 150 2" }
 
 // Reports detections at the center of that field. Each has to be new.
-fn report_at_center(edit observatory: listener.Connection, first: Int, count: Int) {
+fn report_at_center(
+  edit observatory: listener.Connection,
+  first: Int,
+  count: Int,
+  notes: Str = "",
+) {
   for start in first..first + count by 2000 {
-    observatory.send(List.filled_by(2000, i => "{at_center(start + i)}\n").join(""))
+    observatory.send(List.filled_by(2000, i => "{at_center(start + i)}{notes}\n").join(""))
     for id in start..start + 2000 { expect_line(edit observatory, "OK {id}") }
   }
 }
