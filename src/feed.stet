@@ -16,6 +16,7 @@ pub shared port Shared = SharedState<Feed>
 // `end`, by position. For the proofs, `published` has all that there have ever been.
 pub type Feed {
   capacity: Size,
+  max_bytes: Size,
   recent: Table<Int, Frozen<Detection>> = Table(),
   first: Int = 0,
   end: Int = 0,
@@ -24,6 +25,12 @@ pub type Feed {
 }
   claim @end == @published.size and @first == max(@end - @capacity, 0)
   claim every at in @first..@end { identical(@recent.get(at), some(@published[at])) }
+
+  // Whatever is published, the feed stays within the memory that it was given.
+  claim @published[@first..@end].sum(detection => bytes_of(detection)) <= @max_bytes
+
+// The memory that a detection takes in the feed, allowing for its text to be rounded up.
+fn bytes_of(detection: Detection) -> Int { 128 + detection.text.size * 3 / 2 }
 
 // Held while a batch's ids are being saved, so that a shutdown can wait for its detections.
 pub unique type Pending { is_held: Bool } cleanup count_pending(-1)
@@ -34,8 +41,8 @@ pub data Batch { missed: Int, detections: List<Frozen<Detection>>, next: Int }
 
 fn Feed.visit_tables(edit self, edit visitor: Visitor) { @recent.visit(edit visitor) }
 
-pub fn new(capacity: Size) -> SharedState<Feed> {
-  shared_state.new(Feed { capacity }, Feed.visit_tables)
+pub fn new(capacity: Size, max_bytes: Size) -> SharedState<Feed> {
+  shared_state.new(Feed { capacity, max_bytes }, Feed.visit_tables)
 }
 
 fn Feed.push(edit self, take detection: Frozen<Detection>) {

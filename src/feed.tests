@@ -2,7 +2,7 @@ type Step = publish | take_one | take_two
 
 test "a reader gets each detection once and in order, or counts it as missed" (steps: List<Step>) {
   capacity = 3
-  var feed = Feed { capacity }, published = 0, position = 0, accounted_for = 0
+  var feed = Feed { capacity, max_bytes: 10_000 }, published = 0, position = 0, accounted_for = 0
   for step in steps {
     if step is :publish {
       feed.push(Frozen.of(protocol.parse_detection("{published} 61000 10 0")))

@@ -11,6 +11,7 @@ import server/config
 import server/listener
 import server/saved_state
 import ./feed
+import ./memory
 import ./observatory
 import ./seen { database }
 import ./talk
@@ -57,7 +58,7 @@ fn run(history: History) {
 
   folder: Path = options.data?.path() else "data"
   with saved_state.Store = database.open_in(folder, saved_state.Options {}),
-      feed.Shared = feed.new(history.max_detections) {
+      feed.Shared = feed.new(history.max_detections, memory.for_feed()) {
     database.upkeep().run(() => serve(options.listen, tokens, history.max_ids))
   }
 }

@@ -9,6 +9,7 @@ import server/config
 import server/listener
 import ./feed
 import ./index { Index }
+import ./memory
 import ./notice
 import ./observatory
 import ./protocol { Detection, max_line_size }
@@ -23,10 +24,6 @@ const turn_time = 100ms
 // that it doesn't hold up the other connections.
 const max_quick_checks = 20_000
 const max_quick_matches = 1000
-
-// An upload leaves this much memory for the feed and the record of ids to grow into, or the
-// observatory could be shut out. When they're full they take 50 MB, and the detections' notes.
-const history_memory = 64 << 20
 
 // Before a goodbye, a subscriber has this long to catch up, and then this long for each last write.
 const last_catch_up_time = 2s
@@ -137,7 +134,7 @@ fn Subscriber.handle_line(edit self, edit connection: listener.Connection, line:
   if command == "END" and @upload.take() is some(upload) {
     @replace_watchlist(edit connection, upload)
   } else if edit @upload is some(upload) {
-    upload.add_line(line, config.has_memory_for_growth(upload.peak_memory() + history_memory))
+    upload.add_line(line, config.has_memory_for_growth(upload.peak_memory() + memory.for_history()))
   } else if command == "WATCHLIST" {
     @upload = Upload()
   } else {
