@@ -25,5 +25,6 @@ SPEC.md is a short brief. These were decided without the owner.
 - A subscriber that's behind is still heard, and gets its connection back if it hangs up. Only the `OK` for a new watchlist waits, with whatever was sent after it, until the old list has met the backlog.
 - A client that has signed in may be silent for good. One is disconnected if it takes 60 s to greet, pauses that long within a line, or leaves its output unread that long.
 - Once a shutdown begins, no more detections are accepted, even those that have arrived, so the observatory can send them again. Subscribers stay until the ones that were being saved have reached them, which a slow disk can stretch to 30 s.
-- An upload is refused as `full` unless it leaves 64 MB for the latest detections and the ids. Notes of over 100 bytes or so can need up to 200 MB more. If memory then runs out, the observatory is disconnected, and the batch that it was sending may be lost.
+- The latest detections are kept in a tenth of the broker's memory (`STET_MEMORY`, or else the machine's), from 48 to 320 MB. The least holds 200,000 lines of 80 bytes, or 30,000 of the longest, and the most holds 200,000 of any length.
+- An upload is refused as `full` unless it leaves room for those, and 16 MB for the ids.
 - If large uploads end together while memory is nearly full, one of their connections may be reset.

@@ -57,7 +57,7 @@ It's always safe to send a detection again if no reply came.
 - `OK count`: the watchlist has been replaced. Notices before this line are from the old one, and those after it are from the new.
 - `ERR reason line`: the upload was refused at that line of targets, and the old watchlist stays. The reason is `bad_text`, `bad_fields`, `bad_ra`, `bad_dec`, `bad_radius`, `bad_drift`, `bad_epoch`, `too_many_targets`, or `full` if memory is short. Any other line outside an upload gets `ERR bad_command`.
 - `MATCH count ID MJD RA DEC [NOTES]` and then `count` lines: one `NEAREST name separation`, and an `ALSO name separation` for each other target whose radius holds the detection. They go by separation, in arcseconds, and then by name.
-- `MISSED count`: that many detections weren't checked for you. You fell over 200,000 behind, or a `BYE` is next and you didn't catch up in the two seconds before it.
+- `MISSED count`: that many detections weren't checked for you. You fell further behind than the broker keeps, which is 200,000 if there's memory for their notes, or a `BYE` is next and you didn't catch up in the two seconds before it.
 
 Before it closes a connection, the broker sends `BYE reason` if it can. That's `bad_greeting`, `denied`, `try_later`, `too_many_connections`, `too_long`, `timeout`, `full`, `shutdown`, or `down` if it couldn't save. By an astronomer's `BYE`, every detection so far has been checked or counted in a `MISSED`. If a connection ends without one, as when you've stopped reading or the broker has crashed, any number may have been lost.
 
@@ -81,7 +81,7 @@ The numbers are those of the rules in NOTES.md. The proofs assume that the libra
 **At most once (4)**
 - Proved: the record of ids calls an id new unless it has had it or it's stale, and never calls it new again, in the same batch or a later one.
 - Proved: what's added to the feed for a batch is just the detections that were called new, once and in order, after their ids have been saved. The compiler checks that nothing else adds to the feed or changes the record.
-- Proved: a read of the feed gives the very detections that were added at those positions, and leaves out only those that are further behind than the feed keeps.
+- Proved: a read of the feed gives the very detections that were added at those positions, and leaves out only those that it has dropped. It drops the oldest, and only to stay within its count and its bytes, which it always does. That those bytes cover its real memory is only tested.
 - Only tested: that those parts add up to "at most once", with repeats, races, restarts, power losses and a bad disk. So are the observatory's replies, and that an id is stale only behind enough higher ones.
 
 **Whole watchlists (5)**

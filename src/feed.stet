@@ -4,7 +4,8 @@ import shared_state { SharedState, Table, Visitor }
 import tasks
 import ./protocol { Detection }
 
-// How far a subscriber can fall behind. That's some ten minutes of a large survey's night.
+// How far a subscriber can fall behind, if there's memory for it. That's some ten minutes of a
+// large survey's night.
 pub const max_kept = 200_000
 
 pub const has_grown = tasks.Notify.new()
@@ -20,14 +21,21 @@ pub type Feed {
   recent: Table<Int, Frozen<Detection>> = Table(),
   first: Int = 0,
   end: Int = 0,
+  bytes: Int = 0,
   pending_count: Int = 0,
   published: ProofOnly<List<Frozen<Detection>>> = proof_only([]),
 }
-  claim @end == @published.size and @first == max(@end - @capacity, 0)
+  claim @end == @published.size and 0 <= @first <= @end and @end - @first <= @capacity
   claim every at in @first..@end { identical(@recent.get(at), some(@published[at])) }
 
   // Whatever is published, the feed stays within the memory that it was given.
-  claim @published[@first..@end].sum(detection => bytes_of(detection)) <= @max_bytes
+  claim @bytes == @published[@first..@end].sum(detection => bytes_of(detection))
+  claim @bytes <= @max_bytes
+
+  // It only drops a detection that it has no room for.
+  claim @first == 0
+    or @end - @first == @capacity
+    or @bytes + bytes_of(@published[@first - 1]) > @max_bytes
 
 // The memory that a detection takes in the feed, allowing for its text to be rounded up.
 fn bytes_of(detection: Detection) -> Int { 128 + detection.text.size * 3 / 2 }
@@ -49,9 +57,14 @@ fn Feed.push(edit self, take detection: Frozen<Detection>) {
   claim identical(@published, old @published + [old detection])
 
   @published = proof_only(@published + [detection])
+  @bytes += bytes_of(detection)
   @recent.put(@end, detection)
   @end += 1
-  if @end - @first > @capacity {
+  while @end - @first > @capacity or @bytes > @max_bytes {
+    invariant @first <= @end
+    invariant @bytes == @published[@first..@end].sum(kept => bytes_of(kept))
+
+    @bytes -= bytes_of(@recent.at(@first))
     @recent.remove(@first)
     @first += 1
   }
@@ -67,8 +80,8 @@ fn Feed.batch_from(self, position: Int, max_size: Size) -> Batch {
   claim result.next <= @published.size
     and identical(result.detections, @published[position + result.missed..result.next])
 
-  // It only misses those that are over the capacity behind, and gets as many others as it asks for.
-  claim result.missed == max(@published.size - position - @capacity, 0)
+  // It only misses those that have been dropped, and gets as many others as it asks for.
+  claim result.missed == max(@first - position, 0)
   claim result.detections.size == max_size or result.next == @published.size
 
   start = max(position, @first)

@@ -23,3 +23,17 @@ test "a reader gets each detection once and in order, or counts it as missed" (s
     position = batch.next
   }
 }
+
+test "a feed keeps as many of the latest detections as fit" (note_sizes: List<u8>) {
+  var feed = Feed { capacity: 5, max_bytes: 1000 }, sizes = List<Int>()
+  for id, note_size in note_sizes {
+    detection = protocol.parse_detection("{id} 61000 10 0 {"n".repeat(3 * Int(note_size))}")
+    sizes.push(bytes_of(detection))
+    feed.push(Frozen.of(detection))
+
+    var kept = min(sizes.size, 5)
+    while sizes.last_items(kept).sum() > 1000 { kept -= 1 }
+    batch = feed.batch_from(0, 10)
+    expect batch.missed == sizes.size - kept and batch.detections.size == kept
+  }
+}
