@@ -118,6 +118,18 @@ test "a line that's too long ends the connection, after the ones before it are a
   })
 }
 
+test "a burst of the longest lines needs few disk syncs" {
+  with_broker(() => {
+    report(0)
+    set_disk_fault(:slow(50ms))
+    lines = List.filled_by(200, i => "{1 + i} 61000 10 0 {"n".repeat(1000)}\n").join("")
+    since = checkpoint()
+    reply = write_bytes_until("rubin", lines, 60s, so_far => so_far.bytes().ends_with("OK 200\n"))
+    expect reply.bytes().utf8_lossy().count("OK") == 200
+    expect checkpoint().at - since.at < 1000
+  })
+}
+
 test "an id is remembered through a power loss" {
   with_broker(() => {
     expect send("rubin", "1 61000 10 0\n") == "OK 1\n"
