@@ -38,11 +38,18 @@ fn read_batch(edit connection: listener.Connection) -> List<Report> {
   var reports = List<Report>()
   loop {
     reports.push(parse_report(connection.read_line(max_line_size)))
+    if reports.size == max_batch_size { return reports }
 
-    // A line that's too long ends the connection, so the ones before it are answered first.
-    has_next = connection.buffered().first_items(max_line_size + 1).has('\n')
-    if reports.size == max_batch_size or not has_next { return reports }
+    // A read only takes in 4 KB. This takes in more of what has arrived, without waiting.
+    if not has_whole_line(connection) { _ = connection.wait_for(feed.has_grown, 0s, () => false) }
+    if not has_whole_line(connection) { return reports }
   }
+}
+
+// A line that's too long doesn't count. It ends the connection, so those before it are answered
+// first.
+fn has_whole_line(connection: listener.Connection) -> Bool {
+  connection.buffered().first_items(max_line_size + 1).has('\n')
 }
 
 fn parse_report(line: [u8]) -> Report {
