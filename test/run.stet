@@ -10,6 +10,7 @@ const observatory_token: Literal = "rubin-0123456789abcdef"
 const astronomer_token: Literal = "ann-0123456789abcdef"
 const grid_side = 1000  // The largest watchlist is a grid of this many targets each way.
 const night_size = 250_000
+const longest_notes = " " + "n".repeat(1000)
 
 fn check(holds: Bool, what: Str) {
   if not holds { panic("{what}") }
@@ -122,7 +123,70 @@ fn run_with_memory_filled(port: net.Port) {
   }
 
   report_at_center(edit observatory, 300_000, night_size)
-  report_at_center(edit observatory, 600_000, night_size, " {"n".repeat(1000)}")
+  report_at_center(edit observatory, 600_000, night_size, longest_notes)
+}
+
+fn subscribe_all(sockets: [net.Conn]) -> List<listener.Connection> {
+  List.filled_by(sockets.size, i => sign_in(sockets[i], "SUBSCRIBE {astronomer_token}"))
+}
+
+// Lines for targets that are all at RA 30, Dec 30.
+fn pile(count: Int, name_size: Int) -> Text { "{"s".repeat(name_size)} 30 30 1\n".repeat(count) }
+
+// Returns whether an upload was accepted. The only other answer is that memory is short.
+fn read_verdict(edit astronomer: listener.Connection, count: Int) -> Bool {
+  line = read_line(edit astronomer)
+  check(line == "OK {count}" or line.starts_with("ERR full "), "an upload got `{line}`")
+  line == "OK {count}"
+}
+
+// Returns whether the notice for a pile came. The only other answer is that it was missed.
+fn read_pile_notice(edit astronomer: listener.Connection, id: Int, count: Int) -> Bool {
+  line = read_line(edit astronomer)
+  if line == "MISSED 1" { return false }
+  check(line == "MATCH {count} {id} 61412.25 30 30", "detection {id} came as `{line}`")
+  for _ in 0..count {
+    check(read_line(edit astronomer).ends_with("s 0.000000"), "a bad match")
+  }
+
+  true
+}
+
+fn report_at_pile(edit observatory: listener.Connection, id: Int) {
+  observatory.send("{id} 61412.25 30 30\n")
+  expect_line(edit observatory, "OK {id}")
+}
+
+// Each of these uploads would fit alone. They're all open at once, and then end together.
+fn crowd_with_uploads(port: net.Port) {
+  sockets = List.filled_by(8, _ => net.connect("127.0.0.1", port))
+  var astronomers = subscribe_all(sockets)
+  for edit astronomer in astronomers { astronomer.send("WATCHLIST\n{pile(150_000, 1)}") }
+  for edit astronomer in astronomers { astronomer.send("END\n") }
+
+  var accepted = 0
+  for edit astronomer in astronomers { accepted += Int(read_verdict(edit astronomer, 150_000)) }
+  check(accepted > 0, "every upload was refused")
+}
+
+// One detection matches every target of eight large lists, and nobody reads until a night is over.
+fn crowd_with_notices(port: net.Port, first: Int) {
+  sockets = List.filled_by(9, _ => net.connect("127.0.0.1", port))
+  var observatory = sign_in(sockets[0], "PUBLISH {observatory_token}")
+  var astronomers = subscribe_all(sockets[1..])
+  for edit astronomer in astronomers {
+    astronomer.send("WATCHLIST\n{pile(22_000, 900)}END\n")
+    expect_line(edit astronomer, "OK 22000")
+  }
+
+  report_at_pile(edit observatory, first)
+  report_at_center(edit observatory, first + 1, 28_000, longest_notes)
+  var sent = 0
+  for edit astronomer in astronomers {
+    sent += Int(read_pile_notice(edit astronomer, first, 22_000))
+  }
+
+  check(sent > 0, "every notice was missed")
 }
 
 // A million fast stars, in a field two degrees wide. A search there has to check them all, though
@@ -337,4 +401,12 @@ fn main() {
   replace_in_a_flood(port)
   hang_up_while_behind(port, 5_000_000)
   stop(restarted)
+
+  uploading = start(port, "250000000")
+  crowd_with_uploads(port)
+  stop(uploading)
+
+  notifying = start(port, "500000000")
+  crowd_with_notices(port, 6_000_000)
+  stop(notifying)
 }
