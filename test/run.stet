@@ -2,6 +2,7 @@
 // PROGRAM, and a free port in PORT.
 import exec
 import net
+import random
 import settings
 import tasks
 import server/listener
@@ -187,6 +188,48 @@ fn crowd_with_notices(port: net.Port, first: Int) {
   }
 
   check(sent > 0, "every notice was missed")
+}
+
+// The sizes of an astronomer's watchlist, and of the upload that she has open, if any.
+type Lists { watched: Int = 0, open: Int? = none }
+
+// Astronomers begin and end uploads of any size, and are slow to read notices that name all of
+// their targets. Whatever that comes to, nobody is cut off, and each is told what became of
+// everything.
+fn crowd_at_random(port: net.Port, first: Int) {
+  var rng = random.new(first), lists = List.filled(8, Lists {})
+  sockets = List.filled_by(9, _ => net.connect("127.0.0.1", port))
+  var observatory = sign_in(sockets[0], "PUBLISH {observatory_token}")
+  var astronomers = subscribe_all(sockets[1..])
+  for id in first..first + 12 * 10_001 by 10_001 {
+    var ending = List<Int>()
+    for i in 0..8 {
+      if rng.chance(0.3) { continue }
+      if lists[i].open is not none {
+        ending.push(i)
+        continue
+      }
+
+      name_size = [1, 30, 300, 1000][rng.below(4)]
+      count = 1 + rng.below(25_000_000 / (128 + name_size))
+      astronomers[i].send("WATCHLIST\n{pile(count, name_size)}")
+      lists[i].open = count
+    }
+
+    for i in ending { astronomers[i].send("END\n") }
+    for i in ending {
+      count = lists[i].open.take() else panic("it was open")
+      if read_verdict(edit astronomers[i], count) { lists[i].watched = count }
+    }
+
+    report_at_pile(edit observatory, id)
+    report_at_center(edit observatory, id + 1, 10_000, longest_notes)
+    for i in 0..8 {
+      if lists[i].watched > 0 {
+        _ = read_pile_notice(edit astronomers[i], id, lists[i].watched)
+      }
+    }
+  }
 }
 
 // A million fast stars, in a field two degrees wide. A search there has to check them all, though
@@ -409,4 +452,10 @@ fn main() {
   notifying = start(port, "500000000")
   crowd_with_notices(port, 6_000_000)
   stop(notifying)
+
+  for first in [7_000_000, 8_000_000] {
+    crowded = start(port, "250000000")
+    crowd_at_random(port, first)
+    stop(crowded)
+  }
 }
