@@ -57,7 +57,7 @@ It's always safe to send a detection again if no reply came.
 - `OK count`: the watchlist has been replaced. Notices before this line are from the old one, and those after it are from the new.
 - `ERR reason line`: the upload was refused at that line of targets, and the old watchlist stays. The reason is `bad_text`, `bad_fields`, `bad_ra`, `bad_dec`, `bad_radius`, `bad_drift`, `bad_epoch`, `too_many_targets`, or `full` if memory is short. Any other line outside an upload gets `ERR bad_command`.
 - `MATCH count ID MJD RA DEC [NOTES]` and then `count` lines: one `NEAREST name separation`, and an `ALSO name separation` for each other target whose radius holds the detection. They go by separation, in arcseconds, and then by name.
-- `MISSED count`: that many detections weren't checked for you. You fell further behind than the broker keeps, which is 200,000 if there's memory for their notes, or a `BYE` is next and you didn't catch up in the two seconds before it.
+- `MISSED count`: that many detections may have matched, but weren't sent. You fell further behind than the broker keeps, which is 200,000 if there's memory for their notes, or there was no memory for a notice of very many matches, or a `BYE` is next and you didn't catch up in the two seconds before it.
 
 Before it closes a connection, the broker sends `BYE reason` if it can. That's `bad_greeting`, `denied`, `try_later`, `too_many_connections`, `too_long`, `timeout`, `full`, `shutdown`, or `down` if it couldn't save. By an astronomer's `BYE`, every detection so far has been checked or counted in a `MISSED`. If a connection ends without one, as when you've stopped reading or the broker has crashed, any number may have been lost.
 
@@ -66,6 +66,7 @@ Before it closes a connection, the broker sends `BYE reason` if it can. That's `
 - **index** sorts a watchlist into bands of declination, in tiers by how far a target's radius and drift can reach.
 - **observatory** saves each id in **seen**, and then adds the detection to the **feed**.
 - **subscriber** follows the feed with its own watchlist, which comes from an **upload**, and sends each **notice**.
+- **memory** sets room aside for uploads and large notices, and keeps some for the feed and the ids.
 - **protocol** parses lines, and **talk** signs clients in.
 
 On a four-core machine, a million targets load in 1.5 s and take 135 MB, or three times that while they load. The broker takes about 35,000 detections a second with three such watchlists, and 3,000 with a hundred of 100,000 targets. A search of over 20,000 targets is done on a helper thread, so a costly list doesn't delay the rest. Lighter ones take turns of a millisecond on one core: 2,000 notices take 0.01 s alone, 0.02 s beside a million fast stars in one field, and 0.6 s beside eight lists that are each just under that limit.

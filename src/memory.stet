@@ -1,9 +1,16 @@
 // Shares out the process's memory, so that there's always room to accept a detection.
 import runtime
+import serving { Split }
 
 const bytes_for_ids = 16 << 20        // for a million of them
 const min_bytes_for_feed = 48 << 20   // for a full feed of lines up to 80 bytes long
 const max_bytes_for_feed = 320 << 20  // for a full feed of the longest lines
+
+// A notice that needs less than this is never refused.
+const small_notice_bytes = 1 << 20
+
+// Memory that's promised to one piece of work, and to no other, until this is dropped.
+pub unique type Room { reservation: runtime.Reservation? }
 
 // The most that the feed may hold.
 pub fn for_feed() -> Size {
@@ -11,5 +18,19 @@ pub fn for_feed() -> Size {
   (limit / 10).clamp(min_bytes_for_feed, max_bytes_for_feed)
 }
 
-// What subscribers have to leave free for the feed and the record of ids to grow into.
-pub fn for_history() -> Size { for_feed() + bytes_for_ids }
+// Watchlists last, so they're refused sooner than notices are. That leaves the notices some room.
+pub fn for_watchlist(bytes: Size) -> Room? { set_aside(bytes, is_lasting: true) }
+
+pub fn for_notice(bytes: Size) -> Room? {
+  if bytes < small_notice_bytes { return Room { reservation: none } }
+  set_aside(bytes, is_lasting: false)
+}
+
+// Returns none unless the feed and the record of ids would still have all the room that they need.
+fn set_aside(bytes: Size, is_lasting: Bool) -> Room? {
+  // The runtime would reserve up to `cut`, but from `large` on it refuses saves and stops tasks.
+  limit = runtime.read(:memory_limit) else 0
+  unusable = Split.cut.of(limit) - Split.large.of(limit)
+  _kept_free = try runtime.reserve(for_feed() + bytes_for_ids + unusable, is_lasting)
+  Room { reservation: try runtime.reserve(bytes, is_lasting) }
+}

@@ -5,7 +5,6 @@
 import cores
 import shared_state
 import tasks
-import server/config
 import server/listener
 import ./feed
 import ./index { Index }
@@ -29,8 +28,13 @@ const max_quick_matches = 1000
 const last_catch_up_time = 2s
 const last_write_time = 1s
 
-// `position` is that of the next detection in the feed to check.
-type Subscriber { watchlist: Frozen<Index>, position: Int, upload: Upload? = none }
+// `position` is that of the next detection in the feed to check. `room` is for indexing the upload.
+type Subscriber {
+  watchlist: Frozen<Index>,
+  position: Int,
+  upload: Upload? = none,
+  room: memory.Room? = none,
+}
   // The watchlist stays the same while detections are being checked.
   claim every method except [follow, listen, handle_line, replace_watchlist] {
     identical(@watchlist, old @watchlist)
@@ -134,7 +138,9 @@ fn Subscriber.handle_line(edit self, edit connection: listener.Connection, line:
   if command == "END" and @upload.take() is some(upload) {
     @replace_watchlist(edit connection, upload)
   } else if edit @upload is some(upload) {
-    upload.add_line(line, config.has_memory_for_growth(upload.peak_memory() + memory.for_history()))
+    @room = none  // so that the old room doesn't count against the new
+    @room = memory.for_watchlist(upload.memory_to_index())
+    upload.add_line(line, @room is not none)
   } else if command == "WATCHLIST" {
     @upload = Upload()
   } else {
@@ -161,12 +167,14 @@ fn Subscriber.replace_watchlist(
     last tell(_, text) returned _ and text == "OK {(old upload).targets.size}\n"
   }
 
+  room = @room.take()
   targets = upload.finish() catch refusal {
     return tell(edit connection, "ERR {refusal.problem.name} {refusal.line_number}\n")
   }
 
   connection.flush()
   watchlist = cores.compute(() => Frozen.of(Index(targets))) else fail listener.EndReason.draining
+  _ = take room
 
   // Whatever has been accepted so far belongs to the old watchlist.
   @finish_backlog(edit connection)
@@ -263,8 +271,13 @@ fn Subscriber.skip(edit self, edit connection: listener.Connection, count: Int) 
 }
 
 fn Subscriber.check(self, edit connection: listener.Connection, detection: Detection) {
-  // Whichever thread does the work, what's sent is the notice from the whole watchlist, once.
-  claim before tell(_, text) { text == notice.compose(@watchlist, detection) }
+  // Whichever thread does the work, what's sent is the notice from the whole watchlist, once. It's
+  // only called missed instead if there's no memory for it.
+  claim before tell(_, text) {
+    text == notice.compose(@watchlist, detection)
+      or (text == "MISSED 1\n" and memory.for_notice returned none)
+  }
+
   claim tell.calls.size <= 1
 
   // A check that's cut off is made again before the goodbye, so it mustn't have sent anything.
@@ -281,9 +294,25 @@ fn Subscriber.check(self, edit connection: listener.Connection, detection: Detec
   }
 
   connection.flush()
-  text = cores.compute(() => Frozen.of(notice.compose(@watchlist, detection)))
+  text = compose_on_helper(@watchlist, detection) else return tell(edit connection, "MISSED 1\n")
+  if not text.is_empty() { tell(edit connection, text.value) }
+}
+
+// Returns none if there's no memory for the notice.
+fn compose_on_helper(watchlist: Frozen<Index>, detection: Detection) -> Frozen<Text>? {
+  claim if succeeds { (result is none) == (memory.for_notice returned none) }
+  claim if succeeds and result is some(text) { text.value == notice.compose(watchlist, detection) }
+  claim if succeeds and result is some(text) and text.is_empty() {
+    every target in watchlist.targets { not target.matches(detection.sighting) }
+  }
+
+  bytes = cores.compute(() => notice.memory_to_compose(watchlist, detection.sighting))
     else fail listener.EndReason.draining
-  tell(edit connection, text.value)
+  if bytes == 0 { return Frozen.of("") }
+
+  _room = try memory.for_notice(bytes)
+  cores.compute(() => Frozen.of(notice.compose(watchlist, detection)))
+    else fail listener.EndReason.draining
 }
 
 // Sends a whole message. Unless it's marked as whole, a goodbye after it would be a reset.

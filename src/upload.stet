@@ -18,8 +18,8 @@ pub type Upload {
 
 pub fn Upload.new() -> Upload { Upload {} }
 
-// While the index is built, the targets are here, on a helper thread, and in its result.
-pub fn Upload.peak_memory(self) -> Int { 3 * @bytes }
+// While the index is built, the targets are also on a helper thread, and in its result.
+pub fn Upload.memory_to_index(self) -> Size { 2 * @bytes }
 
 // After a bad line, the rest are only counted, so that the client gets one reply, at the end.
 pub fn Upload.add_line(edit self, line: [u8], has_memory: Bool) {
@@ -47,7 +47,7 @@ fn Upload.add_target(edit self, line: [u8], has_memory: Bool) fails Problem {
   target = protocol.parse_target(line)
   if @targets.size == max_targets { fail Problem.too_many_targets }
   if not has_memory { fail Problem.full }
-  @bytes += bytes_per_target + target.name.size
+  @bytes += bytes_per_target + target.name.size * 3 / 2  // A name's memory is rounded up.
   @targets.push(target)
 }
 

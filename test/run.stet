@@ -176,18 +176,32 @@ fn crowd_with_notices(port: net.Port, first: Int) {
   var observatory = sign_in(sockets[0], "PUBLISH {observatory_token}")
   var astronomers = subscribe_all(sockets[1..])
   for edit astronomer in astronomers {
-    astronomer.send("WATCHLIST\n{pile(22_000, 900)}END\n")
-    expect_line(edit astronomer, "OK 22000")
+    astronomer.send("WATCHLIST\n{pile(19_000, 1000)}END\n")
+    expect_line(edit astronomer, "OK 19000")
   }
 
   report_at_pile(edit observatory, first)
   report_at_center(edit observatory, first + 1, 28_000, longest_notes)
   var sent = 0
   for edit astronomer in astronomers {
-    sent += Int(read_pile_notice(edit astronomer, first, 22_000))
+    sent += Int(read_pile_notice(edit astronomer, first, 19_000))
   }
 
   check(sent > 0, "every notice was missed")
+}
+
+// A gigabyte has room to replace the largest list, and for a notice that names all of it.
+fn send_largest_notice(port: net.Port, id: Int) {
+  sockets = List.filled_by(2, _ => net.connect("127.0.0.1", port))
+  var observatory = sign_in(sockets[0], "PUBLISH {observatory_token}")
+  var astronomer = sign_in(sockets[1], "SUBSCRIBE {astronomer_token}")
+  for _ in 0..2 {
+    astronomer.send("WATCHLIST\n{pile(1_000_000, 12)}END\n")
+    expect_line(edit astronomer, "OK 1000000")
+  }
+
+  report_at_pile(edit observatory, id)
+  check(read_pile_notice(edit astronomer, id, 1_000_000), "the largest notice was missed")
 }
 
 // The sizes of an astronomer's watchlist, and of the upload that she has open, if any.
@@ -444,6 +458,10 @@ fn main() {
   replace_in_a_flood(port)
   hang_up_while_behind(port, 5_000_000)
   stop(restarted)
+
+  largest = start(port, "1000000000")
+  send_largest_notice(port, 5_500_000)
+  stop(largest)
 
   uploading = start(port, "250000000")
   crowd_with_uploads(port)
