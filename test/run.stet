@@ -1,50 +1,12 @@
-// Tries the built broker on real sockets, at its largest sizes. It's given the program's path in
-// PROGRAM, and a free port in PORT.
+// Tries the built broker at its largest sizes, and with lists that are costly to search.
 import exec
 import net
-import random
 import settings
 import tasks
 import server/listener
-
-const observatory_token: Literal = "rubin-0123456789abcdef"
-const astronomer_token: Literal = "ann-0123456789abcdef"
-const grid_side = 1000  // The largest watchlist is a grid of this many targets each way.
-const night_size = 250_000
-const longest_notes = " " + "n".repeat(1000)
-
-fn check(holds: Bool, what: Str) {
-  if not holds { panic("{what}") }
-}
-
-fn read_line(edit connection: listener.Connection) -> Text {
-  connection.read_line(4096).utf8_lossy()
-}
-
-fn expect_line(edit connection: listener.Connection, expected: Str) {
-  line = read_line(edit connection)
-  check(line == expected, "expected `{expected}`, but got `{line}`")
-}
-
-fn sign_in(socket: net.Conn, greeting: Str) -> listener.Connection {
-  var connection = listener.wrap_outgoing(socket.id(), 60s)
-  connection.send("{greeting}\n")
-  expect_line(edit connection, "OK")
-  connection
-}
-
-// The grid runs from near one pole to near the other. Its closest targets are 2 arcseconds apart.
-fn grid_place(n: Int) -> Text {
-  "{F64(n % grid_side) * 0.36} {F64(n / grid_side) * 0.18 - 89.91}"
-}
-
-fn upload_grid(edit connection: listener.Connection, size: Int) {
-  var text = "WATCHLIST\n"
-  for n in 0..size {
-    text.add("star-{n} {grid_place(n % (grid_side * grid_side))} 1\n")
-  }
-
-  connection.send("{text}END\n")
+import ./client {
+  astronomer_token, at_center, check, expect_line, grid_place, grid_side, night_size,
+  observatory_token, read_line, report_at_center, sign_in, start, stop, upload_grid,
 }
 
 // Reports a detection at every fourth target. One astronomer reads as they come. The other stalls
@@ -106,146 +68,6 @@ fn run_short_of_memory(port: net.Port) {
   expect_line(edit astronomer, "MATCH 1 {night_size} 61412.25 {grid_place(0)}")
 }
 
-// Astronomers take all the memory that they can get, and there's still room for a night, even with
-// the longest notes.
-fn run_with_memory_filled(port: net.Port) {
-  sockets = List.filled_by(8, _ => net.connect("127.0.0.1", port))
-  var observatory = sign_in(sockets[0], "PUBLISH {observatory_token}")
-  var size = 1_000_000
-  for socket in sockets[1..] {
-    var astronomer = sign_in(socket, "SUBSCRIBE {astronomer_token}")
-    loop {
-      upload_grid(edit astronomer, size)
-      line = read_line(edit astronomer)
-      if line == "OK {size}" { break }
-      refused_at = line.strip_prefix("ERR full ")?.to_int() else panic("got `{line}`")
-      size = refused_at * 9 / 10
-    }
-  }
-
-  report_at_center(edit observatory, 300_000, night_size)
-  report_at_center(edit observatory, 600_000, night_size, longest_notes)
-}
-
-fn subscribe_all(sockets: [net.Conn]) -> List<listener.Connection> {
-  List.filled_by(sockets.size, i => sign_in(sockets[i], "SUBSCRIBE {astronomer_token}"))
-}
-
-// Lines for targets that are all at RA 30, Dec 30.
-fn pile(count: Int, name_size: Int) -> Text { "{"s".repeat(name_size)} 30 30 1\n".repeat(count) }
-
-// Returns whether an upload was accepted. The only other answer is that memory is short.
-fn read_verdict(edit astronomer: listener.Connection, count: Int) -> Bool {
-  line = read_line(edit astronomer)
-  check(line == "OK {count}" or line.starts_with("ERR full "), "an upload got `{line}`")
-  line == "OK {count}"
-}
-
-// Returns whether the notice for a pile came. The only other answer is that it was missed.
-fn read_pile_notice(edit astronomer: listener.Connection, id: Int, count: Int) -> Bool {
-  line = read_line(edit astronomer)
-  if line == "MISSED 1" { return false }
-  check(line == "MATCH {count} {id} 61412.25 30 30", "detection {id} came as `{line}`")
-  for _ in 0..count {
-    check(read_line(edit astronomer).ends_with("s 0.000000"), "a bad match")
-  }
-
-  true
-}
-
-fn report_at_pile(edit observatory: listener.Connection, id: Int) {
-  observatory.send("{id} 61412.25 30 30\n")
-  expect_line(edit observatory, "OK {id}")
-}
-
-// Each of these uploads would fit alone. They're all open at once, and then end together.
-fn crowd_with_uploads(port: net.Port) {
-  sockets = List.filled_by(8, _ => net.connect("127.0.0.1", port))
-  var astronomers = subscribe_all(sockets)
-  for edit astronomer in astronomers { astronomer.send("WATCHLIST\n{pile(150_000, 1)}") }
-  for edit astronomer in astronomers { astronomer.send("END\n") }
-
-  var accepted = 0
-  for edit astronomer in astronomers { accepted += Int(read_verdict(edit astronomer, 150_000)) }
-  check(accepted > 0, "every upload was refused")
-}
-
-// One detection matches every target of eight large lists, and nobody reads until a night is over.
-fn crowd_with_notices(port: net.Port, first: Int) {
-  sockets = List.filled_by(9, _ => net.connect("127.0.0.1", port))
-  var observatory = sign_in(sockets[0], "PUBLISH {observatory_token}")
-  var astronomers = subscribe_all(sockets[1..])
-  for edit astronomer in astronomers {
-    astronomer.send("WATCHLIST\n{pile(19_000, 1000)}END\n")
-    expect_line(edit astronomer, "OK 19000")
-  }
-
-  report_at_pile(edit observatory, first)
-  report_at_center(edit observatory, first + 1, 28_000, longest_notes)
-  var sent = 0
-  for edit astronomer in astronomers {
-    sent += Int(read_pile_notice(edit astronomer, first, 19_000))
-  }
-
-  check(sent > 0, "every notice was missed")
-}
-
-// A gigabyte has room to replace the largest list, and for a notice that names all of it.
-fn send_largest_notice(port: net.Port, id: Int) {
-  sockets = List.filled_by(2, _ => net.connect("127.0.0.1", port))
-  var observatory = sign_in(sockets[0], "PUBLISH {observatory_token}")
-  var astronomer = sign_in(sockets[1], "SUBSCRIBE {astronomer_token}")
-  for _ in 0..2 {
-    astronomer.send("WATCHLIST\n{pile(1_000_000, 12)}END\n")
-    expect_line(edit astronomer, "OK 1000000")
-  }
-
-  report_at_pile(edit observatory, id)
-  check(read_pile_notice(edit astronomer, id, 1_000_000), "the largest notice was missed")
-}
-
-// The sizes of an astronomer's watchlist, and of the upload that she has open, if any.
-type Lists { watched: Int = 0, open: Int? = none }
-
-// Astronomers begin and end uploads of any size, and are slow to read notices that name all of
-// their targets. Whatever that comes to, nobody is cut off, and each is told what became of
-// everything.
-fn crowd_at_random(port: net.Port, first: Int) {
-  var rng = random.new(first), lists = List.filled(8, Lists {})
-  sockets = List.filled_by(9, _ => net.connect("127.0.0.1", port))
-  var observatory = sign_in(sockets[0], "PUBLISH {observatory_token}")
-  var astronomers = subscribe_all(sockets[1..])
-  for id in first..first + 12 * 10_001 by 10_001 {
-    var ending = List<Int>()
-    for i in 0..8 {
-      if rng.chance(0.3) { continue }
-      if lists[i].open is not none {
-        ending.push(i)
-        continue
-      }
-
-      name_size = [1, 30, 300, 1000][rng.below(4)]
-      count = 1 + rng.below(25_000_000 / (128 + name_size))
-      astronomers[i].send("WATCHLIST\n{pile(count, name_size)}")
-      lists[i].open = count
-    }
-
-    for i in ending { astronomers[i].send("END\n") }
-    for i in ending {
-      count = lists[i].open.take() else panic("it was open")
-      if read_verdict(edit astronomers[i], count) { lists[i].watched = count }
-    }
-
-    report_at_pile(edit observatory, id)
-    report_at_center(edit observatory, id + 1, 10_000, longest_notes)
-    for i in 0..8 {
-      if lists[i].watched > 0 {
-        _ = read_pile_notice(edit astronomers[i], id, lists[i].watched)
-      }
-    }
-  }
-}
-
 // A million fast stars, in a field two degrees wide. A search there has to check them all, though
 // none of them is ever at its center, RA 150, Dec 2. `first_target` takes the place of one.
 fn upload_costly(edit connection: listener.Connection, first_target: Str) {
@@ -257,21 +79,6 @@ fn upload_costly(edit connection: listener.Connection, first_target: Str) {
 
   connection.send("{text}END\n")
   expect_line(edit connection, "OK 1000000")
-}
-
-fn at_center(id: Int) -> Text { "{id} 61412.25 150 2" }
-
-// Reports detections at the center of that field. Each has to be new.
-fn report_at_center(
-  edit observatory: listener.Connection,
-  first: Int,
-  count: Int,
-  notes: Str = "",
-) {
-  for start in first..first + count by 2000 {
-    observatory.send(List.filled_by(2000, i => "{at_center(start + i)}{notes}\n").join(""))
-    for id in start..start + 2000 { expect_line(edit observatory, "OK {id}") }
-  }
 }
 
 // Returns how long the quickest of three bursts took to reach a subscriber, so that a pause of the
@@ -417,25 +224,6 @@ fn becomes_free(port: net.Port) -> Bool {
   false
 }
 
-// Each broker has the data folder of the one before it.
-fn start(port: net.Port, memory: Setting) -> exec.Child {
-  program = Env.get("PROGRAM") else panic("PROGRAM isn't set")
-  command = exec.any_program(program, ["--listen", "127.0.0.1:{port}"])
-  variables = [
-    exec.EnvVar { name: "OBSERVATORY_TOKENS", value: "rubin:{observatory_token}" },
-    exec.EnvVar { name: "ASTRONOMER_TOKENS", value: "ann:{astronomer_token}" },
-    exec.EnvVar { name: "STET_MEMORY", value: memory },
-  ]
-  options = exec.Start { output: :pipe, error: :inherit, settings: variables }
-  :started(broker) = exec.start(command, options) else panic("the broker didn't start")
-  check(Exec.stream(broker, :output)?.next() is not none, "the broker didn't start")
-  broker
-}
-
-fn stop(broker: exec.Child) {
-  check(exec.stop(broker, :term, 10s) is :exited(0), "the broker didn't stop cleanly")
-}
-
 fn main() {
   port = settings.port("PORT") else panic("PORT isn't set")
   roomy = start(port, "1000000000")
@@ -444,7 +232,6 @@ fn main() {
 
   cramped = start(port, "250000000")
   run_short_of_memory(port)
-  run_with_memory_filled(port)
   stop(cramped)
 
   run_costly_list(port, start(port, "1000000000"))
@@ -458,22 +245,4 @@ fn main() {
   replace_in_a_flood(port)
   hang_up_while_behind(port, 5_000_000)
   stop(restarted)
-
-  largest = start(port, "1000000000")
-  send_largest_notice(port, 5_500_000)
-  stop(largest)
-
-  uploading = start(port, "250000000")
-  crowd_with_uploads(port)
-  stop(uploading)
-
-  notifying = start(port, "500000000")
-  crowd_with_notices(port, 6_000_000)
-  stop(notifying)
-
-  for first in [7_000_000, 8_000_000] {
-    crowded = start(port, "250000000")
-    crowd_at_random(port, first)
-    stop(crowded)
-  }
 }

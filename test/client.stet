@@ -1,0 +1,78 @@
+// What the scripts share: starting the built broker, and talking to it on real sockets. They're
+// given the program's path in PROGRAM, and a free port in PORT.
+import exec
+import net
+import server/listener
+
+pub const observatory_token: Literal = "rubin-0123456789abcdef"
+pub const astronomer_token: Literal = "ann-0123456789abcdef"
+pub const grid_side = 1000  // The largest watchlist is a grid of this many targets each way.
+pub const night_size = 250_000
+
+pub fn check(holds: Bool, what: Str) {
+  if not holds { panic("{what}") }
+}
+
+pub fn read_line(edit connection: listener.Connection) -> Text {
+  connection.read_line(4096).utf8_lossy()
+}
+
+pub fn expect_line(edit connection: listener.Connection, expected: Str) {
+  line = read_line(edit connection)
+  check(line == expected, "expected `{expected}`, but got `{line}`")
+}
+
+pub fn sign_in(socket: net.Conn, greeting: Str) -> listener.Connection {
+  var connection = listener.wrap_outgoing(socket.id(), 60s)
+  connection.send("{greeting}\n")
+  expect_line(edit connection, "OK")
+  connection
+}
+
+// The grid runs from near one pole to near the other. Its closest targets are 2 arcseconds apart.
+pub fn grid_place(n: Int) -> Text {
+  "{F64(n % grid_side) * 0.36} {F64(n / grid_side) * 0.18 - 89.91}"
+}
+
+pub fn upload_grid(edit connection: listener.Connection, size: Int) {
+  var text = "WATCHLIST\n"
+  for n in 0..size {
+    text.add("star-{n} {grid_place(n % (grid_side * grid_side))} 1\n")
+  }
+
+  connection.send("{text}END\n")
+}
+
+pub fn at_center(id: Int) -> Text { "{id} 61412.25 150 2" }
+
+// Reports detections at RA 150, Dec 2. Each has to be new.
+pub fn report_at_center(
+  edit observatory: listener.Connection,
+  first: Int,
+  count: Int,
+  notes: Str = "",
+) {
+  for start in first..first + count by 2000 {
+    observatory.send(List.filled_by(2000, i => "{at_center(start + i)}{notes}\n").join(""))
+    for id in start..start + 2000 { expect_line(edit observatory, "OK {id}") }
+  }
+}
+
+// Each broker has the data folder of the one before it.
+pub fn start(port: net.Port, memory: Setting) -> exec.Child {
+  program = Env.get("PROGRAM") else panic("PROGRAM isn't set")
+  command = exec.any_program(program, ["--listen", "127.0.0.1:{port}"])
+  variables = [
+    exec.EnvVar { name: "OBSERVATORY_TOKENS", value: "rubin:{observatory_token}" },
+    exec.EnvVar { name: "ASTRONOMER_TOKENS", value: "ann:{astronomer_token}" },
+    exec.EnvVar { name: "STET_MEMORY", value: memory },
+  ]
+  options = exec.Start { output: :pipe, error: :inherit, settings: variables }
+  :started(broker) = exec.start(command, options) else panic("the broker didn't start")
+  check(Exec.stream(broker, :output)?.next() is not none, "the broker didn't start")
+  broker
+}
+
+pub fn stop(broker: exec.Child) {
+  check(exec.stop(broker, :term, 10s) is :exited(0), "the broker didn't stop cleanly")
+}
