@@ -28,6 +28,15 @@ pub fn Seen.admit(edit self, id: Int, capacity: Size) -> Verdict {
     if (old self).refuses(other) { @refuses(other) }
   }
 
+  // It's only called a duplicate if it was had before, and no other id is taken to have been had.
+  claim if result is :duplicate { (old @ids).has(id) }
+  claim if result is :stale { id <= old @highest_forgotten }
+  claim every other: Int {
+    if @ids.has(other) { other == id or (old @ids).has(other) }
+  }
+
+  claim @highest_forgotten >= old @highest_forgotten
+
   if id <= @highest_forgotten { return :stale }
   if @ids.has(id) { return :duplicate }
 
@@ -51,13 +60,28 @@ pub fn Seen.admit_all(edit self, ids: [Int], capacity: Size) -> List<Verdict> {
     if result[i] is :fresh { not (old self).refuses(ids[i]) and not ids[..i].has(ids[i]) }
   }
 
+  // And an id is fresh unless it has been had, or is below one that was forgotten.
+  claim every i in 0..ids.size {
+    match result[i] {
+      :fresh => true
+      :duplicate => (old @ids).has(ids[i]) or ids[..i].has(ids[i])
+      :stale => ids[i] <= @highest_forgotten
+    }
+  }
+
   claim every id in ids { @refuses(id) }
   claim every other: Int {
     if (old self).refuses(other) { @refuses(other) }
   }
 
   var verdicts = List<Verdict>()
-  for id in ids { verdicts.push(@admit(id, capacity)) }
+  for at, id in ids {
+    invariant every other: Int {
+      if @ids.has(other) { (old @ids).has(other) or ids[..at].has(other) }
+    }
+
+    verdicts.push(@admit(id, capacity))
+  }
 
   verdicts
 }

@@ -55,6 +55,9 @@ pub fn serve(edit connection: listener.Connection) fails listener.EndReason
     listener.Connection.wait_for_more_input_or,
   ]
 
+  // Only a line from its client can replace its watchlist.
+  claim never uses Subscriber.replace_watchlist except [Subscriber.handle_line]
+
   // A subscriber is never sent a goodbye before it has been settled up with.
   claim if fails :draining | :too_long | :idle | :full {
     Subscriber.settle_up returned _ or Subscriber.follow never called
