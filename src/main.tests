@@ -708,3 +708,14 @@ test "nothing that anyone else is sent depends on an astronomer's targets" (move
     expect scenarios.count_files_containing("secret") == 0
   })
 }
+
+test "a subscriber that's behind and partway through a line still gets the rest at a shutdown" {
+  with_broker(() => {
+    count = each(75, 100, 150, 300)
+    subscribe("ann", "{long_name} 10 0 1\n")
+    expect send("ann", "WATCHLIST\nhalf a li") == ""
+    expect send("rubin", detection_lines(0, count)).count("OK") == count
+    (_, stream) = tasks.all(send_sigterm, () => read_to_end("ann", each(0s, 1s, 3s)))
+    expect stream == notices(0, count, long_name) + "BYE shutdown\n"
+  })
+}
