@@ -34,7 +34,7 @@ The astronomer sees:
     ALSO field-7 14.787517
 
 ## The protocol
-Lines are UTF-8 words, up to 1,024 bytes, and end in LF or CR LF. The first is `PUBLISH token` or `SUBSCRIBE token`, and the reply is `OK`. Keep reading while you send, and keep your sending side open while you listen.
+Lines are UTF-8 words, and end in LF or CR LF. A client's may have up to 1,024 bytes, and the broker's up to 1,040. The first is `PUBLISH token` or `SUBSCRIBE token`, and the reply is `OK`. Keep reading while you send, and keep your sending side open while you listen.
 
 | Field | Meaning | Range |
 |-|-|-|
@@ -59,7 +59,7 @@ It's always safe to send a detection again if no reply came.
 - `MATCH count ID MJD RA DEC [NOTES]` and then `count` lines: one `NEAREST name separation`, and an `ALSO name separation` for each other target whose radius holds the detection. They go by separation, in arcseconds, and then by name.
 - `MISSED count`: that many detections may have matched, but weren't sent. You fell further behind than the broker keeps, which is 200,000 if there's memory for their notes, or there was no memory for a notice of very many matches, or a `BYE` is next and you didn't catch up in the two seconds before it.
 
-Before it closes a connection, the broker sends `BYE reason` if it can. That's `bad_greeting`, `denied`, `try_later`, `too_many_connections`, `too_long`, `timeout`, `full`, `shutdown`, or `down` if it couldn't save. By an astronomer's `BYE`, every detection so far has been checked or counted in a `MISSED`. If a connection ends without one, as when you've stopped reading or the broker has crashed, any number may have been lost.
+Before it closes a connection, the broker sends `BYE reason` if it can. That's `bad_greeting`, `denied`, `try_later`, `too_many_connections`, `too_long`, `timeout`, `full`, `shutdown`, or `down` if it couldn't save. By an astronomer's `BYE`, every detection so far has been checked or counted in a `MISSED`. If a connection ends without one, as when you read too slowly at a shutdown or the broker has crashed, any number may have been lost, and the last notice may be cut short.
 
 ## How it works
 - **sky** and **target** have the geometry. Places are unit vectors, so the poles and 0h aren't special.
@@ -69,7 +69,7 @@ Before it closes a connection, the broker sends `BYE reason` if it can. That's `
 - **memory** sets room aside for uploads and large notices, and keeps some for the feed and the ids.
 - **protocol** parses lines, and **talk** signs clients in.
 
-On a four-core machine, a million targets load in 1.5 s and take 135 MB, or three times that while they load. The broker takes about 35,000 detections a second with three such watchlists, and 3,000 with a hundred of 100,000 targets. A search of over 20,000 targets is done on a helper thread, so a costly list doesn't delay the rest. Lighter ones take turns of a millisecond on one core: 2,000 notices take 0.01 s alone, 0.02 s beside a million fast stars in one field, and 0.6 s beside eight lists that are each just under that limit.
+On a four-core machine, a million targets load in 1.5 s and take 135 MB, or three times that while they load. The broker takes about 35,000 detections a second with three such watchlists, and 3,000 with a hundred of 100,000 targets. A search of over 20,000 targets is done on a helper thread, so a costly list doesn't delay the rest. Lighter ones take turns of a millisecond on one core: 2,000 notices take 0.01 s alone or beside a million fast stars in one field, and 0.6 s beside eight lists that are each just under that limit.
 
 ## What's proved, and what's tested
 The numbers are those of the rules in NOTES.md. The proofs assume that the libraries' tables, saves and connections work as documented, and say nothing of a crash or of timing.
@@ -87,18 +87,18 @@ The numbers are those of the rules in NOTES.md. The proofs assume that the libra
 
 **Whole watchlists (5)**
 - Proved: each line that's added to an upload gives it that line's target, or the upload is refused for good. A good line that there's room for isn't refused.
-- Proved: only an `END` replaces the watchlist, by exactly the upload's targets, and only once its `OK` has been sent. A refused upload leaves the old one. Each notice is made from the whole watchlist of the time.
-- Only tested: that each of a client's lines reaches its upload, and that what was accepted before an upload meets the old list. One race has three uploads, three observatory connections and a subscriber that's far behind.
+- Proved: of a client's lines, only an `END` replaces the watchlist, by exactly the upload's targets, and only once its `OK` has been sent. A refused upload leaves the old one. Each notice is made from the whole watchlist of the time, and checking a detection doesn't change it.
+- Only tested: that each of a client's lines reaches its upload, even while its subscriber is behind, that the loop which reads them leaves the watchlist alone, and that what was accepted before an upload meets the old list. One race has three uploads, three observatory connections and a subscriber that's far behind.
 
 **Nothing missed unawares (6)**
-- Proved: a subscriber goes through each read of the feed in order, even if it's cut off, and moves past a detection only by sending its notice, finding no match or counting it in a `MISSED`. Once it's following the feed, it's only sent a `BYE` after it has reached the feed's end.
-- Only tested: that it's woken for each detection, that the last `MISSED` before a `BYE` counts all that are left, and that a shutdown waits for a save in progress. So is that neither a stalled subscriber nor a costly list holds anyone up.
+- Proved: a subscriber goes through each read of the feed in order, even if it's cut off, and within that read moves past a detection only by sending its notice, finding no match or counting it in a `MISSED`. A notice gives way to a `MISSED` only if memory for it was refused. Once it's following the feed, it's only sent a `BYE` after it has reached the feed's end.
+- Only tested: that nothing moves it on between two reads, that it's woken for each detection, that the last `MISSED` before a `BYE` counts all that are left, and that a shutdown waits for a save in progress. So is that neither a stalled subscriber nor a costly list holds anyone up, and that nobody is cut off when memory is short, which rests on measured estimates.
 
 **Signing in and privacy (7)**
 - Proved: a client is only served as the observatory, or as an astronomer, after a token was found valid for that side. Checking the token is the library's job.
-- Checked by the compiler: the code that holds a watchlist can't use files, write its own lines to the log or change the feed, and only reaches the network through a connection's reads and sends.
+- Checked by the compiler: the code that holds a watchlist can't use files, write its own lines to the log or change the feed, and only reaches the network through a connection's reads, waits and sends.
 - Only tested: that what others are sent, and what's logged, is the same whatever an astronomer uploads. That leaves out what comes of sharing a machine. Large or costly lists can show in another client's timing, in a `MISSED`, or in a refusal for lack of memory.
 
-Parsing, the text of the other replies and the limits are only tested. test/run.stet runs the built broker with a million targets, over a million ids, its memory full, and a shutdown while a subscriber is minutes behind.
+Parsing, the text of the other replies and the limits are only tested. test/run.stet runs the built broker with a million targets, over a million ids, and a subscriber that's minutes behind when it uploads, hangs up or is shut down. test/memory.stet crowds its memory with watchlists, uploads, notices and notes.
 
 Checked at run time: the range of each number that comes in, and of the vectors that are worked out from them, and that a full search checks no more targets than there are.
