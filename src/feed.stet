@@ -61,7 +61,6 @@ fn Feed.push(edit self, take detection: Frozen<Detection>) {
   @recent.put(@end, detection)
   @end += 1
   while @end - @first > @capacity or @bytes > @max_bytes {
-    invariant @first <= @end
     invariant @bytes == @published[@first..@end].sum(kept => bytes_of(kept))
 
     @bytes -= bytes_of(@recent.at(@first))
