@@ -473,12 +473,13 @@ test "whatever a subscriber asks, only a new watchlist waits for her backlog" (r
       }
     }
 
-    // Her connection holds some 70 notices. It fills a second time while her requests travel.
+    // Her connection holds some 70 notices. It fills again while her requests travel.
     var stream = write_bytes("ann", text, 0s).bytes().utf8_lossy()
+    read_early = stream.count("MATCH")
     wait(1s)
     stream.add(receive("ann"))
     at = stream.cut_text("ERR").0.count("MATCH")
-    expect prompt.is_empty() or at < 150
+    expect prompt.is_empty() or at < read_early + 75
     expect stream
       == notices(0, at, long_name) + prompt + notices(at, 300, long_name) + after_backlog
   })
