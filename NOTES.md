@@ -1,26 +1,30 @@
 # Notes
 
 ## Open questions
-SPEC.md is a short brief. These were decided without the owner.
-- **Do the observatory's detections have whole-number ids that roughly rise?** We assume so. The broker remembers the highest million ids, and refuses any id below those, since it can't tell whether it's a repeat. Random ids would soon be refused.
-- **Should a watchlist outlive its connection?** We assume not. A subscriber is one connection with one watchlist, and gets nothing that arrived while it was away.
-- **Is losing a detection better than repeating one?** We read "at most once" that way. An id is saved before its detection is sent, so a crash between the two loses it, and so can a disk error during the save.
-- **Is "nearest target" the nearest of those whose radius holds the detection?** We assume so. A closer target with too small a radius isn't reported, and a detection that matches nothing isn't sent.
-- **Should each astronomer have a share of the memory?** We assume that they trust each other. It's first come, first served, so one's eight lists, or uploads that she never ends, can leave the others with `ERR full`. That, timing and a `MISSED` also hint that someone has a large list, though not what's in it. A quota would stop most of this, but would cap the largest list.
-- **Should a new watchlist wait for the old one's backlog?** We assume so, so that a detection meets the list that was in place when it was accepted. With a very costly old list, the `OK` can take many minutes. It could instead take over at once, backlog and all.
-- **How long may a shutdown wait for a slow reader?** We assume about 4 s. One that's behind and reads 20 KB a second is reset with no `MISSED` or `BYE`, where 200 KB a second is enough. A longer wait would delay each restart.
-- **Is one core enough for ordinary matching?** We assume so. Eight lists that each need just under 20,000 checks for a detection slow everyone to about 3,500 detections a second, and more such lists slow them further. More cores would need the feed to be shared between them.
+These were decided without the owner.
+- **What becomes of one notice whose text is over 50 MB?** We take the limit at its word, as 50,000,000 bytes without the `ENTRY` lines. That notice gets a number and expires at once, with every entry before it, even while she's connected. It could instead be a `MISSED 1`, which would spare the older entries.
+- **Should a restart wait for the saved lists to load?** We assume so, since an upload could otherwise take their memory. The observatory can't connect until they have, which is under a second for each million targets.
+- **Should each astronomer have a share of the disk?** We assume not, as with memory. Lists that fill it shut the observatory out with `BYE down`.
+- **What becomes of the lists of an astronomer who no longer has a token?** We assume that she may come back, so they go on matching. Dropping them takes a token under her name.
 
 ## Rules that must always hold
 1. I'm told of just the targets that checking every one would find, at the poles and across 0h too.
 2. A star that moves is looked for where it was on the date of the observation.
 3. The target that's called nearest is the nearest one that matches, and all the others are listed.
-4. I never get the same detection twice, even if the observatory sends it again or the broker restarts.
+4. I never get the same detection twice, even if the observatory sends it again or the broker restarts, unless I ask for its entry again.
 5. Each detection is checked against one whole watchlist of mine, the old or the new, and a bad upload leaves the old one in place.
-6. While I'm connected, I never miss a detection that the observatory was told `OK` for without being told, and a slow subscriber doesn't hold me up.
+6. While I'm connected with a plain `SUBSCRIBE`, I never miss a detection that the observatory was told `OK` for without being told, and a slow subscriber doesn't hold me up.
 7. Only the observatory can report a detection, and nobody else sees my targets.
+8. If I always come back with the last number that I received, each accepted detection that matches my standing list reaches me exactly once, or is covered by a `MISSED` or `EXPIRED`, whatever drops or crashes. A number always stands for the same entry.
+9. After a crash, my standing list is the old one or the new one, whole, and the new one if I was told `OK`.
+10. Nobody else can see or change my standing lists or their entries.
 
 ## Other rules
+- Ids are whole numbers that roughly rise. The broker remembers the highest million, and refuses any id below those.
+- Losing a detection is better than repeating one. An id is saved before its detection is sent, so a crash or a disk error between the two loses it. A standing list counts it in a `MISSED`.
+- The nearest target is the nearest of those whose radius holds the detection.
+- Memory is first come, first served, so one astronomer can leave the others with `ERR full`.
+- A shutdown waits about 4 s for a slow reader, and then a second for a standing list that's behind. Ordinary matching is done on one core.
 - A detection is known by its id alone, so a correction under the same id is a duplicate.
 - Two connections of one astronomer are two subscribers, and each gets its own notice.
 - A target's name is one word, and needn't be unique.
@@ -32,3 +36,9 @@ SPEC.md is a short brief. These were decided without the owner.
 - The latest detections are kept in a tenth of the broker's memory (`STET_MEMORY`, or else the machine's), from 48 to 320 MB. The least holds 200,000 lines of 80 bytes, or 30,000 of the longest, and the most holds 200,000 of any length.
 - An upload is refused as `full` unless it leaves room for those, 16 MB for the ids, and what other uploads need to finish. That takes a broker of about 100 MB, or 1 GB to replace a million targets.
 - A notice that takes over 1 MB to compose, which is some 4,000 matches with short names, is sent as `MISSED 1` if it wouldn't leave that room. It doesn't wait for any.
+- A list belongs to the name that goes with a token, so two tokens with one name share their lists.
+- Of the reasons to refuse an opening, the first that applies is given: `bad_greeting`, `denied`, `bad_position`, `too_many_lists`, `too_many_connections`. A LAST is digits alone, and one of any size above the newest entry is a `bad_position`.
+- A `DROP` of a name that no list could have is `ERR no_list`. With no name, or two, it's `ERR bad_command`.
+- A standing upload is unfinished until it's saved, which is after the old list has met its backlog. A hang-up, a takeover or a shutdown before then leaves the old list. If the connection ends with no `OK`, even in `BYE down`, the next opening shows which list she has.
+- An opening, a `DROP` or an entry that can't be saved also gets `BYE down`. A list keeps trying to save its entries, and counts what the feed drops meanwhile as `MISSED`.
+- Detections aren't saved, so those that a list hadn't finished with at a restart are always `MISSED`, even if the list is empty. That can include any from the last five seconds before a crash.
