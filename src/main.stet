@@ -13,6 +13,7 @@ import server/saved_state
 import ./feed
 import ./memory
 import ./observatory
+import ./seats
 import ./seen { database }
 import ./talk
 
@@ -58,7 +59,8 @@ fn run(history: History) {
 
   folder: Path = options.data?.path() else "data"
   with saved_state.Store = database.open_in(folder, saved_state.Options {}),
-      feed.Shared = feed.new(history.max_detections, memory.for_feed()) {
+      feed.Shared = feed.new(history.max_detections, memory.for_feed()),
+      seats.Shared = seats.new() {
     database.upkeep().run(() => serve(options.listen, tokens, history.max_ids))
   }
 }

@@ -36,7 +36,7 @@ fn with_history(history: History, scenario: fn()) {
 }
 
 // A scene only gives new providers to a function that's named main. Without a table of its own,
-// this would go on counting the connections of a broker that was killed.
+// this would go on counting the slots of a broker that was killed.
 fn exit_code_with(history: History) -> u8 {
   with slots.Slots = slots.SlotTable.new() {
     run(history) catch _ { return 1 }

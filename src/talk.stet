@@ -3,13 +3,10 @@ import net
 import server/auth_throttle
 import server/config
 import server/listener
-import server/slots
 import ./observatory
 import ./protocol { max_line_size }
+import ./seats
 import ./subscriber
-
-// Each has a watchlist, so this limits the memory that one astronomer can take.
-const subscriptions = slots.Limit { name: "subscriptions", max_per_key: 8 }
 
 pub const options: listener.Options = listener.Options {
   shutdown_timeout: 4s,
@@ -35,9 +32,8 @@ pub fn handle_connection(edit connection: listener.Connection, tokens: Tokens, m
     }
     ["SUBSCRIBE", token] => {
       name = sign_in(edit connection, token, tokens.astronomers) else return
-      if slots.try_run(subscriptions, name, () => subscriber.serve(edit connection)) is none {
-        connection.send("BYE too_many_connections\n")
-      }
+      _seat = seats.reserve(name) else return connection.send("BYE too_many_connections\n")
+      subscriber.serve(edit connection)
     }
     else => connection.send("BYE bad_greeting\n")
   }
