@@ -14,12 +14,13 @@ import ./feed
 import ./memory
 import ./observatory
 import ./seats
-import ./seen { database }
+import ./seen
+import ./state { database }
 import ./talk
 
 // There's no other way to publish a detection, or to change the record of ids.
 claim never uses feed.publish except [observatory.accept]
-claim never uses saved_state.Database.change except [observatory.save_ids]
+claim never uses saved_state.Database.change except [observatory.save_ids, state.change_lists]
 
 // Nor is there a way to report a detection without signing in.
 claim never uses observatory.accept except [observatory.serve]

@@ -720,3 +720,82 @@ test "a subscriber that's behind and partway through a line still gets the rest 
     expect stream == notices(0, count, long_name) + "BYE shutdown\n"
   })
 }
+
+// ## Opening a standing list
+
+// Sends the greeting for a list, such as "novae 0", and returns what arrives.
+fn open(connection: Str, list: Str, astronomer: Str = "ann") -> Text {
+  send(connection, "SUBSCRIBE {astronomer}-0123456789abcdef {list}\n")
+}
+
+// The same, on a connection that's then closed.
+fn visit(list: Str, astronomer: Str = "ann") -> Text {
+  reply = open("visitor", list, astronomer)
+  close("visitor")
+  reply
+}
+
+test "a list's name and LAST have to be well formed" {
+  with_broker(() => {
+    for list in ["no.vae 0", "növae 0", "{"n".repeat(33)} 0", "novae", "novae 0 0"] {
+      expect visit(list) == "BYE bad_greeting\n"
+    }
+
+    for last in ["-1", "+0", "0.0", "x"] { expect visit("novae {last}") == "BYE bad_greeting\n" }
+    for last in ["1", "9".repeat(18), "9".repeat(30)] {
+      expect visit("novae {last}") == "BYE bad_position\n"
+    }
+
+    expect visit("novae 0", "rubin") == "BYE denied\n"
+    expect visit("{"n".repeat(32)} 0") == "OK 0 0\n" and visit("aZ-9_ 00") == "OK 0 0\n"
+  })
+}
+
+test "an astronomer has eight lists at most, even after a power loss" {
+  with_broker(() => {
+    expect visit("refused 1") == "BYE bad_position\n"
+    for name in ["a", "A", "b", "c", "d", "e", "f", "g"] { expect visit("{name} 0") == "OK 0 0\n" }
+    power_loss()
+    restart()
+    expect visit("refused 0") == "BYE too_many_lists\n"
+    expect visit("a 0") == "OK 0 0\n" and visit("h 0", "bo") == "OK 0 0\n"
+  })
+}
+
+test "plain and standing connections share a limit, at which a list can still be taken over" {
+  with_broker(() => {
+    for i in 0..7 { subscribe("ann-{i}", "") }
+    expect open("first", "novae 0") == "OK 0 0\n"
+    expect send("ninth", "SUBSCRIBE ann-0123456789abcdef\n") == "BYE too_many_connections\n"
+    expect visit("other 0") == "BYE too_many_connections\n"
+    expect visit("novae 1") == "BYE bad_position\n" and visit("novae 0", "bo") == "OK 0 0\n"
+    expect receive("first") == ""
+
+    expect open("second", "novae 0") == "OK 0 0\n"
+    expect read_to_end("first") == "BYE replaced\n"
+    expect visit("other 0") == "BYE too_many_connections\n"
+    close("second")
+    expect visit("other 0") == "OK 0 0\n"
+  })
+}
+
+test "of the connections that open one list at once, just one stays" {
+  with_broker(() => {
+    replies = simulate(only: [], () => tasks.map_index(3, i => open("ann-{i}", "novae 0")))
+    streams = List.filled_by(3, i => {
+      if replies[i].contains("BYE") { replies[i] } else { replies[i] + receive("ann-{i}") }
+    })
+
+    expect streams.count(stream => stream == "OK 0 0\n") == 1
+    expect streams.count(stream => stream == "OK 0 0\nBYE replaced\n") == 2
+  })
+}
+
+test "a list that can't be saved isn't opened" {
+  with_broker(() => {
+    set_disk_fault(:full)
+    expect visit("novae 0") == "BYE down\n"
+    set_disk_fault(:ok)
+    expect visit("novae 0") == "OK 0 0\n"
+  })
+}

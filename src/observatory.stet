@@ -5,11 +5,11 @@ import server/rules
 import server/saved_state
 import ./feed
 import ./protocol { Detection, Problem, max_line_size }
-import ./seen { Verdict, database }
+import ./seen { Verdict }
+import ./state { State, database, save_timeout }
 
 // The lines that have already arrived are saved together, so that a flood needs few disk syncs.
 const max_batch_size = 500
-pub const save_timeout = 30s
 
 type Report = valid(Detection) | invalid(Problem)
 
@@ -97,7 +97,7 @@ fn save_ids(ids: [Int], max_ids: Size) -> List<Verdict> {
   // The verdicts are those of these ids, and come from a change that was committed.
   claim if succeeds { result.size == ids.size }
   claim if succeeds {
-    saved_state.Database<seen.Seen>.change<List<Verdict>> returned result
+    saved_state.Database<State>.change<List<Verdict>> returned result
   }
 
   claim if succeeds {
@@ -107,7 +107,7 @@ fn save_ids(ids: [Int], max_ids: Size) -> List<Verdict> {
   }
 
   tasks.uncanceled(save_timeout, () => {
-    database.change(rules.no_caller(), (state, _) => state.admit_all(ids, max_ids))
+    database.change(rules.no_caller(), (saved, _) => saved.seen.admit_all(ids, max_ids))
   })
 }
 

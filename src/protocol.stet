@@ -3,6 +3,7 @@ import ./sky { Declination, RightAscension, Sighting, Year }
 import ./target { Drift, Motion, Radius, Target }
 
 pub const max_line_size = 1024
+const max_list_name_size = 32
 
 // What's wrong with a line. The client is told the case's name.
 pub type Problem =
@@ -17,6 +18,9 @@ pub type Problem =
   | bad_epoch
   | too_many_targets
   | full
+
+// Why the broker itself ends an astronomer's connection. She's told the case's name.
+pub type Goodbye = bad_position | too_many_lists | too_many_connections | replaced | down
 
 // `text` is what subscribers are sent: the observatory's own words, from the id on.
 pub data Detection { id: Int, sighting: Sighting, text: Text }
@@ -84,4 +88,15 @@ fn parse_motion(words: [Str]) -> Motion {
     }
     else => fail Problem.bad_fields
   }
+}
+
+pub fn is_list_name(word: Str) -> Bool {
+  1 <= word.size <= max_list_name_size
+    and word.bytes.all(byte => byte is 'a'..='z' | 'A'..='Z' | '0'..='9' | '-' | '_')
+}
+
+// Reads a greeting's LAST. One that's too large to hold is still a number, and above any entry's.
+pub fn parse_last(word: Str) -> Size? {
+  if word.is_empty() or not word.bytes.all(byte => byte.is_digit()) { return none }
+  (if parse_id(word) is some(number) { Size.of(number) } else { none }) else Size.largest()
 }

@@ -1,12 +1,16 @@
 // The astronomers' open connections, each of which has a seat.
 import shared_state { SharedState, Table, Visitor }
+import ./lists { Key }
+import ./protocol { Goodbye }
 
 // Each connection has a watchlist, so this limits the memory that one astronomer can take.
 const max_connections = 8
 
 pub shared port Shared = SharedState<Seats>
 
-data Occupant { ticket: Int }
+// `list` is the name of the standing list that it's for. Once it has been dismissed it no longer
+// counts, though a dead link can take a minute to close.
+data Occupant { ticket: Int, list: Text?, dismissal: Goodbye? = none }
 
 pub type Seats { by_owner: Table<Text, List<Occupant>> = Table(), next_ticket: Int = 0 }
 
@@ -17,22 +21,53 @@ fn Seats.visit_tables(edit self, edit visitor: Visitor) { @by_owner.visit(edit v
 
 pub fn new() -> SharedState<Seats> { shared_state.new(Seats {}, Seats.visit_tables) }
 
-// Returns none if she has all the connections that she may.
-pub fn reserve(owner: Str) -> Seat? {
-  ticket = try shared_state.change(Shared, (seats, _) => seats.add(owner))
+// Returns none if she has all the connections that she may. One for a list that's open is never
+// refused, since it's about to take the other's place.
+pub fn reserve(owner: Str, list: Text? = none) -> Seat? {
+  ticket = try shared_state.change(Shared, (seats, _) => seats.add(owner, list))
   Seat { owner, ticket }
 }
 
-fn Seats.add(edit self, owner: Str) -> Int? {
-  edit occupants = @by_owner.get_or_insert(owner, [])
-  if occupants.size >= max_connections { return none }
+fn Seats.add(edit self, owner: Str, list: Text?) -> Int? {
+  ticket = @next_ticket
   @next_ticket += 1
-  occupants.push(Occupant { ticket: @next_ticket })
-  @next_ticket
+  edit occupants = @by_owner.get_or_insert(owner, [])
+  occupants.push(Occupant { ticket, list })
+  if count_seats(occupants) <= max_connections { return ticket }
+  _ = occupants.pop()
+  none
+}
+
+fn count_seats(occupants: [Occupant]) -> Int {
+  staying = occupants.filter(occupant => occupant.dismissal is none)
+  open_lists = Set.of(staying.filter_map(occupant => occupant.list))
+  open_lists.size + staying.count(occupant => occupant.list is none)
 }
 
 fn leave(owner: Str, ticket: Int) {
   shared_state.change(Shared, (seats, _) => {
     seats.by_owner.at_to_edit(owner).retain(occupant => occupant.ticket != ticket)
+  })
+}
+
+// Dismisses any other connection to the list.
+pub fn Seat.take_over(self, key: Key) { dismiss(key, :replaced, spared: @ticket) }
+
+pub fn dismiss(key: Key, reason: Goodbye, spared: Int? = none) {
+  shared_state.change(Shared, (seats, tx) => {
+    for edit occupant in seats.by_owner.get_or_insert(key.owner, []) {
+      if occupant.has_open(key) and occupant.ticket != spared { occupant.dismissal = reason }
+    }
+
+    tx.wake_all(key.news())
+  })
+}
+
+fn Occupant.has_open(self, key: Key) -> Bool { @dismissal is none and @list == key.name }
+
+// Returns why the connection has to go, if it does.
+pub fn Seat.dismissal(self) -> Goodbye? {
+  shared_state.read(Shared, seats => {
+    seats.by_owner.at(@owner).first_where(occupant => occupant.ticket == @ticket)?.dismissal
   })
 }

@@ -1,5 +1,4 @@
 // The ids of past detections. They're saved, so that a repeat is recognized even after a restart.
-import server/saved_state
 import server/store
 
 pub const max_remembered = 1_000_000
@@ -12,11 +11,7 @@ pub type Seen { ids: store.Table<Int, Bool> = store.Table(), highest_forgotten: 
 
 pub Seen is store.Tables
 
-pub Seen is saved_state.Stored {
-  fn rules(_before: Seen, _after: Seen, edit _tx: saved_state.Tx) {}
-}
-
-pub const database = saved_state.Database<Seen>.new()
+pub fn Seen.new() -> Seen { Seen {} }
 
 pub fn Seen.refuses(self, id: Int) -> Bool { id <= @highest_forgotten or @ids.has(id) }
 

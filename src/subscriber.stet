@@ -10,8 +10,8 @@ import ./feed
 import ./index { Index }
 import ./memory
 import ./notice
-import ./observatory
 import ./protocol { Detection, max_line_size }
+import ./state
 import ./upload { Upload }
 
 const max_batch_size = 1000
@@ -114,9 +114,7 @@ fn receive_more(edit connection: listener.Connection) -> Bool {
 fn Subscriber.settle_up(edit self, edit connection: listener.Connection) {
   claim if succeeds { last feed.end returned end and @position == end }
 
-  if listener.is_draining() {
-    tasks.uncanceled(observatory.save_timeout, feed.wait_for_pending)
-  }
+  if listener.is_draining() { tasks.uncanceled(state.save_timeout, feed.wait_for_pending) }
 
   // The deadline is only looked at between notices, so that it doesn't cut one in two.
   deadline = Clock.monotonic() + last_catch_up_time
@@ -319,7 +317,7 @@ fn compose_on_helper(watchlist: Frozen<Index>, detection: Detection) -> Frozen<T
 }
 
 // Sends a whole message. Unless it's marked as whole, a goodbye after it would be a reset.
-fn tell(edit connection: listener.Connection, text: Str) {
+pub fn tell(edit connection: listener.Connection, text: Str) {
   claim before listener.Connection.send(_, bytes) { bytes == text.bytes }
   claim if succeeds { listener.Connection.send returned _ }
   claim if fails { fails :aborted or listener.Connection.send never called }

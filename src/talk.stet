@@ -4,8 +4,10 @@ import server/auth_throttle
 import server/config
 import server/listener
 import ./observatory
-import ./protocol { max_line_size }
+import ./lists { Key }
+import ./protocol { Goodbye, max_line_size }
 import ./seats
+import ./standing
 import ./subscriber
 
 pub const options: listener.Options = listener.Options {
@@ -34,6 +36,13 @@ pub fn handle_connection(edit connection: listener.Connection, tokens: Tokens, m
       name = sign_in(edit connection, token, tokens.astronomers) else return
       _seat = seats.reserve(name) else return connection.send("BYE too_many_connections\n")
       subscriber.serve(edit connection)
+    }
+    ["SUBSCRIBE", token, name, word]
+        if protocol.is_list_name(name) and protocol.parse_last(word) is some(last) => {
+      owner = sign_in(edit connection, token, tokens.astronomers) else return
+      standing.serve(edit connection, Key { owner, name }, last) catch Goodbye(reason) {
+        connection.send("BYE {reason.name}\n")
+      }
     }
     else => connection.send("BYE bad_greeting\n")
   }

@@ -1,0 +1,28 @@
+// Everything that the store saves.
+import tasks
+import server/rules
+import server/saved_state
+import server/store
+import ./lists { Lists }
+import ./seen { Seen }
+
+pub const save_timeout = 30s
+
+pub data State { seen: Seen = Seen(), lists: Lists = Lists() }
+
+// The ids were once the whole state, so they keep the names that older data folders have.
+pub State is store.Tables { seen as store.flat }
+
+pub State is saved_state.Stored {
+  fn rules(_before: State, _after: State, edit _tx: saved_state.Tx) {}
+}
+
+pub const database = saved_state.Database<State>.new()
+
+// Returns once the change is on disk, even at a shutdown. If it fails, it may still have been
+// saved.
+pub fn change_lists<T: Copy + Owned>(change: pure fn(edit Lists) -> T) -> T {
+  tasks.uncanceled(save_timeout, () => {
+    database.change(rules.no_caller(), (state, _) => change(edit state.lists))
+  })
+}
