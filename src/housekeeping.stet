@@ -1,4 +1,4 @@
-// Opens an astronomer's standing lists.
+// Opens, lists and drops an astronomer's standing lists.
 import error
 import tasks
 import server/listener
@@ -35,5 +35,30 @@ pub fn open(key: Key, last: Size) -> Seat {
     if state.change_lists(saved => saved.open(key, last)) is some(reason) { fail reason }
     seat.take_over(key)
     seat
+  })
+}
+
+// Returns the reply to a line that's no part of an upload.
+pub fn answer(owner: Str, line: [u8]) -> Text {
+  match line.utf8_lossy().words().list() {
+    ["LISTS"] => describe_lists(owner)
+    ["DROP", name] => drop(Key { owner, name })
+    else => "ERR bad_command\n"
+  }
+}
+
+fn describe_lists(owner: Str) -> Text {
+  lines = database.state().lists.owned_by(owner).map(((name, list)) => {
+    "LIST {name} {list.target_count} {list.last} {list.newest}\n"
+  })
+
+  "LISTS {lines.size}\n{lines.join("")}"
+}
+
+fn drop(key: Key) -> Text {
+  in_turn(key.owner, () => {
+    if seats.is_open(key) { return "ERR in_use\n" }
+    if not state.change_lists(frees_room: true, saved => saved.drop(key)) { return "ERR no_list\n" }
+    "DROPPED {key.name}\n"
   })
 }

@@ -48,3 +48,15 @@ pub fn Lists.open(edit self, key: Key, last: Size) -> Goodbye? {
   @rows.put(key.row(), list)
   none
 }
+
+// Returns false if there's no such list.
+pub fn Lists.drop(edit self, key: Key) -> Bool {
+  existed = @rows.has(key.row())
+  @rows.remove(key.row())
+  existed
+}
+
+// Returns her lists, in the byte order of their names.
+pub fn Lists.owned_by(self, owner: Str) -> List<(Text, StandingList)> {
+  @rows.all().under(owner).to_list().map((((_, name), list)) => (name, list))
+}

@@ -799,3 +799,50 @@ test "a list that can't be saved isn't opened" {
     expect visit("novae 0") == "OK 0 0\n"
   })
 }
+
+// ## Housekeeping
+
+test "an astronomer lists and drops her own lists, on any connection" {
+  with_broker(() => {
+    for name in ["b", "a_", "a", "B", "a-"] { expect visit("{name} 0") == "OK 0 0\n" }
+    expect open("a", "a 0") == "OK 0 0\n"
+    subscribe("plain", "")
+    subscribe("bo", "", "bo")
+    expect send("bo", "LISTS\nDROP a\nDROP b\n") == "LISTS 0\nERR no_list\nERR no_list\n"
+
+    ann = each("plain", "a")
+    lines = ["B", "a", "a-", "a_", "b"].map(name => "LIST {name} 0 0 0\n")
+    expect send(ann, "LISTS\n") == "LISTS 5\n" + lines.join("")
+    expect send(ann, "DROP a\nDROP b\nDROP b\nDROP no.such\n")
+      == "ERR in_use\nDROPPED b\nERR no_list\nERR no_list\n"
+    expect send(ann, "DROP\nDROP B a-\nLISTS a\n") == "ERR bad_command\n".repeat(3)
+
+    power_loss()
+    restart()
+    subscribe("again", "")
+    expect send("again", "LISTS\n") == "LISTS 4\n" + lines[..4].join("")
+  })
+}
+
+test "a list that's opened and dropped at once is never dropped while it's open" {
+  with_broker(() => {
+    expect visit("novae 0") == "OK 0 0\n"
+    subscribe("plain", "")
+    (opened, dropped) = simulate(
+      only: [],
+      () => tasks.all(() => open("ann", "novae 0"), () => send("plain", "DROP novae\n")),
+    )
+    expect opened == "OK 0 0\n" and dropped is "DROPPED novae\n" | "ERR in_use\n"
+    expect send("ann", "LISTS\n") == "LISTS 1\nLIST novae 0 0 0\n"
+  })
+}
+
+test "a plain subscriber whose DROP can't be saved gets her notices before her goodbye" {
+  with_broker(() => {
+    expect visit("novae 0") == "OK 0 0\n"
+    subscribe("ann", "{long_name} 10 0 1\n")
+    expect send("rubin", detection_lines(0, 300)).count("OK") == 300
+    set_disk_fault(:error)
+    expect read_to_end("ann", text: "DROP novae\n") == notices(0, 300, long_name) + "BYE down\n"
+  })
+}

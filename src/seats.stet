@@ -63,6 +63,12 @@ pub fn dismiss(key: Key, reason: Goodbye, spared: Int? = none) {
   })
 }
 
+pub fn is_open(key: Key) -> Bool {
+  shared_state.read(Shared, seats => {
+    seats.by_owner.get(key.owner) is some(occupants) and occupants.any(each => each.has_open(key))
+  })
+}
+
 fn Occupant.has_open(self, key: Key) -> Bool { @dismissal is none and @list == key.name }
 
 // Returns why the connection has to go, if it does.

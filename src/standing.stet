@@ -28,5 +28,7 @@ fn Session.listen(edit self, edit connection: listener.Connection) {
   connection.mark_idle()
   line = connection.read_line_or(max_line_size, @key.news(), () => @seat.dismissal() is not none)
   _ = @list()
-  if line is not none { tell(edit connection, "ERR bad_command\n") }
+  if line is some(bytes) {
+    tell(edit connection, housekeeping.answer(@key.owner, bytes))
+  }
 }

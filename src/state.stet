@@ -20,9 +20,15 @@ pub State is saved_state.Stored {
 pub const database = saved_state.Database<State>.new()
 
 // Returns once the change is on disk, even at a shutdown. If it fails, it may still have been
-// saved.
-pub fn change_lists<T: Copy + Owned>(change: pure fn(edit Lists) -> T) -> T {
+// saved. One that `frees_room` is allowed even if the disk or the memory is full.
+pub fn change_lists<T: Copy + Owned>(
+  frees_room: Bool = false,
+  change: pure fn(edit Lists) -> T,
+) -> T {
   tasks.uncanceled(save_timeout, () => {
-    database.change(rules.no_caller(), (state, _) => change(edit state.lists))
+    database.change(rules.no_caller(), (state, tx) => {
+      if frees_room { tx.allow_when_full() }
+      change(edit state.lists)
+    })
   })
 }

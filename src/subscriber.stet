@@ -6,11 +6,15 @@ import cores
 import shared_state
 import tasks
 import server/listener
+import server/saved_state
+import server/slots
 import ./feed
+import ./housekeeping
 import ./index { Index }
 import ./memory
 import ./notice
-import ./protocol { Detection, max_line_size }
+import ./protocol { Detection, Goodbye, max_line_size }
+import ./seats
 import ./state
 import ./upload { Upload }
 
@@ -30,6 +34,7 @@ const last_write_time = 1s
 
 // `position` is that of the next detection in the feed to check. `room` is for indexing the upload.
 type Subscriber {
+  owner: Text,
   watchlist: Frozen<Index>,
   position: Int,
   upload: Upload? = none,
@@ -40,13 +45,17 @@ type Subscriber {
     identical(@watchlist, old @watchlist)
   }
 
-pub fn serve(edit connection: listener.Connection) fails listener.EndReason
-    uses network.io, tasks, Clock, Log, feed.Shared {
-  // The targets can only leave by this connection. With those ports alone it can't save anything,
-  // and it only reads the state that it shares with the others.
+pub fn serve(edit connection: listener.Connection, owner: Str) fails listener.EndReason | Goodbye
+    uses network.io, tasks, Clock, Log, Random, feed.Shared, seats.Shared, slots.Slots,
+      saved_state.Store {
+  // The targets can only leave by this connection. Apart from housekeeping, which is only given a
+  // command, it can't save anything, and it only reads the state that it shares with the others.
+  claim never uses saved_state.Store except [housekeeping.answer]
+  claim never uses seats.Shared except [housekeeping.answer]
+  claim never uses slots.Slots except [housekeeping.answer]
   claim never uses feed.Shared except [feed.end, feed.batch_from, feed.wait_for_pending]
-  claim never uses shared_state.change
-  claim never uses Log except [listener.Connection.send]
+  claim never uses shared_state.change except [housekeeping.answer]
+  claim never uses Log except [listener.Connection.send, housekeeping.answer]
   claim never uses network.io except [
     listener.Connection.send,
     listener.Connection.flush,
@@ -59,23 +68,24 @@ pub fn serve(edit connection: listener.Connection) fails listener.EndReason
   claim never uses Subscriber.replace_watchlist except [Subscriber.handle_line]
 
   // A subscriber is never sent a goodbye before it has been settled up with.
-  claim if fails :draining | :too_long | :idle | :full {
+  claim if fails and not fails listener.EndReason(:closed | :aborted | :stopped(_)) {
     Subscriber.settle_up returned _ or Subscriber.follow never called
   }
 
-  var subscriber = Subscriber { watchlist: Frozen.of(Index([])), position: feed.end() }
+  var subscriber = Subscriber { owner, watchlist: Frozen.of(Index([])), position: feed.end() }
 
   // A subscriber may only listen. TCP keepalive drops a dead one.
   connection.idle_timeout = forever
   tell(edit connection, "OK\n")
   subscriber.follow(edit connection) catch reason {
-    if reason is :closed | :aborted { fail reason }
+    if reason is listener.EndReason(:closed | :aborted) { fail reason }
     subscriber.settle_up(edit connection) catch _ { fail listener.EndReason.aborted }
     fail reason
   }
 }
 
-fn Subscriber.follow(edit self, edit connection: listener.Connection) fails listener.EndReason {
+fn Subscriber.follow(edit self, edit connection: listener.Connection)
+    fails listener.EndReason | Goodbye {
   loop {
     began = Clock.monotonic()
     @take_turn(edit connection, feed.end())
@@ -145,7 +155,7 @@ fn Subscriber.handle_line(edit self, edit connection: listener.Connection, line:
   } else if command == "WATCHLIST" {
     @upload = Upload()
   } else {
-    tell(edit connection, "ERR bad_command\n")
+    tell(edit connection, housekeeping.answer(@owner, command))
   }
 }
 

@@ -19,11 +19,17 @@ pub const options: listener.Options = listener.Options {
 
 pub data Tokens { observatory: config.Tokens, astronomers: config.Tokens }
 
-// The first line says who the client is, and which side of the protocol it speaks.
 pub fn handle_connection(edit connection: listener.Connection, tokens: Tokens, max_ids: Size) {
+  serve(edit connection, tokens, max_ids) catch Goodbye(reason) {
+    connection.send("BYE {reason.name}\n")
+  }
+}
+
+// The first line says who the client is, and which side of the protocol it speaks.
+fn serve(edit connection: listener.Connection, tokens: Tokens, max_ids: Size) {
   // Each side is only served after a token from its own list has been found valid.
   claim before observatory.serve(_, _) { has_signed_in(tokens.observatory) }
-  claim before subscriber.serve(_) { has_signed_in(tokens.astronomers) }
+  claim before subscriber.serve(_, _) { has_signed_in(tokens.astronomers) }
 
   connection.mark_idle()
   line = connection.read_line(max_line_size).utf8_lossy()
@@ -33,16 +39,14 @@ pub fn handle_connection(edit connection: listener.Connection, tokens: Tokens, m
       observatory.serve(edit connection, max_ids)
     }
     ["SUBSCRIBE", token] => {
-      name = sign_in(edit connection, token, tokens.astronomers) else return
-      _seat = seats.reserve(name) else return connection.send("BYE too_many_connections\n")
-      subscriber.serve(edit connection)
+      owner = sign_in(edit connection, token, tokens.astronomers) else return
+      _seat = seats.reserve(owner) else fail Goodbye.too_many_connections
+      subscriber.serve(edit connection, owner)
     }
     ["SUBSCRIBE", token, name, word]
         if protocol.is_list_name(name) and protocol.parse_last(word) is some(last) => {
       owner = sign_in(edit connection, token, tokens.astronomers) else return
-      standing.serve(edit connection, Key { owner, name }, last) catch Goodbye(reason) {
-        connection.send("BYE {reason.name}\n")
-      }
+      standing.serve(edit connection, Key { owner, name }, last)
     }
     else => connection.send("BYE bad_greeting\n")
   }
