@@ -11,10 +11,16 @@ const news = tasks.Notify.new()
 // `owner` is the name that goes with her token.
 pub data Key { owner: Text, name: Text }
 
-// `last` is the highest LAST that she has given.
-pub data StandingList { last: Int = 0, target_count: Size = 0, newest: Int = 0 }
+pub data StandingList {
+  last: Int = 0,  // the highest LAST that she has given
+  version: Int,   // the id of its targets, which changes with each upload
+  target_count: Size = 0,
+  draft: Int? = none,  // the version that an upload is saving
+  newest: Int = 0,
+}
 
-pub type Lists { rows: store.Table<(Text, Text), StandingList> = store.Table() }
+// An id is never used again, even after its list has been dropped.
+pub type Lists { rows: store.Table<(Text, Text), StandingList> = store.Table(), last_id: Int = 0 }
 
 pub Lists is store.Tables
 
@@ -40,13 +46,36 @@ pub fn Lists.refusal(self, key: Key, last: Size) -> Goodbye? {
   if @rows.count_under(key.owner) >= max_lists { :too_many_lists } else { none }
 }
 
-// Creates the list if it's new. Returns why not, if it's refused.
+fn Lists.new_id(edit self) -> Int {
+  @last_id += 1
+  @last_id
+}
+
+// Creates the list if it's new, and abandons any upload to it. Returns why not, if it's refused.
 pub fn Lists.open(edit self, key: Key, last: Size) -> Goodbye? {
   if @refusal(key, last) is some(reason) { return reason }
-  var list = @get(key) else StandingList {}
+  var list = @get(key) else StandingList { version: @new_id() }
   list.last = last
+  list.draft = none
   @rows.put(key.row(), list)
   none
+}
+
+// Returns the version to save the new targets under.
+pub fn Lists.begin_upload(edit self, key: Key) -> Int {
+  version = @new_id()
+  _ = @rows.update(key.row(), list => { list.draft = version })
+  version
+}
+
+// Puts the saved targets in the old ones' place. Returns the list as it then is, or none if the
+// upload had been abandoned.
+pub fn Lists.finish_upload(edit self, key: Key, version: Int, target_count: Size) -> StandingList? {
+  list = try @get(key)
+  if list.draft != version { return none }
+  replaced = StandingList { ..list, version, target_count, draft: none }
+  @rows.put(key.row(), replaced)
+  replaced
 }
 
 // Returns false if there's no such list.

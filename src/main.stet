@@ -10,6 +10,7 @@ import tasks
 import server/config
 import server/listener
 import server/saved_state
+import ./archive { Archive }
 import ./feed
 import ./memory
 import ./observatory
@@ -28,19 +29,19 @@ claim never uses observatory.serve except [talk.handle_connection]
 
 data Options is cli.Cli {
   listen: net.Address,  // where the observatory and the astronomers connect
-  data: cli.File?,      // the folder for the ids of past detections (data by default)
+  data: cli.File?,      // the folder for past ids and standing lists (data by default)
 }
 
 // How much of the past is kept. Tests pass smaller numbers, to reach what happens beyond them.
 data History { max_ids: Size = seen.max_remembered, max_detections: Size = feed.max_kept }
 
-fn serve(address: net.Address, tokens: talk.Tokens, max_ids: Size) {
+fn serve(address: net.Address, tokens: talk.Tokens, max_ids: Size, archive: Archive) {
   has_listened = listener.serve(
     address.host,
     address.port,
     talk.options,
     port => Console.line("listening on {address.line_with_port(port)}"),
-    connection => talk.handle_connection(edit connection, tokens, max_ids),
+    connection => talk.handle_connection(edit connection, tokens, max_ids, archive),
     talk.send_goodbye,
   )
   if not has_listened { tasks.quit(1) }
@@ -59,9 +60,10 @@ fn run(history: History) {
   }
 
   folder: Path = options.data?.path() else "data"
+  archive = Archive { folder: "{folder}/lists" }
   with saved_state.Store = database.open_in(folder, saved_state.Options {}),
       feed.Shared = feed.new(history.max_detections, memory.for_feed()),
       seats.Shared = seats.new() {
-    database.upkeep().run(() => serve(options.listen, tokens, history.max_ids))
+    database.upkeep().run(() => serve(options.listen, tokens, history.max_ids, archive))
   }
 }

@@ -255,8 +255,8 @@ test "a repeat reaches nobody, even after a new upload or a new connection" {
 
 type Stop = sigterm | crash | power_cut
 
-// Stops the broker and starts it again, with "rubin" and "ann" connected as before.
-fn stop_and_restart(stop: Stop) {
+// Stops the broker and starts it again, with only "rubin" connected.
+fn restart_after(stop: Stop) {
   match stop {
     :sigterm => send_sigterm()
     :crash => scenarios.kill()
@@ -267,6 +267,11 @@ fn stop_and_restart(stop: Stop) {
   close("ann")
   restart()
   connect_observatory("rubin")
+}
+
+// The same, with "ann" connected as before.
+fn stop_and_restart(stop: Stop) {
+  restart_after(stop)
   subscribe("ann", "star 10 0 1\n")
 }
 
@@ -844,5 +849,54 @@ test "a plain subscriber whose DROP can't be saved gets her notices before her g
     expect send("rubin", detection_lines(0, 300)).count("OK") == 300
     set_disk_fault(:error)
     expect read_to_end("ann", text: "DROP novae\n") == notices(0, 300, long_name) + "BYE down\n"
+  })
+}
+
+// ## Standing uploads
+
+fn upload(connection: Str, targets: Str) -> Text { send(connection, "WATCHLIST\n{targets}END\n") }
+
+test "an upload that gets an OK is saved, and a bad or unfinished one leaves the old list" {
+  with_broker(() => {
+    expect open("ann", "novae 0") == "OK 0 0\n"
+    expect upload("ann", "a 10 0 1\nb 10 0 1\n") == "OK 2\n"
+    expect upload("ann", "a 10 0 1\nLISTS\n") == "ERR bad_fields 2\n"
+    expect send("ann", "WATCHLIST\nc 10 0 1\n") == ""
+    expect open("second", "novae 0") == "OK 2 0\n"
+    expect read_to_end("ann") == "BYE replaced\n"
+    expect send("second", "END\n") == "ERR bad_command\n"
+
+    restart_after(each(Stop.all))
+    expect open("ann", "novae 0") == "OK 2 0\n"
+    expect upload("ann", "") == "OK 0\n"
+    expect send("ann", "LISTS\n") == "LISTS 1\nLIST novae 0 0 0\n"
+  })
+}
+
+test "an upload that can't be saved isn't confirmed" {
+  with_broker(() => {
+    expect open("ann", "novae 0") == "OK 0 0\n" and upload("ann", "old 10 0 1\n") == "OK 1\n"
+    set_disk_fault(:full)
+    expect upload("ann", "new 10 0 1\nnew 10 0 1\n") == "BYE down\n"
+    set_disk_fault(:ok)
+    expect visit("novae 0") == "OK 1 0\n"
+  })
+}
+
+test "a connection that takes over during an upload is told of the list that stays" {
+  with_broker(() => {
+    expect open("ann", "novae 0") == "OK 0 0\n"
+    set_disk_fault(:slow(100ms))
+    pause = 100ms * each(0..8)
+    (first, second) = tasks.all(
+      () => read_to_end("ann", text: "WATCHLIST\nstar 10 0 1\nEND\n"),
+      () => {
+        _ = tasks.sleep(pause)
+        open("second", "novae 0")
+      },
+    )
+    expect (first, second) == ("BYE replaced\n", "OK 0 0\n")
+      or (first, second) == ("OK 1\nBYE replaced\n", "OK 1 0\n")
+    expect visit("novae 0") == second
   })
 }

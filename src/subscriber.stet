@@ -149,9 +149,7 @@ fn Subscriber.handle_line(edit self, edit connection: listener.Connection, line:
   if command == "END" and @upload.take() is some(upload) {
     @replace_watchlist(edit connection, upload)
   } else if edit @upload is some(upload) {
-    @room = none  // so that the old room doesn't count against the new
-    @room = memory.for_watchlist(upload.memory_to_index())
-    upload.add_line(line, @room is not none)
+    upload.add_if_room(line, edit @room)
   } else if command == "WATCHLIST" {
     @upload = Upload()
   } else {

@@ -3,6 +3,7 @@ import net
 import server/auth_throttle
 import server/config
 import server/listener
+import ./archive { Archive }
 import ./observatory
 import ./lists { Key }
 import ./protocol { Goodbye, max_line_size }
@@ -13,20 +14,25 @@ import ./subscriber
 pub const options: listener.Options = listener.Options {
   shutdown_timeout: 4s,
   read_timeout: 60s,
-  files_per_connection: 0,
+  files_per_connection: 1,           // of a standing list
   memory_per_connection: 128 << 10,  // for its buffers. An upload checks for its own room.
 }
 
 pub data Tokens { observatory: config.Tokens, astronomers: config.Tokens }
 
-pub fn handle_connection(edit connection: listener.Connection, tokens: Tokens, max_ids: Size) {
-  serve(edit connection, tokens, max_ids) catch Goodbye(reason) {
+pub fn handle_connection(
+  edit connection: listener.Connection,
+  tokens: Tokens,
+  max_ids: Size,
+  archive: Archive,
+) {
+  serve(edit connection, tokens, max_ids, archive) catch Goodbye(reason) {
     connection.send("BYE {reason.name}\n")
   }
 }
 
 // The first line says who the client is, and which side of the protocol it speaks.
-fn serve(edit connection: listener.Connection, tokens: Tokens, max_ids: Size) {
+fn serve(edit connection: listener.Connection, tokens: Tokens, max_ids: Size, archive: Archive) {
   // Each side is only served after a token from its own list has been found valid.
   claim before observatory.serve(_, _) { has_signed_in(tokens.observatory) }
   claim before subscriber.serve(_, _) { has_signed_in(tokens.astronomers) }
@@ -46,7 +52,7 @@ fn serve(edit connection: listener.Connection, tokens: Tokens, max_ids: Size) {
     ["SUBSCRIBE", token, name, word]
         if protocol.is_list_name(name) and protocol.parse_last(word) is some(last) => {
       owner = sign_in(edit connection, token, tokens.astronomers) else return
-      standing.serve(edit connection, Key { owner, name }, last)
+      standing.serve(edit connection, archive, Key { owner, name }, last)
     }
     else => connection.send("BYE bad_greeting\n")
   }

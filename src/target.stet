@@ -1,4 +1,5 @@
 // One entry of a watchlist, and the rule for when a sighting matches it.
+import bytes { Bytes }
 import ./sky { Component, Declination, Direction, Point, RightAscension, Sighting, Year }
 
 // In arcseconds, up to a hemisphere. Much beyond that, a chord can't tell angles apart.
@@ -26,6 +27,8 @@ pub type Target {
   speed: Speed,
   max_chord: Chord,  // its radius, as a straight line
 }
+
+pub Target is Bytes  // for a standing list
 
 pub fn Target.new(
   name: Str,

@@ -1,4 +1,5 @@
 // A watchlist that's still arriving. It has no effect until it's whole.
+import ./memory
 import ./protocol { Problem }
 import ./target { Target }
 
@@ -19,7 +20,14 @@ pub type Upload {
 pub fn Upload.new() -> Upload { Upload {} }
 
 // While the index is built, the targets are also on a helper thread, and in its result.
-pub fn Upload.memory_to_index(self) -> Size { 2 * @bytes }
+fn Upload.memory_to_index(self) -> Size { 2 * @bytes }
+
+// Adds a line, with `room` grown to what it will take to index the upload.
+pub fn Upload.add_if_room(edit self, line: [u8], edit room: memory.Room?) {
+  room = none  // so that the old room doesn't count against the new
+  room = memory.for_watchlist(@memory_to_index())
+  @add_line(line, room is not none)
+}
 
 // After a bad line, the rest are only counted, so that the client gets one reply, at the end.
 pub fn Upload.add_line(edit self, line: [u8], has_memory: Bool) {
