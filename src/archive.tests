@@ -24,3 +24,72 @@ test "a file of targets that's damaged or cut short isn't loaded" (at: u16, is_c
   io.save("lists/7.targets", contents)
   expect archive.load_targets(7, 3) fails error.Error(e) and e.exit_code() == 4
 }
+
+// Returns all that a reader is sent up to an entry.
+fn read_through(from: Archive, history: History, edit cursor: Cursor, through: Int) -> Text {
+  var stream = List<u8>()
+  while cursor.next <= through {
+    cursor = from.read_entries(1, history, cursor, through, part => stream.extend(part))
+  }
+
+  stream.utf8_lossy()
+}
+
+// The ticket's rule, given the text of every entry that there has been.
+fn expected_stream(texts: [Text], limits: Limits, next: Int, through: Int) -> Text {
+  var kept = min(texts.size, limits.max_entries)
+  while texts.last_items(kept).sum(text => text.size) > limits.max_bytes { kept -= 1 }
+
+  var expired = 0, stream = ""
+  for number in next..=through {
+    if number <= texts.size - kept {
+      expired += 1
+    } else {
+      stream.add("ENTRY {number}\n{texts[number - 1]}")
+    }
+  }
+
+  if expired == 0 { stream } else { "EXPIRED {expired}\n{stream}" }
+}
+
+type Small = Int where 0 <= it < 10
+type Sizes = List<Small> where 1 <= it.size <= 4
+type Step = record(Sizes) | abandon(Sizes) | read_on(Small) | come_back(Small) | power_cut
+type Steps = List<Step> where it.size <= 16
+
+test "a reader is sent each entry that's kept, and a count of the rest" (steps: Steps) {
+  // At the larger scale, entries span pages. At either, the largest size is too large to keep.
+  scale = each(1, 1000)
+  limits = Limits { max_entries: 5, max_bytes: 80 * scale, segment_bytes: 20 * scale }
+  small = Archive { folder: "lists", limits }
+  var history = History {}, texts = List<Text>(), cursor = Cursor { next: 1 }
+  for turn, step in steps + [:read_on(0), :come_back(9)] {
+    match step {
+      :record(sizes) | :abandon(sizes) => {
+        added = sizes.map(size => "{Char(u8(turn + 65))}".repeat(size * size * scale) + "\n")
+        extended = small.append(1, history, added.map(text => Frozen.of(text)))
+        if step is :record(_) {
+          history = extended
+          texts.append(added)
+        }
+      }
+      :read_on(back) | :come_back(back) => {
+        if step is :come_back(_) { cursor = Cursor { next: max(texts.size - back, 0) + 1 } }
+        through = if step is :read_on(_) { texts.size - back / 3 } else { texts.size }
+        expected = expected_stream(texts, limits, cursor.next, through)
+        expect read_through(small, history, edit cursor, through) == expected
+      }
+      :power_cut => Disk.restart(0)
+    }
+
+    expect history.newest() == texts.size and history.segments.size <= 6
+  }
+}
+
+test "an entry is read whole wherever a page ends" {
+  texts: List<Text> = ["a".repeat(page_size - each(0..12)), "bb", "c"]
+  history = archive.append(1, History {}, texts.map(text => Frozen.of(text)))
+  var cursor = Cursor { next: each(1..=3) }
+  expected = expected_stream(texts, archive.limits, cursor.next, 3)
+  expect read_through(archive, history, edit cursor, 3) == expected
+}

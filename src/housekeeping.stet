@@ -49,7 +49,7 @@ pub fn answer(owner: Str, line: [u8]) -> Text {
 
 fn describe_lists(owner: Str) -> Text {
   lines = database.state().lists.owned_by(owner).map(((name, list)) => {
-    "LIST {name} {list.target_count} {list.last} {list.newest}\n"
+    "LIST {name} {list.target_count} {list.last} {list.history.newest()}\n"
   })
 
   "LISTS {lines.size}\n{lines.join("")}"

@@ -1,6 +1,7 @@
 // The saved record of each standing list, and the rules for changing it.
 import tasks
 import server/store
+import ./entries { History }
 import ./protocol { Goodbye }
 import ./state { database }
 
@@ -12,11 +13,12 @@ const news = tasks.Notify.new()
 pub data Key { owner: Text, name: Text }
 
 pub data StandingList {
+  id: Int,        // names its segments
   last: Int = 0,  // the highest LAST that she has given
   version: Int,   // the id of its targets, which changes with each upload
   target_count: Size = 0,
   draft: Int? = none,  // the version that an upload is saving
-  newest: Int = 0,
+  history: History = History {},
 }
 
 // An id is never used again, even after its list has been dropped.
@@ -39,7 +41,7 @@ pub fn Lists.get(self, key: Key) -> StandingList? { @rows.get(key.row()) }
 // Returns why she can't open the list with this LAST, if she can't.
 pub fn Lists.refusal(self, key: Key, last: Size) -> Goodbye? {
   if @get(key) is some(list) {
-    return if list.last <= last <= list.newest { none } else { :bad_position }
+    return if list.last <= last <= list.history.newest() { none } else { :bad_position }
   }
 
   if last > 0 { return :bad_position }
@@ -54,7 +56,7 @@ fn Lists.new_id(edit self) -> Int {
 // Creates the list if it's new, and abandons any upload to it. Returns why not, if it's refused.
 pub fn Lists.open(edit self, key: Key, last: Size) -> Goodbye? {
   if @refusal(key, last) is some(reason) { return reason }
-  var list = @get(key) else StandingList { version: @new_id() }
+  var list = @get(key) else StandingList { id: @new_id(), version: @new_id() }
   list.last = last
   list.draft = none
   @rows.put(key.row(), list)

@@ -28,7 +28,7 @@ pub fn serve(edit connection: listener.Connection, archive: Archive, key: Key, l
 
   // She may only listen. TCP keepalive drops a dead link, unless she takes over first.
   connection.idle_timeout = forever
-  tell(edit connection, "OK {list.target_count} {list.newest}\n")
+  tell(edit connection, "OK {list.target_count} {list.history.newest()}\n")
   loop { session.listen(edit connection) }
 }
 
