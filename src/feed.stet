@@ -2,6 +2,7 @@
 // own pace, so the observatory never waits for one, and a slow one takes no extra memory.
 import shared_state { SharedState, Table, Visitor }
 import tasks
+import ./progress { Progress }
 import ./protocol { Detection }
 
 // How far a subscriber can fall behind, if there's memory for it. That's some ten minutes of a
@@ -14,7 +15,8 @@ const has_settled = tasks.Notify.new()
 pub shared port Shared = SharedState<Feed>
 
 // A detection's position is the number that came before it. `recent` has those from `first` up to
-// `end`, by position. For the proofs, `published` has all that there have ever been.
+// `end`, by position. For the proofs, `published` has all that there have ever been. `earlier` and
+// `lost` are as in a Progress.
 pub type Feed {
   capacity: Size,
   max_bytes: Size,
@@ -23,6 +25,8 @@ pub type Feed {
   end: Int = 0,
   bytes: Int = 0,
   pending_count: Int = 0,
+  earlier: Int = 0,
+  lost: Int = 0,
   published: ProofOnly<List<Frozen<Detection>>> = proof_only([]),
 }
   claim @end == @published.size and 0 <= @first <= @end and @end - @first <= @capacity
@@ -49,8 +53,8 @@ pub data Batch { missed: Int, detections: List<Frozen<Detection>>, next: Int }
 
 fn Feed.visit_tables(edit self, edit visitor: Visitor) { @recent.visit(edit visitor) }
 
-pub fn new(capacity: Size, max_bytes: Size) -> SharedState<Feed> {
-  shared_state.new(Feed { capacity, max_bytes }, Feed.visit_tables)
+pub fn new(capacity: Size, max_bytes: Size, earlier: Int) -> SharedState<Feed> {
+  shared_state.new(Feed { capacity, max_bytes, earlier }, Feed.visit_tables)
 }
 
 fn Feed.push(edit self, take detection: Frozen<Detection>) {
@@ -102,6 +106,23 @@ pub fn publish(detections: [Detection]) {
 
 // The position that the next detection will have.
 pub fn end() -> Int { shared_state.read(Shared, feed => feed.end) }
+
+// The progress of a list that has caught up.
+pub fn progress() -> Progress {
+  shared_state.read(Shared, feed => Progress {
+    earlier: feed.earlier,
+    position: feed.end,
+    lost: feed.lost,
+  })
+}
+
+// `accepted` is the store's count. While no batch is on its way, any that the feed hasn't had are
+// lost.
+pub fn count_lost(accepted: Int) {
+  shared_state.change(Shared, (feed, _) => {
+    if feed.pending_count == 0 { feed.lost = accepted - feed.earlier - feed.end }
+  })
+}
 
 pub fn batch_from(position: Int, max_size: Size) -> Batch {
   shared_state.read(Shared, feed => feed.batch_from(position, max_size))

@@ -37,3 +37,14 @@ test "a feed keeps as many of the latest detections as fit" (note_sizes: List<u8
     expect batch.missed == sizes.size - kept and batch.detections.size == kept
   }
 }
+
+test "a detection only counts as lost once no batch is on its way" with Shared = new(5, 1000, 100) {
+  pending = Pending()
+  count_lost(103)
+  expect progress() == Progress { earlier: 100 }
+
+  publish([protocol.parse_detection("1 61000 10 0")])
+  _ = take pending
+  count_lost(103)
+  expect progress() == Progress { earlier: 100, position: 1, lost: 2 }
+}

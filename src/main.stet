@@ -61,9 +61,11 @@ fn run(history: History) {
 
   folder: Path = options.data?.path() else "data"
   archive = Archive { folder: "{folder}/lists" }
-  with saved_state.Store = database.open_in(folder, saved_state.Options {}),
-      feed.Shared = feed.new(history.max_detections, memory.for_feed()),
-      seats.Shared = seats.new() {
-    database.upkeep().run(() => serve(options.listen, tokens, history.max_ids, archive))
+  with saved_state.Store = database.open_in(folder, saved_state.Options {}) {
+    earlier = database.state().seen.accepted
+    with feed.Shared = feed.new(history.max_detections, memory.for_feed(), earlier),
+        seats.Shared = seats.new() {
+      database.upkeep().run(() => serve(options.listen, tokens, history.max_ids, archive))
+    }
   }
 }

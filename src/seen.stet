@@ -6,8 +6,13 @@ pub const max_remembered = 1_000_000
 pub type Verdict = fresh | duplicate | stale
 
 // `ids` has the highest ids that were admitted. To make room, the lowest is forgotten, and from
-// then on every id up to that one is refused.
-pub type Seen { ids: store.Table<Int, Bool> = store.Table(), highest_forgotten: Int = -1 }
+// then on every id up to that one is refused. `accepted` counts the fresh ones, so that a standing
+// list can tell how many it missed in a crash.
+pub type Seen {
+  ids: store.Table<Int, Bool> = store.Table(),
+  highest_forgotten: Int = -1,
+  pub readonly accepted: Int = 0,
+}
 
 pub Seen is store.Tables
 
@@ -31,11 +36,13 @@ pub fn Seen.admit(edit self, id: Int, capacity: Size) -> Verdict {
   }
 
   claim @highest_forgotten >= old @highest_forgotten
+  claim @accepted == old @accepted + Int(result is :fresh)
 
   if id <= @highest_forgotten { return :stale }
   if @ids.has(id) { return :duplicate }
 
   @ids.insert(id, true)
+  @accepted += 1
   if @ids.size() > capacity {
     for lowest in @ids.all().limit(1).keys() {
       @ids.remove(lowest)
@@ -49,6 +56,7 @@ pub fn Seen.admit(edit self, id: Int, capacity: Size) -> Verdict {
 // Returns a verdict for each id, in order.
 pub fn Seen.admit_all(edit self, ids: [Int], capacity: Size) -> List<Verdict> {
   claim result.size == ids.size
+  claim @accepted == old @accepted + result.count(verdict => verdict is :fresh)
 
   // No id is fresh twice, whether in one batch or in two.
   claim every i in 0..ids.size {

@@ -14,7 +14,7 @@ test "an id is fresh just once, and stale only behind enough higher ones" (ids: 
       :stale => expect higher >= capacity
     }
 
-    expect seen.ids.size() <= capacity
+    expect seen.ids.size() <= capacity and seen.accepted == admitted.size
   }
 }
 
