@@ -11,6 +11,7 @@ import server/slots
 import ./feed
 import ./housekeeping
 import ./index { Index }
+import ./matching
 import ./memory
 import ./notice
 import ./protocol { Detection, Goodbye, max_line_size }
@@ -22,11 +23,6 @@ const max_batch_size = 1000
 
 // A subscriber that's behind stops checking this often, to hear what its client has to say.
 const turn_time = 100ms
-
-// A detection with more targets to check than this, or more matches, goes to a helper thread, so
-// that it doesn't hold up the other connections.
-const max_quick_checks = 20_000
-const max_quick_matches = 1000
 
 // Before a goodbye, a subscriber has this long to catch up, and then this long for each last write.
 const last_catch_up_time = 2s
@@ -295,33 +291,15 @@ fn Subscriber.check(self, edit connection: listener.Connection, detection: Detec
     tell returned _ or every target in @watchlist.targets { not target.matches(detection.sighting) }
   }
 
-  if @watchlist.search_up_to(detection.sighting, max_quick_checks) is some(found) {
-    if found.is_empty() { return }
-    if found.size <= max_quick_matches {
-      return tell(edit connection, notice.compose(@watchlist, detection))
-    }
+  if matching.compose_quickly(@watchlist, detection) is some(quick) {
+    if not quick.is_empty() { tell(edit connection, quick) }
+    return
   }
 
   connection.flush()
-  text = compose_on_helper(@watchlist, detection) else return tell(edit connection, "MISSED 1\n")
+  text = matching.compose_on_helper(@watchlist, detection)
+    else return tell(edit connection, "MISSED 1\n")
   if not text.is_empty() { tell(edit connection, text.value) }
-}
-
-// Returns none if there's no memory for the notice.
-fn compose_on_helper(watchlist: Frozen<Index>, detection: Detection) -> Frozen<Text>? {
-  claim if succeeds { (result is none) == (memory.for_notice returned none) }
-  claim if succeeds and result is some(text) { text.value == notice.compose(watchlist, detection) }
-  claim if succeeds and result is some(text) and text.is_empty() {
-    every target in watchlist.targets { not target.matches(detection.sighting) }
-  }
-
-  bytes = cores.compute(() => notice.memory_to_compose(watchlist, detection.sighting))
-    else fail listener.EndReason.draining
-  if bytes == 0 { return Frozen.of("") }
-
-  _room = try memory.for_notice(bytes)
-  cores.compute(() => Frozen.of(notice.compose(watchlist, detection)))
-    else fail listener.EndReason.draining
 }
 
 // Sends a whole message. Unless it's marked as whole, a goodbye after it would be a reset.
