@@ -89,6 +89,7 @@ fn file_position(start: Place, place: Place) -> Int {
 // Writes entries after those of `history`, and returns the history that would include them. It
 // overwrites any that were written before but never recorded.
 pub fn Archive.append(self, list_id: Int, history: History, texts: [Frozen<Text>]) -> History {
+  if texts.is_empty() { return history }
   extended = history.extended(texts.map(text => text.size), @limits)
   start = extended.segments.last() else return extended
   is_new = start == history.end

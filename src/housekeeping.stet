@@ -3,10 +3,12 @@ import error
 import tasks
 import server/listener
 import server/slots
+import ./feed
 import ./lists { Key }
 import ./protocol { Goodbye }
 import ./seats { Seat }
 import ./state { database }
+import ./watchers
 
 // Runs `work` while none of her other connections is changing her lists, so that what it finds of
 // her seats still holds once its change has been saved.
@@ -32,7 +34,12 @@ pub fn open(key: Key, last: Size) -> Seat {
   in_turn(key.owner, () => {
     if database.state().lists.refusal(key, last) is some(reason) { fail reason }
     seat = seats.reserve(key.owner, key.name) else fail Goodbye.too_many_connections
-    if state.change_lists(saved => saved.open(key, last)) is some(reason) { fail reason }
+    start = feed.progress()
+    if state.change_lists(key, saved => saved.open(key, last, start)) is some(reason) {
+      fail reason
+    }
+
+    watchers.has_new_list.wake_all()
     seat.take_over(key)
     seat
   })
@@ -58,7 +65,10 @@ fn describe_lists(owner: Str) -> Text {
 fn drop(key: Key) -> Text {
   in_turn(key.owner, () => {
     if seats.is_open(key) { return "ERR in_use\n" }
-    if not state.change_lists(frees_room: true, saved => saved.drop(key)) { return "ERR no_list\n" }
+    if not state.change_lists(key, frees_room: true, saved => saved.drop(key)) {
+      return "ERR no_list\n"
+    }
+
     "DROPPED {key.name}\n"
   })
 }

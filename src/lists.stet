@@ -2,6 +2,7 @@
 import tasks
 import server/store
 import ./entries { History }
+import ./progress { Progress }
 import ./protocol { Goodbye }
 import ./state { database }
 
@@ -18,6 +19,7 @@ pub data StandingList {
   version: Int,   // the id of its targets, which changes with each upload
   target_count: Size = 0,
   draft: Int? = none,  // the version that an upload is saving
+  progress: Progress,  // `history` has the entries for all the detections up to here
   history: History = History {},
 }
 
@@ -53,10 +55,11 @@ fn Lists.new_id(edit self) -> Int {
   @last_id
 }
 
-// Creates the list if it's new, and abandons any upload to it. Returns why not, if it's refused.
-pub fn Lists.open(edit self, key: Key, last: Size) -> Goodbye? {
+// Creates the list at `start` if it's new, and abandons any upload to it. Returns why not, if it's
+// refused.
+pub fn Lists.open(edit self, key: Key, last: Size, start: Progress) -> Goodbye? {
   if @refusal(key, last) is some(reason) { return reason }
-  var list = @get(key) else StandingList { id: @new_id(), version: @new_id() }
+  var list = @get(key) else StandingList { id: @new_id(), version: @new_id(), progress: start }
   list.last = last
   list.draft = none
   @rows.put(key.row(), list)
@@ -80,6 +83,32 @@ pub fn Lists.finish_upload(edit self, key: Key, version: Int, target_count: Size
   replaced
 }
 
+// Whether both have the same targets, and have checked the same detections.
+pub fn StandingList.is_level_with(self, other: StandingList) -> Bool {
+  @version == other.version and @progress == other.progress
+}
+
+// Saves what a watcher found, going on from `basis`. Returns false if that's out of date.
+pub fn Lists.record(
+  edit self,
+  key: Key,
+  basis: StandingList,
+  progress: Progress,
+  history: History,
+) -> Bool {
+  list = @get(key) else return false
+  if not list.is_level_with(basis) { return false }
+  @rows.put(key.row(), StandingList { ..list, progress, history })
+  true
+}
+
+// Returns whether `basis` is up to date. It uses up an id so as to write something. Once that's on
+// disk, no earlier change that seemed to fail can turn up after a crash.
+pub fn Lists.settle(edit self, key: Key, basis: StandingList) -> Bool {
+  _ = @new_id()
+  @get(key) is some(list) and list.is_level_with(basis)
+}
+
 // Returns false if there's no such list.
 pub fn Lists.drop(edit self, key: Key) -> Bool {
   existed = @rows.has(key.row())
@@ -90,4 +119,8 @@ pub fn Lists.drop(edit self, key: Key) -> Bool {
 // Returns her lists, in the byte order of their names.
 pub fn Lists.owned_by(self, owner: Str) -> List<(Text, StandingList)> {
   @rows.all().under(owner).to_list().map((((_, name), list)) => (name, list))
+}
+
+pub fn Lists.all(self) -> List<(Key, StandingList)> {
+  @rows.all().to_list().map((((owner, name), list)) => (Key { owner, name }, list))
 }

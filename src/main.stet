@@ -11,6 +11,7 @@ import server/config
 import server/listener
 import server/saved_state
 import ./archive { Archive }
+import ./entries
 import ./feed
 import ./memory
 import ./observatory
@@ -18,6 +19,7 @@ import ./seats
 import ./seen
 import ./state { database }
 import ./talk
+import ./watchers
 
 // There's no other way to publish a detection, or to change the record of ids.
 claim never uses feed.publish except [observatory.accept]
@@ -33,7 +35,11 @@ data Options is cli.Cli {
 }
 
 // How much of the past is kept. Tests pass smaller numbers, to reach what happens beyond them.
-data History { max_ids: Size = seen.max_remembered, max_detections: Size = feed.max_kept }
+data History {
+  max_ids: Size = seen.max_remembered,
+  max_detections: Size = feed.max_kept,
+  entries: entries.Limits = entries.Limits {},
+}
 
 fn serve(address: net.Address, tokens: talk.Tokens, max_ids: Size, archive: Archive) {
   has_listened = listener.serve(
@@ -60,12 +66,21 @@ fn run(history: History) {
   }
 
   folder: Path = options.data?.path() else "data"
-  archive = Archive { folder: "{folder}/lists" }
+  archive = Archive { folder: "{folder}/lists", limits: history.entries }
   with saved_state.Store = database.open_in(folder, saved_state.Options {}) {
     earlier = database.state().seen.accepted
     with feed.Shared = feed.new(history.max_detections, memory.for_feed(), earlier),
-        seats.Shared = seats.new() {
-      database.upkeep().run(() => serve(options.listen, tokens, history.max_ids, archive))
+        seats.Shared = seats.new(),
+        watchers.Shared = watchers.new() {
+      watchers.load_all(archive)
+
+      // The watchers outlast the listener, so that they see the last detections of a shutdown.
+      database.upkeep().run(
+        () => tasks.cancel_when(
+          () => serve(options.listen, tokens, history.max_ids, archive),
+          () => watchers.run(archive),
+        )
+      )
     }
   }
 }

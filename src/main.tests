@@ -264,7 +264,6 @@ fn restart_after(stop: Stop) {
   }
 
   close("rubin")
-  close("ann")
   restart()
   connect_observatory("rubin")
 }
@@ -272,6 +271,7 @@ fn restart_after(stop: Stop) {
 // The same, with "ann" connected as before.
 fn stop_and_restart(stop: Stop) {
   restart_after(stop)
+  close("ann")
   subscribe("ann", "star 10 0 1\n")
 }
 
@@ -867,6 +867,7 @@ test "an upload that gets an OK is saved, and a bad or unfinished one leaves the
     expect send("second", "END\n") == "ERR bad_command\n"
 
     restart_after(each(Stop.all))
+    close("ann")
     expect open("ann", "novae 0") == "OK 2 0\n"
     expect upload("ann", "") == "OK 0\n"
     expect send("ann", "LISTS\n") == "LISTS 1\nLIST novae 0 0 0\n"
@@ -898,5 +899,29 @@ test "a connection that takes over during an upload is told of the list that sta
     expect (first, second) == ("BYE replaced\n", "OK 0 0\n")
       or (first, second) == ("OK 1\nBYE replaced\n", "OK 1 0\n")
     expect visit("novae 0") == second
+  })
+}
+
+// ## Keeping watch
+
+// Gives Ann a list "novae" with these targets, and leaves it open on the connection "ann".
+fn open_with(targets: Str) {
+  expect open("ann", "novae 0") == "OK 0 0\n"
+  expect upload("ann", targets) == "OK {targets.count("\n")}\n"
+}
+
+test "a list goes on matching while she's away, and through a restart" {
+  with_broker(() => {
+    report(1)
+    open_with("star 10 0 1\n")
+    close("ann")
+    expect send("rubin", "2 61000 10 0\n3 61000 20 0\n2 61000 10 0\n")
+      == "OK 2\nOK 3\nDUPLICATE 2\n"
+    stop = each(Stop.all)
+    if stop is not :sigterm { wait(5s) }
+    restart_after(stop)
+    report(4)
+    subscribe("plain", "")
+    expect send("plain", "LISTS\n") == "LISTS 1\nLIST novae 1 0 2\n"
   })
 }

@@ -9,6 +9,10 @@ pub data Progress { earlier: Int, position: Int = 0, lost: Int = 0 }
 
 pub fn Progress.total(self) -> Int { @earlier + @position + @lost }
 
+pub fn Progress.covers(self, other: Progress) -> Bool {
+  @earlier == other.earlier and @position >= other.position and @lost >= other.lost
+}
+
 // Moves past the detections that can never be checked, given the progress of the feed itself. The
 // total grows by their number.
 pub fn Progress.skip_lost(self, feed: Progress) -> Progress {

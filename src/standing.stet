@@ -12,6 +12,7 @@ import ./seats { Seat }
 import ./state
 import ./subscriber { tell }
 import ./upload { Upload }
+import ./watchers
 
 // `room` is for indexing the upload.
 type Session {
@@ -80,7 +81,7 @@ fn Session.replace_watchlist(edit self, edit connection: listener.Connection, ta
 fn Session.save_draft(self, watchlist: Index) -> Int {
   version = housekeeping.in_turn(@key.owner, () => {
     @check_seat()
-    state.change_lists(saved => saved.begin_upload(@key))
+    state.change_lists(@key, saved => saved.begin_upload(@key))
   })
 
   @archive.save_targets(version, watchlist.targets) catch e {
@@ -96,7 +97,11 @@ fn Session.save_draft(self, watchlist: Index) -> Int {
 fn Session.commit(self, version: Int, watchlist: Frozen<Index>) -> StandingList {
   housekeeping.in_turn(@key.owner, () => {
     @check_seat()
-    state.change_lists(saved => saved.finish_upload(@key, version, watchlist.targets.size))
+    offer = watchers.offer(@key, version, watchlist)
+    count = watchlist.targets.size
+    list = state.change_lists(@key, saved => saved.finish_upload(@key, version, count))
       else fail Goodbye.down
+    offer.leave()
+    list
   })
 }

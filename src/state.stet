@@ -3,7 +3,7 @@ import tasks
 import server/rules
 import server/saved_state
 import server/store
-import ./lists { Lists }
+import ./lists { Key, Lists }
 import ./seen { Seen }
 
 pub const save_timeout = 30s
@@ -19,16 +19,20 @@ pub State is saved_state.Stored {
 
 pub const database = saved_state.Database<State>.new()
 
-// Returns once the change is on disk, even at a shutdown. If it fails, it may still have been
-// saved. One that `frees_room` is allowed even if the disk or the memory is full.
+// Changes the list `key`. Returns once that's on disk, even at a shutdown. If it fails, it may
+// still have been saved. One that `frees_room` is allowed even if the disk or the memory is full.
 pub fn change_lists<T: Copy + Owned>(
+  key: Key,
   frees_room: Bool = false,
   change: pure fn(edit Lists) -> T,
 ) -> T {
-  tasks.uncanceled(save_timeout, () => {
+  outcome = tasks.uncanceled(save_timeout, () => {
     database.change(rules.no_caller(), (state, tx) => {
       if frees_room { tx.allow_when_full() }
       change(edit state.lists)
     })
   })
+
+  key.news().wake_all()
+  outcome
 }

@@ -1,0 +1,118 @@
+// Keeps watch for one standing list, whether or not she's connected.
+//
+// Each turn starts from the list's saved record, and saves its entries and its progress in one
+// change. If that fails, or the list has been replaced meanwhile, the turn's work is just dropped.
+// So a detection is in one entry at most, and none is passed over.
+import tasks
+import ./archive { Archive }
+import ./feed
+import ./index { Index }
+import ./lists { Key, StandingList }
+import ./progress { Progress }
+import ./seats
+import ./state
+import ./stretch { Stretch }
+import ./watchers
+
+const turn_time = 100ms
+
+// Progress that made no entries is only saved this often.
+const checkpoint_time = 1s
+
+const retry_time = 1s
+
+// At a shutdown, a list has this long to catch up.
+const last_catch_up_time = 1s
+
+// `basis` is the record that the last turn started from, and `progress` may be ahead of it.
+// `is_settled` is false while an earlier save may yet turn out to have happened.
+type Watcher {
+  archive: Archive,
+  key: Key,
+  basis: StandingList,
+  progress: Progress,
+  watchlist: Frozen<Index>? = none,
+  next_checkpoint: MonotonicTime,
+  is_settled: Bool = false,
+}
+
+// Returns once the list has been dropped, or soon after a cancel.
+pub fn keep_watch(archive: Archive, key: Key) {
+  basis = lists.find(key) else return
+  var watcher = Watcher {
+    archive,
+    key,
+    basis,
+    progress: basis.progress,
+    next_checkpoint: Clock.monotonic(),
+  }
+
+  while not tasks.is_canceled() {
+    list = lists.find(key) else return
+    if watcher.try_turn(list, is_urgent: list.draft is not none) {
+      watcher.wait_for_work()
+    } else {
+      _ = tasks.sleep(retry_time)
+    }
+  }
+
+  tasks.uncanceled(last_catch_up_time, () => watcher.finish())
+}
+
+// Saves all the progress that it can, so that the next start doesn't call it missed.
+fn Watcher.finish(edit self) {
+  while lists.find(@key) is some(list) and not list.progress.covers(feed.progress()) {
+    if tasks.is_canceled() or not @try_turn(list, is_urgent: true) { return }
+  }
+}
+
+// It looks again at each checkpoint, in case a save that was given up on has changed something.
+fn Watcher.wait_for_work(self) {
+  if lists.find(@key) != @basis { return }
+  _ = tasks.cancel_on_wake(@key.news(), () => {
+    feed.has_grown.wait_until(checkpoint_time, () => feed.end() > @progress.position)
+  })
+}
+
+// Returns false if the disk let it down.
+fn Watcher.try_turn(edit self, list: StandingList, is_urgent: Bool) -> Bool {
+  @take_turn(list, is_urgent) catch e {
+    // The files of a list that has been dropped or replaced may well have gone.
+    if lists.find(@key)?.version != list.version { return true }
+    Log.line("couldn't keep watch for a standing list: {e}")
+    seats.dismiss(@key, :down)
+    return false
+  }
+
+  true
+}
+
+fn Watcher.take_turn(edit self, list: StandingList, is_urgent: Bool) {
+  if list.version != @basis.version { @watchlist = none }
+  if not list.is_level_with(@basis) { @progress = list.progress }
+  @basis = list
+  watchlist = @watchlist else watchers.fetch(@archive, @key, list)
+  @watchlist = watchlist
+
+  checked = stretch.check(watchlist, @progress, Clock.monotonic() + turn_time)
+  if checked.texts.is_empty() {
+    @progress = checked.progress
+    if @progress == list.progress { return }
+    if not is_urgent and Clock.monotonic() < @next_checkpoint { return }
+  }
+
+  tasks.uncanceled(state.save_timeout, () => @save(checked))
+  @next_checkpoint = Clock.monotonic() + checkpoint_time
+}
+
+fn Watcher.save(edit self, checked: Stretch) {
+  (key, basis) = (copy @key, copy @basis)
+
+  // If an earlier save did happen, the segment has entries that mustn't be overwritten.
+  if not @is_settled and not state.change_lists(key, saved => saved.settle(key, basis)) { return }
+
+  @is_settled = false
+  history = @archive.append(basis.id, basis.history, checked.texts)
+  progress = checked.progress
+  @is_settled = state.change_lists(key, saved => saved.record(key, basis, progress, history))
+}
