@@ -5,6 +5,7 @@ import server/scenarios {
   checkpoint, close, power_loss, send_sigterm, set_disk_fault, start, wait, write_bytes,
   write_bytes_until,
 }
+import ./entries { Limits }
 
 with scenarios
 
@@ -923,5 +924,185 @@ test "a list goes on matching while she's away, and through a restart" {
     report(4)
     subscribe("plain", "")
     expect send("plain", "LISTS\n") == "LISTS 1\nLIST novae 1 0 2\n"
+  })
+}
+
+// ## Being sent entries
+
+// The entries from number `first` on, for the detections from `from` up to `to`.
+fn entry_lines(first: Int, from: Int, to: Int, target: Str) -> Text {
+  List.filled_by(to - from, i => "ENTRY {first + i}\n{notice(from + i, target)}").join("")
+}
+
+test "the ticket's cases 1 to 5: away, a new token, a takeover, a crash and a drop" {
+  with_broker(() => {
+    open_with("a 10 0 5\n")
+    expect send("rubin", "1 61412 10 0\n") == "OK 1\n"
+    expect receive("ann") == "ENTRY 1\nMATCH 1 1 61412 10 0\nNEAREST a 0.000000\n"
+    close("ann")
+    expect send("rubin", "2 61412 20 0\n3 61412 10 0.001 band=r\n1 61412 10 0\n")
+      == "OK 2\nOK 3\nDUPLICATE 1\n"
+    expect visit("novae 1")
+      == "OK 1 2\nENTRY 2\nMATCH 1 3 61412 10 0.001 band=r\nNEAREST a 3.600000\n"
+
+    send_sigterm()
+    close("rubin")
+    start([
+      "--listen", "127.0.0.1:8090",
+      "ASTRONOMER_TOKENS=ann:new-0123456789abcdef,bo:bo-0123456789abcdef",
+    ])
+    connect_observatory("rubin")
+    expect send("rubin", "4 61412 10 -0.001\n") == "OK 4\n"
+    third = "OK 1 3\nENTRY 3\nMATCH 1 4 61412 10 -0.001\nNEAREST a 3.600000\n"
+    expect visit("novae 2") == "BYE denied\n" and open("first", "novae 2", "new") == third
+
+    expect open("second", "novae 2", "new") == third and read_to_end("first") == "BYE replaced\n"
+    for list in ["novae 1", "novae 4", "other 1"] {
+      expect visit(list, "new") == "BYE bad_position\n"
+    }
+
+    for list in ["no.vae 0", "novae -1"] { expect visit(list, "new") == "BYE bad_greeting\n" }
+
+    expect upload("second", "b 20 0 5\nc 20 0.001 5\n") == "OK 2\n"
+    expect upload("second", "d 20 91 5\n") == "ERR bad_dec 1\n"
+    wait(6s)
+    restart_after(:crash)
+    expect send("rubin", "5 61412 10 0\n6 61412 20 0\n") == "OK 5\nOK 6\n"
+    expect open("ann", "novae 3", "new")
+      == "OK 2 4\nENTRY 4\nMATCH 2 6 61412 20 0\nNEAREST b 0.000000\nALSO c 3.600000\n"
+
+    expect send("bo", "SUBSCRIBE bo-0123456789abcdef\nLISTS\nDROP novae\n")
+      == "OK\nLISTS 0\nERR no_list\n"
+    expect send("plain", "SUBSCRIBE new-0123456789abcdef\nLISTS\nDROP novae\n")
+      == "OK\nLISTS 1\nLIST novae 2 3 4\nERR in_use\n"
+    close("ann")
+    expect send("plain", "DROP novae\n") == "DROPPED novae\n"
+    restart_after(:sigterm)
+    expect visit("novae 4", "new") == "BYE bad_position\n" and visit("novae 0", "new") == "OK 0 0\n"
+  })
+}
+
+test "the ticket's case 7: eight lists, all open" {
+  with_broker(() => {
+    expect open("novae", "novae 0") == "OK 0 0\n"
+    for i in 2..=8 { expect open("l{i}", "l{i} 0") == "OK 0 0\n" }
+    expect open("again", "l8 0") == "OK 0 0\n" and read_to_end("l8") == "BYE replaced\n"
+    close("l2")
+    expect visit("l9 0") == "BYE too_many_lists\n"
+    lines = List.filled_by(7, i => "LIST l{i + 2} 0 0 0\n").join("")
+    expect send("again", "LISTS\n") == "LISTS 8\n{lines}LIST novae 0 0 0\n"
+  })
+}
+
+test "entries that have gone are counted in their place" {
+  size = notice(1, "star").size
+  limits = each(
+    Limits { max_entries: 3, segment_bytes: 60 },
+    Limits { max_bytes: 3 * size, segment_bytes: 60 },
+  )
+  with_history(History { entries: limits }, () => {
+    open_with("star 10 0 1\n")
+    close("ann")
+    for id in 1..9 { report(id) }
+    restart_after(:sigterm)
+    expect visit("novae 0") == "OK 1 8\nEXPIRED 5\n" + entry_lines(6, 6, 9, "star")
+    expect visit("novae 4") == "OK 1 8\nEXPIRED 1\n" + entry_lines(6, 6, 9, "star")
+    expect visit("novae 5") == "OK 1 8\n" + entry_lines(6, 6, 9, "star")
+  })
+}
+
+test "a notice that's too large to keep expires at once, and the list goes on" {
+  with_history(History { entries: Limits { max_bytes: 500 } }, () => {
+    open_with("star 10 0 1\n{long_name} 20 0 1\n")
+    report(1)
+    expect send("rubin", "2 61000 20 0\n") == "OK 2\n"
+    report(3)
+    expect receive("ann")
+      == entry_lines(1, 1, 2, "star") + "EXPIRED 1\n" + entry_lines(3, 3, 4, "star")
+    expect visit("novae 0") == "OK 2 3\nEXPIRED 2\n" + entry_lines(3, 3, 4, "star")
+  })
+}
+
+test "a list that the feed has moved on without has an entry for what it missed" {
+  with_history(History { max_detections: 2 }, () => {
+    open_with("star 10 0 1\n")
+    expect send("rubin", detection_lines(0, 5)).count("OK") == 5
+    expect receive("ann") == "ENTRY 1\nMISSED 3\n" + entry_lines(2, 3, 5, "star")
+  })
+}
+
+test "a stalled link holds up neither the list nor a takeover, at the limit of connections" {
+  with_broker(() => {
+    for i in 0..7 { subscribe("plain-{i}", "") }
+    open_with("{long_name} 10 0 1\n")
+    expect send("rubin", detection_lines(0, 300)).count("OK") == 300
+    expect visit("novae 298") == "OK 1 300\n" + entry_lines(299, 298, 300, long_name)
+    expect send("plain-0", "DROP novae\n") == "DROPPED novae\n"
+    subscribe("plain-7", "")
+
+    stream = read_to_end("ann")
+    expect stream == entry_lines(1, 0, stream.count("ENTRY"), long_name) + "BYE replaced\n"
+  })
+}
+
+test "a reader who's behind is heard, and a new list's OK comes between the right entries" {
+  with_broker(() => {
+    open_with("{long_name} 10 0 1\n")
+    expect send("rubin", detection_lines(0, 300)).count("OK") == 300
+    var stream = write_bytes("ann", "hello\nWATCHLIST\nnew 10 0 1\nEND\n", 0s).bytes().utf8_lossy()
+    wait(1s)
+    stream.add(receive("ann"))
+    report(300)
+    stream.add(receive("ann"))
+
+    at = stream.cut_text("ERR").0.count("ENTRY")
+    expect at < 300
+    expect stream
+      == entry_lines(1, 0, at, long_name)
+        + "ERR bad_command\n"
+        + entry_lines(at + 1, at, 300, long_name)
+        + "OK 1\n"
+        + entry_lines(301, 300, 301, "new")
+  })
+}
+
+test "detections that race with a standing upload each meet one whole list, once" {
+  with_broker(() => {
+    open_with(version_lines(2))
+    for i in 0..2 { connect_observatory("rubin-{i}") }
+    set_disk_fault(:slow(each(1ms, 20ms)))
+    report(0)
+    replies = simulate(only: [], () => tasks.map_index(3, i => {
+      if i == 2 { return upload("ann", version_lines(3)) }
+      for id in 1 + 3 * i..4 + 3 * i {
+        _ = write_bytes("rubin-{i}", detection_lines(id, id + 1), 1s)
+      }
+
+      ""
+    }))
+
+    wait(1s)
+    report(7)
+    wait(1s)
+    heard = read_versions(replies[2] + receive("ann"), 2)
+    expect heard.notices.map(((id, _)) => id).sorted() == List.filled_by(8, id => id)
+    expect heard.notices.first() == (0, 2) and heard.notices.last() == (7, 3) and heard.missed == 0
+    expect heard.replies.filter(line => line != "OK 3") == List.filled_by(8, i => "ENTRY {i + 1}")
+  })
+}
+
+test "entries that are unsent at a shutdown wait for her, with any that were being saved" {
+  with_broker(() => {
+    open_with("{long_name} 10 0 1\n")
+    expect send("rubin", detection_lines(0, 300)).count("OK") == 300
+    set_disk_fault(:slow(2s))
+    expect send("rubin", detection_lines(300, 301)) == ""
+    (_, stream) = tasks.all(send_sigterm, () => read_to_end("ann", 1s))
+    sent = stream.count("ENTRY")
+    expect stream == entry_lines(1, 0, sent, long_name) + "BYE shutdown\n"
+
+    set_disk_fault(:ok)
+    restart()
+    expect visit("novae {sent}") == "OK 1 301\n" + entry_lines(sent + 1, sent, 301, long_name)
   })
 }

@@ -1,8 +1,9 @@
-// A connection to a standing list.
+// A connection to a standing list: uploads come in, and the entries that its watcher saves go out.
 import cores
 import tasks
 import server/listener
-import ./archive { Archive }
+import ./archive { Archive, Cursor }
+import ./feed
 import ./housekeeping
 import ./index { Index }
 import ./lists { Key, StandingList }
@@ -10,27 +11,44 @@ import ./memory
 import ./protocol { Goodbye, max_line_size }
 import ./seats { Seat }
 import ./state
-import ./subscriber { tell }
+import ./subscriber { receive_more, tell }
 import ./upload { Upload }
 import ./watchers
+
+// While an upload waits for the old list's backlog, it looks for a shutdown this often.
+const poll_time = 250ms
 
 // `room` is for indexing the upload.
 type Session {
   archive: Archive,
   key: Key,
   seat: Seat,
+  cursor: Cursor,
   upload: Upload? = none,
   room: memory.Room? = none,
 }
 
 pub fn serve(edit connection: listener.Connection, archive: Archive, key: Key, last: Size) {
-  var session = Session { archive, key, seat: housekeeping.open(key, last) }
+  var session = Session {
+    archive,
+    key,
+    seat: housekeeping.open(key, last),
+    cursor: Cursor { next: last + 1 },
+  }
+
   list = session.list()
 
   // She may only listen. TCP keepalive drops a dead link, unless she takes over first.
   connection.idle_timeout = forever
   tell(edit connection, "OK {list.target_count} {list.history.newest()}\n")
-  loop { session.listen(edit connection) }
+  loop {
+    began = Clock.monotonic()
+    session.send_page(edit connection)
+
+    // Her lines get as long as her entries took, so that neither can starve the other.
+    now = Clock.monotonic()
+    session.listen(edit connection, now + (now - began))
+  }
 }
 
 // Fails if the list is no longer this connection's.
@@ -38,15 +56,59 @@ fn Session.check_seat(self) fails Goodbye {
   if @seat.dismissal() is some(reason) { fail reason }
 }
 
-fn Session.list(self) -> StandingList {
+// Returns the list as it's saved, so that she's never sent an entry that a crash could take back.
+fn Session.list(self) -> StandingList fails Goodbye {
+  @check_seat()
   lists.find(@key) else panic("a list isn't dropped while it's open")
 }
 
-fn Session.listen(edit self, edit connection: listener.Connection) {
+fn Session.has_news(self) -> Bool {
+  @seat.dismissal() is not none or lists.find(@key)?.history.newest() != @cursor.next - 1
+}
+
+// Sends the next few entries that are due, if there are any, and none after `limit`.
+fn Session.send_page(
+  edit self,
+  edit connection: listener.Connection,
+  limit: Int = Int.max_value(),
+) {
+  if not tasks.yield_now() { fail listener.EndReason.draining }
+  list = @list()
+  through = min(list.history.newest(), limit)
+  if @cursor.next > through { return }
+  if listener.is_draining() { fail listener.EndReason.draining }
+
+  // Partway through an entry, nothing else can safely follow.
+  var has_begun = false
+  @cursor = @archive.read_entries(list.id, list.history, @cursor, through, part => {
+    has_begun = true
+    connection.send(part)
+  }) catch e {
+    if e is listener.EndReason(_) { fail listener.EndReason.aborted }
+    Log.line("couldn't read a standing list's entries: {e}")
+    if has_begun { fail listener.EndReason.aborted }
+    fail Goodbye.down
+  }
+
+  connection.flush()
   connection.mark_idle()
-  line = connection.read_line_or(max_line_size, @key.news(), () => @seat.dismissal() is not none)
-  @check_seat()
-  if line is some(bytes) { @handle_line(edit connection, bytes) }
+}
+
+// Handles lines until there's news, and either the deadline has come or there are no more.
+fn Session.listen(edit self, edit connection: listener.Connection, deadline: MonotonicTime) {
+  loop {
+    connection.mark_idle()
+    had_news = @has_news()
+    line = connection.read_line_or(max_line_size, @key.news(), () => @has_news())
+    @check_seat()
+    if line is some(bytes) {
+      @handle_line(edit connection, bytes)
+    } else if not (had_news and receive_more(edit connection)) {
+      return
+    }
+
+    if had_news and Clock.monotonic() >= deadline { return }
+  }
 }
 
 fn Session.handle_line(edit self, edit connection: listener.Connection, line: [u8]) {
@@ -73,7 +135,11 @@ fn Session.replace_watchlist(edit self, edit connection: listener.Connection, ta
   _ = take room
 
   version = @save_draft(watchlist)
+  @wait_for_backlog(edit connection)
   list = @commit(version, watchlist)
+
+  // Entries before the OK are from the old list, and those after it are from the new.
+  while @cursor.next <= list.history.newest() { @send_page(edit connection, list.history.newest()) }
   tell(edit connection, "OK {list.target_count}\n")
 }
 
@@ -91,6 +157,21 @@ fn Session.save_draft(self, watchlist: Index) -> Int {
   }
 
   version
+}
+
+// Whatever has been accepted so far belongs to the old list. Its entries go on being sent.
+fn Session.wait_for_backlog(edit self, edit connection: listener.Connection) {
+  end = feed.progress()
+  loop {
+    @send_page(edit connection)
+    if @list().progress.covers(end) { return }
+    if listener.is_draining() { fail listener.EndReason.draining }
+    outcome = connection.wait_for(@key.news(), poll_time, () => {
+      @has_news() or lists.find(@key)?.progress.covers(end) == true
+    })
+
+    if outcome is :peer_closed { fail listener.EndReason.closed }
+  }
 }
 
 // This one change replaces the list, so a crash leaves the old one or the new one, whole.

@@ -111,7 +111,7 @@ fn Subscriber.listen(edit self, edit connection: listener.Connection, deadline: 
 
 // Returns whether there's more input to read, without waiting for any. A read that begins while a
 // detection is waiting only looks at what was received before.
-fn receive_more(edit connection: listener.Connection) -> Bool {
+pub fn receive_more(edit connection: listener.Connection) -> Bool {
   connection.wait_for_more_input_or(feed.has_grown, 0s, () => false) is :input
 }
 
