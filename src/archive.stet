@@ -8,6 +8,7 @@ import error
 import io
 import tasks
 import ./entries { History, Limits, Place }
+import ./lists { StandingList }
 import ./target { Target }
 
 const targets_per_block = 256
@@ -189,4 +190,27 @@ pub fn Archive.read_entries<E>(
   for from in page.size..at by page_size { send(tail.read_page(from, at)) }
 
   Cursor { next: place.number, known: place }
+}
+
+pub fn Archive.file_names(self) -> List<Text> {
+  io.list_names(@folder) catch io.Error { reason: :missing, .. } { [] }
+}
+
+// Removes those of the named files that none of these lists needs.
+pub fn Archive.remove_unneeded(self, names: [Text], lists: [StandingList]) {
+  versions = Set.of(lists.map(list => list.version) + lists.filter_map(list => list.draft))
+  oldest = Map.of(lists, list => (list.id, list.history.start().number))
+  unneeded = names.filter(name => is_unneeded(name, versions, oldest))
+  for name in unneeded { io.remove("{@folder}/{name}", durable: false) }
+  if not unneeded.is_empty() { io.sync(@folder) }
+}
+
+// `oldest` has the number that each list's oldest segment begins at. A name that isn't one of the
+// archive's is left alone.
+fn is_unneeded(name: Str, versions: Set<Int>, oldest: Map<Int, Int>) -> Bool {
+  if name.strip_suffix(".targets")?.to_int() is some(version) { return not versions.has(version) }
+  (list_id, first) = (name.strip_suffix(".entries") else return false).cut('-')
+  id = list_id.to_int() else return false
+  number = first?.to_int() else return false
+  number < (oldest.get(id) else return true)
 }

@@ -20,6 +20,9 @@ pub data History { segments: List<Place> = [], end: Place = Place {} }
 
 pub fn History.newest(self) -> Int { @end.number - 1 }
 
+// Where its oldest segment begins, or else where its next one will.
+pub fn History.start(self) -> Place { @segments.first() else @end }
+
 pub fn Limits.keep(self, place: Place, end: Place) -> Bool {
   end.number - place.number <= @max_entries and end.offset - place.offset <= @max_bytes
 }
@@ -42,7 +45,7 @@ pub fn History.extended(self, sizes: [Int], limits: Limits) -> History {
 // Returns where to start looking for an entry, or for the oldest that's kept if it has gone.
 // `known` is the place of any entry up to that one.
 pub fn History.search_from(self, number: Int, known: Place) -> Place {
-  start = @segments.last_where(start => start.number <= number) else (@segments.first() else @end)
+  start = @segments.last_where(start => start.number <= number) else @start()
   if known.number > start.number { known } else { start }
 }
 

@@ -8,6 +8,7 @@ import ./state { database }
 
 const max_lists = 8  // for each astronomer
 
+pub const have_changed = tasks.Notify.new()
 const news = tasks.Notify.new()
 
 // `owner` is the name that goes with her token.
@@ -81,6 +82,12 @@ pub fn Lists.finish_upload(edit self, key: Key, version: Int, target_count: Size
   replaced = StandingList { ..list, version, target_count, draft: none }
   @rows.put(key.row(), replaced)
   replaced
+}
+
+pub fn Lists.abandon_upload(edit self, key: Key, version: Int) {
+  _ = @rows.update(key.row(), list => {
+    if list.draft == version { list.draft = none }
+  })
 }
 
 // Whether both have the same targets, and have checked the same detections.

@@ -18,6 +18,7 @@ import ./observatory
 import ./seats
 import ./seen
 import ./state { database }
+import ./sweeper
 import ./talk
 import ./watchers
 
@@ -78,7 +79,7 @@ fn run(history: History) {
       database.upkeep().run(
         () => tasks.cancel_when(
           () => serve(options.listen, tokens, history.max_ids, archive),
-          () => watchers.run(archive),
+          () => _ = tasks.all(() => watchers.run(archive), () => sweeper.run(archive)),
         )
       )
     }

@@ -1106,3 +1106,62 @@ test "entries that are unsent at a shutdown wait for her, with any that were bei
     expect visit("novae {sent}") == "OK 1 301\n" + entry_lines(sent + 1, sent, 301, long_name)
   })
 }
+
+// ## Removing files
+
+test "what's replaced, expired or dropped leaves the disk, and no target reaches the log" {
+  with_history(History { entries: Limits { max_entries: 2, segment_bytes: 1 } }, () => {
+    since = checkpoint()
+    expect open("bo", "novae 0", "bo") == "OK 0 0\n" and upload("bo", "spared 10 0 1\n") == "OK 1\n"
+    open_with("secret-old 10 0 1\n")
+    report(1)
+    expect upload("ann", "secret-new 10 0 1\n") == entry_lines(1, 1, 2, "secret-old") + "OK 1\n"
+    wait(3s)
+    expect scenarios.count_files_containing("secret-old") == 1
+
+    for id in 2..5 { report(id) }
+    wait(3s)
+    expect scenarios.count_files_containing("secret-old") == 0
+    expect scenarios.count_files_containing("secret-new") == 4
+
+    close("ann")
+    expect send("plain", "SUBSCRIBE ann-0123456789abcdef\nDROP novae\n") == "OK\nDROPPED novae\n"
+    wait(3s)
+    expect scenarios.count_files_containing("secret") == 0 and not since.was_logged("secret")
+
+    restart_after(:power_cut)
+    report(5)
+    expect visit("novae 3", "bo") == "OK 1 5\n" + entry_lines(4, 4, 6, "spared")
+  })
+}
+
+test "the targets of an upload that was cut off by a crash leave the disk" {
+  with_broker(() => {
+    open_with("old 10 0 1\n")
+    set_disk_fault(:slow(1s))
+    _ = upload("ann", "secret 10 0 1\nsecret 10 0 1\n")
+    expect scenarios.becomes_true(10s, () => scenarios.count_files_containing("secret") == 1)
+    scenarios.kill()
+    set_disk_fault(:ok)
+    restart()
+    wait(3s)
+    expect scenarios.count_files_containing("secret") == 0 and visit("novae 0") == "OK 1 0\n"
+  })
+}
+
+test "a list that's dropped and made again while it's saving starts afresh" {
+  with_broker(() => {
+    open_with("old 10 0 1\n")
+    close("ann")
+    subscribe("plain", "")
+    set_disk_fault(:slow(each(50ms, 200ms)))
+    _ = write_bytes("rubin", detection_lines(0, 1), 0s)
+    wait(100ms * each(0..6))
+    expect send("plain", "DROP novae\n") == "DROPPED novae\n"
+    expect open("ann", "novae 0") == "OK 0 0\n"
+    set_disk_fault(:ok)
+    expect upload("ann", "new 10 0 1\n") == "OK 1\n"
+    expect send("rubin", detection_lines(1, 2)) == "OK 0\nOK 1\n"
+    expect receive("ann") == entry_lines(1, 1, 2, "new")
+  })
+}

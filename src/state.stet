@@ -34,5 +34,6 @@ pub fn change_lists<T: Copy + Owned>(
   })
 
   key.news().wake_all()
+  lists.have_changed.wake_all()
   outcome
 }
