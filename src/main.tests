@@ -1165,3 +1165,185 @@ test "a list that's dropped and made again while it's saving starts afresh" {
     expect receive("ann") == entry_lines(1, 1, 2, "new")
   })
 }
+
+// ## Standing lists through failures
+
+// The whole entries in a stream, by number, for a list whose notices have one match.
+fn whole_entries(stream: Str) -> List<(Int, Text)> {
+  var found = List<(Int, Text)>()
+  for part in stream.split_text("ENTRY ").list()[1..] {
+    pieces = part.split('\n').list()
+    line_count = if pieces.get(1)?.starts_with("MISSED") == true { 1 } else { 2 }
+    if pieces.size < line_count + 2 { break }
+    number = pieces[0].to_int() else panic("that's not a number")
+    found.push((number, pieces[1..1 + line_count].join("\n") + "\n"))
+  }
+
+  found
+}
+
+// Expects entries with no gaps, which account for each of the ids up to `count` just once.
+fn expect_accounted_for(received: [(Int, Text)], count: Int) {
+  expect received.map(((number, _)) => number) == List.filled_by(received.size, i => i + 1)
+  missed = received.filter_map(((_, text)) => text.trim().strip_prefix("MISSED ")?.to_int())
+  sent = range_of(count).filter(id => received.any(((_, text)) => text == notice(id, "star")))
+  expect sent.size + missed.size == received.size and sent.size + missed.sum() == count
+}
+
+fn range_of(count: Int) -> List<Int> { List.filled_by(count, i => i) }
+
+test "the ticket's case 8: whatever fails, each detection comes once or is counted as missed" {
+  with_history(History { entries: Limits { segment_bytes: 80 } }, () => {
+    open_with("star 10 0 1\n")
+    report(0)
+    var received = whole_entries(simulate(() => {
+      for id in [1, 3] { _ = send("rubin", detection_lines(id, id + 2)) }
+      wait(2s)
+      receive("ann")
+    }))
+
+    // One more save has to build on whatever the failure left.
+    connect_observatory("again")
+    expect send("again", detection_lines(5, 6)) == "OK 5\n"
+    wait(3s)
+    earlier = whole_entries(visit("novae 0"))
+    restart_after(:power_cut)
+
+    replies = send("rubin", detection_lines(0, 7))
+    expect replies.count("OK") + replies.count("DUPLICATE") == 7
+    everything = whole_entries(visit("novae 0"))
+    received.append(whole_entries(visit("novae {received.size}")))
+    expect received == everything and everything.first_items(earlier.size) == earlier
+    expect_accounted_for(received, 7)
+  })
+}
+
+test "whatever fails, the list is the old one or the new one, and the new one after an OK" {
+  with_broker(() => {
+    open_with("old 10 0 1\n")
+    reply = simulate(() => {
+      sent = upload("ann", "new-a 10 0 1\nnew-b 10 0 1\n")
+      wait(2s)
+      sent
+    })
+
+    wait(2m)
+    connect_observatory("again")
+    expect send("again", detection_lines(1, 2)) == "OK 1\n"
+    before = visit("novae 0")
+    restart_after(:power_cut)
+    report(2)
+
+    new_entries = [1, 2].map(id => {
+      "ENTRY {id}\nMATCH 2 {id} 61000 10 0\nNEAREST new-a 0.000000\nALSO new-b 0.000000\n"
+    })
+
+    if reply.starts_with("OK 2\n") or before.starts_with("OK 2") {
+      expect before == "OK 2 1\n" + new_entries[0]
+      expect visit("novae 1") == "OK 2 2\n" + new_entries[1]
+    } else {
+      expect before == "OK 1 1\n" + entry_lines(1, 1, 2, "old")
+      expect visit("novae 1") == "OK 1 2\n" + entry_lines(2, 2, 3, "old")
+    }
+  })
+}
+
+type Pause = Int where 0 <= it < 8
+type Turn = detect(Pause) | read_on | hang_up | take_over | stop(Stop)
+type Turns = List<Turn> where it.size <= 10
+
+test "through any drops and restarts, she gets each detection once or a count of it" (
+  turns: Turns,
+) {
+  with_history(History { max_detections: 3, entries: Limits { segment_bytes: 80 } }, () => {
+    open_with("star 10 0 1\n")
+    set_disk_fault(:slow(10ms), optional: true)
+    var received = List<(Int, Text)>(), count = 0, link = "ann"
+    for i, turn in turns {
+      match turn {
+        :detect(pause) => {
+          // A stop may come at any point in the saving of these.
+          _ = write_bytes("rubin", detection_lines(count, count + 2), 0s)
+          count += 2
+          wait(10ms * pause)
+        }
+        :read_on => received.append(whole_entries(receive(link)))
+        :hang_up | :take_over | :stop(_) => {
+          if turn is :stop(stop) { restart_after(stop) }
+          if turn is not :take_over { close(link) }
+          link = "link-{i}"
+          received.append(whole_entries(open(link, "novae {received.size}")))
+        }
+      }
+    }
+
+    _ = send("rubin", detection_lines(0, count))
+    wait(1s)
+    received.append(whole_entries(visit("novae {received.size}")))
+    expect_accounted_for(received, count)
+  })
+}
+
+test "a list only misses what it hadn't saved its progress past" {
+  with_broker(() => {
+    open_with("star 20 0 1\n")
+    for id in 0..3 { report(id) }
+    (stop, pause, expected) = each(
+      (Stop.sigterm, 0s, "OK 1 0\n"),
+      (Stop.crash, 5s, "OK 1 0\n"),
+      (Stop.power_cut, 5s, "OK 1 0\n"),
+      (Stop.crash, 0s, "OK 1 1\nENTRY 1\nMISSED 2\n"),  // The first is saved at once.
+    )
+    if pause > 0s { wait(pause) }
+    for _ in 0..2 {
+      restart_after(stop)
+      expect visit("novae 0") == expected
+    }
+  })
+}
+
+test "a detection whose save is rolled back isn't counted as missed" {
+  with_broker(() => {
+    open_with("star 10 0 1\n")
+    set_disk_fault(:error)
+    expect read_to_end("rubin", text: detection_lines(0, 1)) == "BYE down\n"
+    set_disk_fault(:ok)
+    wait(1m)
+    connect_observatory("again")
+    expect send("again", detection_lines(0, 2)) == "OK 0\nOK 1\n"
+    restart_after(:sigterm)
+    expect visit("novae 0") == "OK 1 2\n" + entry_lines(1, 0, 2, "star")
+  })
+}
+
+test "entries that can't be saved yet aren't sent, and aren't lost" {
+  with_broker(() => {
+    open_with("star 10 0 1\n")
+    set_disk_fault(:slow(1s))
+    _ = write_bytes_until("rubin", detection_lines(0, 1), 5s, reply => reply.bytes() == "OK 0\n")
+    set_disk_fault(:full)
+    expect read_to_end("ann") == "BYE down\n"
+    wait(10s)
+    set_disk_fault(:ok)
+    wait(2s)
+    expect visit("novae 0") == "OK 1 1\n" + entry_lines(1, 0, 1, "star")
+  })
+}
+
+test "astronomers who act at once on lists of the same name each have their own" {
+  with_broker(() => {
+    streams = simulate(only: [], () => tasks.map(["ann", "bo"], name => {
+      open(name, "novae 0", name) + upload(name, "{name}-star 10 0 1\n")
+    }))
+
+    expect streams.all(stream => stream == "OK 0 0\nOK 1\n")
+    report(1)
+    for name in ["ann", "bo"] { expect receive(name) == entry_lines(1, 1, 2, "{name}-star") }
+
+    expect visit("novae 1", "bo") == "OK 1 1\n"
+    expect send("plain", "SUBSCRIBE bo-0123456789abcdef\nDROP novae\n") == "OK\nDROPPED novae\n"
+    expect send("ann", "LISTS\n") == "LISTS 1\nLIST novae 1 0 1\n"
+    wait(3s)
+    expect visit("novae 0") == "OK 1 1\n" + entry_lines(1, 1, 2, "ann-star")
+  })
+}
