@@ -41,6 +41,8 @@ fn damaged(file: io.File) -> error.Error {
 }
 
 pub fn Archive.save_targets(self, version: Int, targets: [Target]) fails io.Error {
+  claim if succeeds { io.File.sync returned _ }
+
   io.make_folders(@folder)
   path = @targets_file(version)
   file = io.open_to_write(path)

@@ -30,6 +30,9 @@ pub fn Limits.keep(self, place: Place, end: Place) -> Bool {
 // Returns the history with entries of these sizes added. They all go in its last segment, unless it
 // has none, since the newest is itself too large to keep.
 pub fn History.extended(self, sizes: [Int], limits: Limits) -> History {
+  claim result.end.number == @end.number + sizes.size
+    and result.end.offset == @end.offset + sizes.sum()
+
   newest_size = sizes.last() else return self
   end = Place { number: @end.number + sizes.size, offset: @end.offset + sizes.sum() }
   if newest_size > limits.max_bytes { return History { segments: [], end } }

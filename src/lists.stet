@@ -41,6 +41,13 @@ pub fn find(key: Key) -> StandingList? { database.state().lists.get(key) }
 
 pub fn Lists.get(self, key: Key) -> StandingList? { @rows.get(key.row()) }
 
+spec fn Lists.at(self, key: Key) -> StandingList? { @rows.row((key.owner, key.name)) }
+
+// Each change below claims this, so that one astronomer's can't reach another's list.
+spec fn Lists.keeps_others(self, before: Lists, key: Key) -> Bool {
+  @rows.differs_only_at(before.rows, (key.owner, key.name))
+}
+
 // Returns why she can't open the list with this LAST, if she can't.
 pub fn Lists.refusal(self, key: Key, last: Size) -> Goodbye? {
   if @get(key) is some(list) {
@@ -59,6 +66,16 @@ fn Lists.new_id(edit self) -> Int {
 // Creates the list at `start` if it's new, and abandons any upload to it. Returns why not, if it's
 // refused.
 pub fn Lists.open(edit self, key: Key, last: Size, start: Progress) -> Goodbye? {
+  claim @keeps_others(old self, key)
+  claim if result is not none { identical(self, old self) }
+
+  // She can go on from any entry since the last that she named, and the list is otherwise as it
+  // was.
+  claim if (old self).at(key) is some(had) {
+    (result is none) == (had.last <= last <= had.history.newest())
+      and (result is not none or @at(key) == StandingList { ..had, last, draft: none })
+  }
+
   if @refusal(key, last) is some(reason) { return reason }
   var list = @get(key) else StandingList { id: @new_id(), version: @new_id(), progress: start }
   list.last = last
@@ -69,6 +86,9 @@ pub fn Lists.open(edit self, key: Key, last: Size, start: Progress) -> Goodbye? 
 
 // Returns the version to save the new targets under.
 pub fn Lists.begin_upload(edit self, key: Key) -> Int {
+  claim @keeps_others(old self, key)
+  claim if (old self).at(key) is some(had) { @at(key) == StandingList { ..had, draft: result } }
+
   version = @new_id()
   _ = @rows.update(key.row(), list => { list.draft = version })
   version
@@ -77,6 +97,16 @@ pub fn Lists.begin_upload(edit self, key: Key) -> Int {
 // Puts the saved targets in the old ones' place. Returns the list as it then is, or none if the
 // upload had been abandoned.
 pub fn Lists.finish_upload(edit self, key: Key, version: Int, target_count: Size) -> StandingList? {
+  claim @keeps_others(old self, key)
+  claim if result is none { identical(self, old self) }
+
+  // The targets are replaced whole, and the entries and the progress stay as they were.
+  claim if (old self).at(key) is some(had) and had.draft == version {
+    result == @at(key) and result == StandingList { ..had, version, target_count, draft: none }
+  } else {
+    result is none
+  }
+
   list = try @get(key)
   if list.draft != version { return none }
   replaced = StandingList { ..list, version, target_count, draft: none }
@@ -85,6 +115,8 @@ pub fn Lists.finish_upload(edit self, key: Key, version: Int, target_count: Size
 }
 
 pub fn Lists.abandon_upload(edit self, key: Key, version: Int) {
+  claim @keeps_others(old self, key)
+
   _ = @rows.update(key.row(), list => {
     if list.draft == version { list.draft = none }
   })
@@ -103,6 +135,18 @@ pub fn Lists.record(
   progress: Progress,
   history: History,
 ) -> Bool {
+  claim @keeps_others(old self, key)
+  claim if not result { identical(self, old self) }
+
+  // Entries and progress are saved together, and never twice for the same detections.
+  claim if (old self).at(key) is some(had)
+      and had.version == basis.version
+      and had.progress == basis.progress {
+    result and @at(key) == StandingList { ..had, progress, history }
+  } else {
+    not result
+  }
+
   list = @get(key) else return false
   if not list.is_level_with(basis) { return false }
   @rows.put(key.row(), StandingList { ..list, progress, history })
@@ -112,12 +156,16 @@ pub fn Lists.record(
 // Returns whether `basis` is up to date. It uses up an id so as to write something. Once that's on
 // disk, no earlier change that seemed to fail can turn up after a crash.
 pub fn Lists.settle(edit self, key: Key, basis: StandingList) -> Bool {
+  claim identical(@rows, old @rows)
+
   _ = @new_id()
   @get(key) is some(list) and list.is_level_with(basis)
 }
 
 // Returns false if there's no such list.
 pub fn Lists.drop(edit self, key: Key) -> Bool {
+  claim @keeps_others(old self, key) and @at(key) is none
+
   existed = @rows.has(key.row())
   @rows.remove(key.row())
   existed

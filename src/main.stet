@@ -13,11 +13,14 @@ import server/saved_state
 import ./archive { Archive }
 import ./entries
 import ./feed
+import ./housekeeping
 import ./memory
 import ./observatory
 import ./seats
 import ./seen
+import ./standing
 import ./state { database }
+import ./subscriber
 import ./sweeper
 import ./talk
 import ./watchers
@@ -29,6 +32,19 @@ claim never uses saved_state.Database.change except [observatory.save_ids, state
 // Nor is there a way to report a detection without signing in.
 claim never uses observatory.accept except [observatory.serve]
 claim never uses observatory.serve except [talk.handle_connection]
+
+// Nor to reach a standing list's entries, or to open, replace or drop one.
+claim never uses Archive.read_entries except [standing.serve]
+claim never uses standing.serve except [talk.handle_connection]
+claim never uses housekeeping.answer except [standing.serve, subscriber.serve]
+claim never uses subscriber.serve except [talk.handle_connection]
+
+claim never uses state.change_lists except [
+  standing.serve,
+  housekeeping.answer,
+  watchers.run,
+  sweeper.run,
+]
 
 data Options is cli.Cli {
   listen: net.Address,  // where the observatory and the astronomers connect

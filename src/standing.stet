@@ -125,6 +125,22 @@ fn Session.handle_line(edit self, edit connection: listener.Connection, line: [u
 }
 
 fn Session.replace_watchlist(edit self, edit connection: listener.Connection, take upload: Upload) {
+  // What's saved is the whole of a good upload, and it's on disk before it replaces the old list.
+  claim before Archive.save_targets(_, _, saved) {
+    (old upload).refusal is none and is_permutation(saved, (old upload).targets)
+  }
+
+  claim before Session.commit(_, version, committed) {
+    any Archive.save_targets(_, saved_as, saved) returned _ {
+      saved_as == version and identical(saved, committed.targets)
+    }
+  }
+
+  // Until it has, she's told nothing but a refusal.
+  claim before tell(_, _) {
+    (old upload).refusal is not none or Session.commit returned _
+  }
+
   room = @room.take()
   targets = upload.finish() catch refusal {
     return tell(edit connection, "ERR {refusal.problem.name} {refusal.line_number}\n")

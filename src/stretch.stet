@@ -3,6 +3,8 @@ import tasks
 import ./feed
 import ./index { Index }
 import ./matching
+import ./memory
+import ./notice
 import ./progress { Progress }
 import ./protocol { Detection }
 
@@ -38,6 +40,22 @@ fn Stretch.check_batch(
   batch: feed.Batch,
   deadline: MonotonicTime,
 ) -> Bool {
+  // The detections are checked in order, each once, after a MISSED for any that were dropped.
+  claim Stretch.add_missed(count: batch.missed) returned _
+  claim before Stretch.check_one(checker, _, detection) {
+    Stretch.check_one.calls.size < batch.detections.size
+      and identical(detection, batch.detections[Stretch.check_one.calls.size].value)
+      and checker.progress.position
+        == old @progress.position + batch.missed + Stretch.check_one.calls.size
+  }
+
+  // It has moved past just those.
+  claim @progress.position
+    == old @progress.position
+      + batch.missed
+      + Stretch.check_one.calls.size
+      - Int(Stretch.check_one failed _)
+
   @add_missed(batch.missed)
   @progress.position += batch.missed
   for detection in batch.detections {
@@ -52,22 +70,43 @@ fn Stretch.check_batch(
 }
 
 fn Stretch.check_one(edit self, watchlist: Frozen<Index>, detection: Detection) {
+  // It only moves past a detection with one entry for it, or if nothing matches.
+  claim if fails { identical(self, old self) }
+  claim if succeeds {
+    @progress == Progress { ..old @progress, position: old @progress.position + 1 }
+  }
+
+  claim Stretch.add.calls.size <= 1
+  claim before Stretch.add(_, text) {
+    text.value == notice.compose(watchlist, detection)
+      or (text.value == "MISSED 1\n" and memory.for_notice returned none)
+  }
+
+  claim if succeeds {
+    Stretch.add returned _
+      or every target in watchlist.targets { not target.matches(detection.sighting) }
+  }
+
   if matching.compose_quickly(watchlist, detection) is some(quick) {
     if not quick.is_empty() { @add(Frozen.of(quick)) }
   } else if matching.compose_on_helper(watchlist, detection) is some(text) {
     if not text.is_empty() { @add(text) }
   } else {
-    @add_missed(1)
+    @add(Frozen.of("MISSED 1\n"))
   }
 
   @progress.position += 1
 }
 
 fn Stretch.add_missed(edit self, count: Int) {
+  claim count == 0 or any Stretch.add(_, text) returned _ { text.value == "MISSED {count}\n" }
+
   if count != 0 { @add(Frozen.of("MISSED {count}\n")) }
 }
 
 fn Stretch.add(edit self, take text: Frozen<Text>) {
+  claim identical(@texts, old @texts + [old text])
+
   @bytes += text.size
   @texts.push(text)
 }

@@ -35,7 +35,10 @@ pub fn handle_connection(
 fn serve(edit connection: listener.Connection, tokens: Tokens, max_ids: Size, archive: Archive) {
   // Each side is only served after a token from its own list has been found valid.
   claim before observatory.serve(_, _) { has_signed_in(tokens.observatory) }
-  claim before subscriber.serve(_, _) { has_signed_in(tokens.astronomers) }
+
+  // An astronomer is served under the name that goes with her token.
+  claim before subscriber.serve(_, owner) { has_signed_in_as(tokens.astronomers, owner) }
+  claim before standing.serve(_, _, key, _) { has_signed_in_as(tokens.astronomers, key.owner) }
 
   connection.mark_idle()
   line = connection.read_line(max_line_size).utf8_lossy()
@@ -61,6 +64,12 @@ fn serve(edit connection: listener.Connection, tokens: Tokens, max_ids: Size, ar
 spec fn has_signed_in(tokens: config.Tokens) -> Bool {
   any auth_throttle.verify_token_text(_, _, allowed) returned :valid(_) {
     identical(allowed, tokens)
+  }
+}
+
+spec fn has_signed_in_as(tokens: config.Tokens, owner: Str) -> Bool {
+  any auth_throttle.verify_token_text(_, _, allowed) returned :valid(name) {
+    identical(allowed, tokens) and name == owner
   }
 }
 

@@ -7,7 +7,7 @@ import tasks
 import ./archive { Archive }
 import ./feed
 import ./index { Index }
-import ./lists { Key, StandingList }
+import ./lists { Key, Lists, StandingList }
 import ./progress { Progress }
 import ./seats
 import ./state
@@ -106,6 +106,14 @@ fn Watcher.take_turn(edit self, list: StandingList, is_urgent: Bool) {
 }
 
 fn Watcher.save(edit self, checked: Stretch) {
+  // A record only names entries that have been written, together with the progress that made them.
+  claim before Lists.record(_, _, _, progress, history) {
+    progress == checked.progress
+      and any Archive.append(_, _, from, texts) returned extended {
+        from == old @basis.history and identical(texts, checked.texts) and extended == history
+      }
+  }
+
   (key, basis) = (copy @key, copy @basis)
 
   // If an earlier save did happen, the segment has entries that mustn't be overwritten.
