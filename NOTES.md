@@ -42,3 +42,5 @@ These were decided without the owner.
 - A standing upload is unfinished until it's saved, which is after the old list has met its backlog. A hang-up, a takeover or a shutdown before then leaves the old list. If the connection ends with no `OK`, even in `BYE down`, the next opening shows which list she has.
 - An opening, a `DROP` or an entry that can't be saved also gets `BYE down`. A list keeps trying to save its entries, and counts what the feed drops meanwhile as `MISSED`.
 - Detections aren't saved, so those that a list hadn't finished with at a restart are always `MISSED`, even if the list is empty. That can include any from the last five seconds before a crash.
+- The files of a dropped list, of replaced targets and of expired entries are removed within seconds, and those of an upload that was cut off within about a minute. Expired entries go a megabyte at a time.
+- The broker doesn't start if a list's targets can't be read. If its entries can't, her connection gets `BYE down`, or is reset if that's partway through one.

@@ -1,6 +1,6 @@
 # Sky Watchlist Matcher
 
-A broker that matches each new telescope detection against astronomers' lists of sky positions, allowing for stars that move. An observatory reports detections over TCP. Each astronomer uploads a watchlist, stays connected, and is sent the detections that match it, with the nearest target, its separation and any other targets that could be the match.
+A broker that matches each new telescope detection against astronomers' lists of sky positions, allowing for stars that move. An observatory reports detections over TCP. Each astronomer uploads a watchlist, and is sent the detections that match it, with the nearest target, its separation and any other targets that could be the match. A standing list is saved, and goes on matching while she's away.
 
 ## Running it
 
@@ -9,7 +9,7 @@ A broker that matches each new telescope detection against astronomers' lists of
     export ASTRONOMER_TOKENS=ann:ann-0123456789abcdef,bo:bo-0123456789abcdef
     tmp/main --listen 127.0.0.1:7400 --data data
 
-Use random tokens of your own. There's no TLS, so put a tunnel in front of it on an open network. The data folder holds only the ids of past detections.
+Use random tokens of your own. There's no TLS, so put a tunnel in front of it on an open network. The data folder holds the ids of past detections, and the standing lists with their targets and entries. Only the broker's user can read it. To back it up, stop the broker and copy all of it, since Stet's backup tool leaves out lists/. An older data folder opens as it is, but an older broker can't open it afterwards.
 
 In a second terminal, watch Barnard's Star and the field that it's crossing. This needs bash.
 
@@ -34,7 +34,7 @@ The astronomer sees:
     ALSO field-7 14.787517
 
 ## The protocol
-Lines are UTF-8 words, and end in LF or CR LF. A client's may have up to 1,024 bytes, and the broker's up to 1,040. The first is `PUBLISH token` or `SUBSCRIBE token`, and the reply is `OK`. Keep reading while you send, and keep your sending side open while you listen.
+Lines are UTF-8 words, and end in LF or CR LF. A client's may have up to 1,024 bytes, and the broker's up to 1,040. The first is `PUBLISH token` or `SUBSCRIBE token`, and the reply is `OK`, unless it opens a standing list (below). Keep reading while you send, and keep your sending side open while you listen.
 
 | Field | Meaning | Range |
 |-|-|-|
@@ -53,26 +53,42 @@ Lines are UTF-8 words, and end in LF or CR LF. A client's may have up to 1,024 b
 
 It's always safe to send a detection again if no reply came.
 
-**An astronomer** sends `WATCHLIST`, a line `NAME RA DEC RADIUS [PMRA PMDEC EPOCH]` for each of up to a million targets, and `END`. That can be done again at any time. A watchlist lasts as long as its connection, and an astronomer may have eight connections. The broker sends:
+**An astronomer** sends `WATCHLIST`, a line `NAME RA DEC RADIUS [PMRA PMDEC EPOCH]` for each of up to a million targets, and `END`. That can be done again at any time. A plain watchlist lasts as long as its connection, and an astronomer may have eight connections of either kind. The broker sends:
 - `OK count`: the watchlist has been replaced. Notices before this line are from the old one, and those after it are from the new.
-- `ERR reason line`: the upload was refused at that line of targets, and the old watchlist stays. The reason is `bad_text`, `bad_fields`, `bad_ra`, `bad_dec`, `bad_radius`, `bad_drift`, `bad_epoch`, `too_many_targets`, or `full` if memory is short. Any other line outside an upload gets `ERR bad_command`.
+- `ERR reason line`: the upload was refused at that line of targets, and the old watchlist stays. The reason is `bad_text`, `bad_fields`, `bad_ra`, `bad_dec`, `bad_radius`, `bad_drift`, `bad_epoch`, `too_many_targets`, or `full` if memory is short. Outside an upload, any line that isn't a command gets `ERR bad_command`.
 - `MATCH count ID MJD RA DEC [NOTES]` and then `count` lines: one `NEAREST name separation`, and an `ALSO name separation` for each other target whose radius holds the detection. They go by separation, in arcseconds, and then by name.
 - `MISSED count`: that many detections may have matched, but weren't sent. You fell further behind than the broker keeps, which is 200,000 if there's memory for their notes, or there was no memory for a notice of very many matches, or a `BYE` is next and you didn't catch up in the two seconds before it.
 
-Before it closes a connection, the broker sends `BYE reason` if it can. That's `bad_greeting`, `denied`, `try_later`, `too_many_connections`, `too_long`, `timeout`, `full`, `shutdown`, or `down` if it couldn't save. By an astronomer's `BYE`, every detection so far has been checked or counted in a `MISSED`. If a connection ends without one, as when you read too slowly at a shutdown or the broker has crashed, any number may have been lost, and the last notice may be cut short.
+Before it closes a connection, the broker sends `BYE reason` if it can. That's `bad_greeting`, `denied`, `try_later`, `too_many_connections`, `too_long`, `timeout`, `full`, `shutdown`, or `down` if it couldn't save. By a plain subscriber's `BYE`, every detection so far has been checked or counted in a `MISSED`. If a connection ends without one, as when you read too slowly at a shutdown or the broker has crashed, any number may have been lost, and the last notice may be cut short.
+
+### Standing lists
+The greeting `SUBSCRIBE token NAME LAST` opens your list NAME, and creates it if it's new. NAME is 1 to 32 ASCII letters, digits, hyphens or underscores, and case matters. LAST is the number of the last entry that you received whole, or 0. The list checks every accepted detection, whether or not you're connected, and survives restarts and a change of your token. The broker sends:
+- `OK targets newest`: the count of its targets, and the number of its newest entry, or 0.
+- `ENTRY number` and then a `MATCH` or a `MISSED`, as above. You're sent the entries after LAST, and then new ones as they come. They're numbered from 1, and a number always stands for the same entry. Detections that the list hadn't finished with at a restart are counted in a `MISSED`.
+- `EXPIRED count`: that many entries were due to you, but have gone. A list keeps its latest 100,000, or fewer if their text would pass 50 MB.
+- `BYE bad_position` if LAST is above the newest entry or below one that you gave before, `BYE too_many_lists` for a ninth list, or `BYE replaced` once another connection has opened the list, which it may even if you have eight. Entries that are unsent at a `BYE` wait for you.
+
+An upload replaces the standing list, and its `OK count` only comes once it's saved. On either kind of connection, outside an upload:
+- `LISTS` gives `LISTS count`, and then `LIST name targets last newest` for each of your lists, in byte order. `last` is the highest LAST that you've given.
+- `DROP name` deletes a list and its entries, and gives `DROPPED name`, or `ERR no_list`, or `ERR in_use` while it's open.
 
 ## How it works
 - **sky** and **target** have the geometry. Places are unit vectors, so the poles and 0h aren't special.
 - **index** sorts a watchlist into bands of declination, in tiers by how far a target's radius and drift can reach.
 - **observatory** saves each id in **seen**, and then adds the detection to the **feed**.
 - **subscriber** follows the feed with its own watchlist, which comes from an **upload**, and sends each **notice**.
+- **lists** has each standing list's record, which is saved in the **state** beside the ids. Its targets and **entries** are in the **archive**'s files, which only count once the record names them. The **sweeper** removes the rest.
+- **watchers** runs a **watcher** for each list, which checks a **stretch** of the feed and saves the entries together with its **progress**. It shares **matching** with the subscriber.
+- **standing** sends a list's entries and saves its uploads. **housekeeping** opens, lists and drops lists, and **seats** says who's connected to which.
 - **memory** sets room aside for uploads and large notices, and keeps some for the feed and the ids.
 - **protocol** parses lines, and **talk** signs clients in.
 
 On a four-core machine, a million targets load in 1.5 s and take 135 MB, or three times that while they load. The broker takes about 35,000 detections a second with three such watchlists, and 3,000 with a hundred of 100,000 targets. A search of over 20,000 targets is done on a helper thread, so a costly list doesn't delay the rest. Lighter ones take turns of a millisecond on one core: 2,000 notices take 0.01 s alone or beside a million fast stars in one field, and 0.6 s beside eight lists that are each just under that limit.
 
+A standing list takes the same memory as a plain one, and its entries take none. A million targets take 107 MB of disk, and load in 0.2 s at a restart. A hundred lists that all match every detection save about 19,000 entries a second each.
+
 ## What's proved, and what's tested
-The numbers are those of the rules in NOTES.md. The proofs assume that the libraries' tables, saves and connections work as documented, and say nothing of a crash or of timing.
+The numbers are those of the rules in NOTES.md. The proofs assume that the libraries' tables, saves, files and connections work as documented, and say nothing of a crash or of timing.
 
 **Finding and listing targets (1 to 3)**
 - Proved, for every place, date, radius and drift: the index keeps every target that it's given, and finds just those that checking every one would, each once. That includes the poles, 0h and floating-point rounding.
@@ -85,20 +101,33 @@ The numbers are those of the rules in NOTES.md. The proofs assume that the libra
 - Proved: a read of the feed gives the very detections that were added at those positions, and leaves out only those that it has dropped. It drops the oldest, and only to stay within its count and its bytes, which it always does. That those bytes cover its real memory is only tested.
 - Only tested: that those parts add up to "at most once", with repeats, races, restarts, power losses and a bad disk. So are the observatory's replies, and that an id is stale only behind enough higher ones.
 
-**Whole watchlists (5)**
+**Whole watchlists, on a plain connection (5)**
 - Proved: each line that's added to an upload gives it that line's target, or the upload is refused for good. A good line that there's room for isn't refused.
 - Proved: of a client's lines, only an `END` replaces the watchlist, by exactly the upload's targets, and only once its `OK` has been sent. A refused upload leaves the old one. Each notice is made from the whole watchlist of the time, and checking a detection doesn't change it.
 - Only tested: that each of a client's lines reaches its upload, even while its subscriber is behind, that the loop which reads them leaves the watchlist alone, and that what was accepted before an upload meets the old list. One race has three uploads, three observatory connections and a subscriber that's far behind.
 
-**Nothing missed unawares (6)**
+**Nothing missed unawares, on a plain connection (6)**
 - Proved: a subscriber goes through each read of the feed in order, even if it's cut off, and within that read moves past a detection only by sending its notice, finding no match or counting it in a `MISSED`. A notice gives way to a `MISSED` only if memory for it was refused. Once it's following the feed, it's only sent a `BYE` after it has reached the feed's end.
 - Only tested: that nothing moves it on between two reads, that it's woken for each detection, that the last `MISSED` before a `BYE` counts all that are left, and that a shutdown waits for a save in progress. So is that neither a stalled subscriber nor a costly list holds anyone up, and that nobody is cut off when memory is short, which rests on measured estimates.
 
 **Signing in and privacy (7)**
 - Proved: a client is only served as the observatory, or as an astronomer, after a token was found valid for that side. Checking the token is the library's job.
-- Checked by the compiler: the code that holds a watchlist can't use files, write its own lines to the log or change the feed, and only reaches the network through a connection's reads, waits and sends.
-- Only tested: that what others are sent, and what's logged, is the same whatever an astronomer uploads. That leaves out what comes of sharing a machine. Large or costly lists can show in another client's timing, in a `MISSED`, or in a refusal for lack of memory.
+- Checked by the compiler: the code that holds a plain watchlist can't use files or change the feed, only saves or logs by passing a command to housekeeping, and only reaches the network through a connection's reads, waits and sends.
+- Only tested: that what others are sent, and what's logged, is the same whatever an astronomer uploads to a plain watchlist. That leaves out what comes of sharing a machine. Large or costly lists can show in another client's timing, in a `MISSED`, or in a refusal for lack of memory.
 
-Parsing, the text of the other replies and the limits are only tested. test/run.stet runs the built broker with a million targets, over a million ids, and a subscriber that's minutes behind when it uploads, hangs up or is shut down. test/memory.stet crowds its memory with watchlists, uploads, notices and notes.
+**A standing list's entries (8)**
+- Proved: within each read of the feed, a list goes through the detections in order, and moves past one only by making one entry of its notice, finding no match or counting it in a `MISSED`. The saved count of accepted detections grows by just the ids that are called new.
+- Proved: a list's entries and its progress are recorded in one change, after the entries have been written, and only if the list still has the targets and the progress that the watcher started from. Opening a list or replacing its targets leaves both as they were. An existing list's record accepts just a LAST from the highest so far to the newest entry.
+- Only tested: that those parts add up to "exactly once, or covered", through dropped links, takeovers, shutdowns, kills, power losses and a bad disk. So are the count in a `MISSED` after a restart, the files' contents, and which entries a reader is sent and which have expired, which is compared with a plain model. A damaged file of targets stops the broker from starting, but the entries have no checksum.
+
+**Replacing a standing list (9)**
+- Proved: the targets that are passed on to be saved are just those of a whole, good upload. Their file is synced before the one change that puts them in the old ones' place, and the `OK` only comes after that change.
+- Only tested: that they load again as they were, in the same memory, and that a crash at any write leaves the old list or the new one. So are that each line reaches its upload, and that the `OK` falls between the old list's entries and the new one's.
+
+**Whose lists they are (10)**
+- Proved: an astronomer is served, and her list is opened, under the name that goes with her token. A change to one list's record leaves every other record as it was. The compiler checks that entries are only read for a connection that has opened a list.
+- Only tested: that her commands keep to that name, that two lists never share a file, and that no target is logged.
+
+Parsing, the text of the other replies and the limits are only tested. test/run.stet runs the built broker with a million targets, over a million ids, and a subscriber that's minutes behind when it uploads, hangs up or is shut down. test/memory.stet crowds its memory with watchlists, uploads, notices and notes. test/standing.stet overflows a list by count and by size, kills the broker in a flood, and restarts it with its memory full of lists.
 
 Checked at run time: the range of each number that comes in, and of the vectors that are worked out from them, and that a full search checks no more targets than there are.
