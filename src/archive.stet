@@ -42,6 +42,7 @@ fn damaged(file: io.File) -> error.Error {
 
 pub fn Archive.save_targets(self, version: Int, targets: [Target]) fails io.Error {
   claim if succeeds { io.File.sync returned _ }
+  claim before io.File.write_at(_, _, _) { io.File.sync never called }
 
   io.make_folders(@folder)
   path = @targets_file(version)

@@ -6,7 +6,7 @@ import ./archive { Archive, Cursor }
 import ./feed
 import ./housekeeping
 import ./index { Index }
-import ./lists { Key, StandingList }
+import ./lists { Key, Lists, StandingList }
 import ./memory
 import ./protocol { Goodbye, max_line_size }
 import ./seats { Seat }
@@ -192,11 +192,16 @@ fn Session.wait_for_backlog(edit self, edit connection: listener.Connection) {
 
 // This one change replaces the list, so a crash leaves the old one or the new one, whole.
 fn Session.commit(self, version: Int, watchlist: Frozen<Index>) -> StandingList {
+  claim if succeeds { state.change_lists<StandingList?> returned some(_) }
+  claim before Lists.finish_upload(_, key, new_version, count) {
+    key == @key and new_version == version and count == watchlist.targets.size
+  }
+
   housekeeping.in_turn(@key.owner, () => {
     @check_seat()
     offer = watchers.offer(@key, version, watchlist)
-    count = watchlist.targets.size
-    list = state.change_lists(@key, saved => saved.finish_upload(@key, version, count))
+    size = watchlist.targets.size
+    list = state.change_lists(@key, saved => saved.finish_upload(@key, version, size))
       else fail Goodbye.down
     offer.leave()
     list

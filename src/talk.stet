@@ -26,13 +26,6 @@ pub fn handle_connection(
   max_ids: Size,
   archive: Archive,
 ) {
-  serve(edit connection, tokens, max_ids, archive) catch Goodbye(reason) {
-    connection.send("BYE {reason.name}\n")
-  }
-}
-
-// The first line says who the client is, and which side of the protocol it speaks.
-fn serve(edit connection: listener.Connection, tokens: Tokens, max_ids: Size, archive: Archive) {
   // Each side is only served after a token from its own list has been found valid.
   claim before observatory.serve(_, _) { has_signed_in(tokens.observatory) }
 
@@ -40,6 +33,13 @@ fn serve(edit connection: listener.Connection, tokens: Tokens, max_ids: Size, ar
   claim before subscriber.serve(_, owner) { has_signed_in_as(tokens.astronomers, owner) }
   claim before standing.serve(_, _, key, _) { has_signed_in_as(tokens.astronomers, key.owner) }
 
+  serve(edit connection, tokens, max_ids, archive) catch Goodbye(reason) {
+    connection.send("BYE {reason.name}\n")
+  }
+}
+
+// The first line says who the client is, and which side of the protocol it speaks.
+fn serve(edit connection: listener.Connection, tokens: Tokens, max_ids: Size, archive: Archive) {
   connection.mark_idle()
   line = connection.read_line(max_line_size).utf8_lossy()
   match line.words().list() {
