@@ -2,22 +2,23 @@
 
 ## Open questions
 These were decided without the owner.
-- **What becomes of one notice whose text is over 50 MB?** We take the limit at its word, as 50,000,000 bytes without the `ENTRY` lines. That notice gets a number and expires at once, with every entry before it, even while she's connected. It could instead be a `MISSED 1`, which would spare the older entries.
-- **Should a restart wait for the saved lists to load?** We assume so, since an upload could otherwise take their memory. The observatory can't connect until they have, which is under a second for each million targets.
-- **Should each astronomer have a share of the disk?** We assume not, as with memory. Lists that fill it shut the observatory out with `BYE down`.
-- **What becomes of the lists of an astronomer who no longer has a token?** We assume that she may come back, so they go on matching. Dropping them takes a token under her name.
+- **Should a look back repeat a detection that I've already been sent?** We assume not, even if it now matches other targets, since rule 4 and SPEC.md say "at most once" and the ticket doesn't lift that. It still counts in `LOOKED n`. To see it again, look back on a new plain connection.
+- **Should a look back retry a notice that became a `MISSED 1`?** We assume not, so that a detection is in one entry at most. The same goes for an entry that expired unread.
+- **What of detections that the broker drops while a look back is partway through?** We count them in n and in a `MISSED`, since rule 11 would otherwise have a gap. Only those that had gone before it got to its first are left out, with no `MISSED`.
 
 ## Rules that must always hold
 1. I'm told of just the targets that checking every one would find, at the poles and across 0h too.
 2. A star that moves is looked for where it was on the date of the observation.
 3. The target that's called nearest is the nearest one that matches, and all the others are listed.
-4. I never get the same detection twice, even if the observatory sends it again or the broker restarts, unless I ask for its entry again.
-5. Each detection is checked against one whole watchlist of mine, the old or the new, and a bad upload leaves the old one in place.
+4. I never get the same detection twice, even if the observatory sends it again, the broker restarts or I look back, unless I ask for its entry again.
+5. Each check of a detection is against one whole watchlist of mine, the old or the new, and a bad upload leaves the old one in place.
 6. While I'm connected with a plain `SUBSCRIBE`, I never miss a detection that the observatory was told `OK` for without being told, and a slow subscriber doesn't hold me up.
 7. Only the observatory can report a detection, and nobody else sees my targets.
 8. If I always come back with the last number that I received, each accepted detection that matches my standing list reaches me exactly once, or is covered by a `MISSED` or `EXPIRED`, whatever drops or crashes. A number always stands for the same entry.
 9. After a crash, my standing list is the old one or the new one, whole, and the new one if I was told `OK`.
 10. Nobody else can see or change my standing lists or their entries.
+11. By `LOOKED n`, I've been told of each of those n detections that matches my watchlist, or it's covered by a `MISSED` or `EXPIRED`.
+12. My looking back doesn't hold up the observatory, or change what anyone else is sent.
 
 ## Other rules
 - Ids are whole numbers that roughly rise. The broker remembers the highest million, and refuses any id below those.
@@ -26,7 +27,7 @@ These were decided without the owner.
 - Memory is first come, first served, so one astronomer can leave the others with `ERR full`.
 - A shutdown waits about 4 s for a slow reader, and then a second for a standing list that's behind. Ordinary matching is done on one core.
 - A detection is known by its id alone, so a correction under the same id is a duplicate.
-- Two connections of one astronomer are two subscribers, and each gets its own notice.
+- Two connections of one astronomer are two subscribers, and each gets its own notice. A standing list is one subscriber through all its connections, until it's dropped.
 - A target's name is one word, and needn't be unique.
 - A star drifts in a straight line through space, across our line of sight. Parallax and radial velocity are ignored, so a near star's radius has to cover them.
 - A line with a control character, other than a tab, is `bad_text`. A blank line among detections or targets is `bad_fields`.
@@ -44,3 +45,9 @@ These were decided without the owner.
 - Detections aren't saved, so those that a list hadn't finished with at a restart are always `MISSED`, even if the list is empty. That can include any from the last five seconds before a crash.
 - The files of a dropped list, of replaced targets and of expired entries are removed within seconds, and those of an upload that was cut off within about a minute. Expired entries go a megabyte at a time.
 - The broker doesn't start if a list's targets can't be read. If its entries can't, her connection gets `BYE down`, or is reset if that's partway through one.
+- A standing list's notice of over 50,000,000 bytes, without its `ENTRY` line, becomes an entry `MISSED 1`. One of that size or less is kept, though it may expire every entry before it.
+- A restart loads every list before the broker listens, which takes under a second for each million targets.
+- There's no disk quota. Lists that fill the disk shut the observatory out with `BYE down`.
+- The lists of an astronomer who no longer has a token go on matching. Dropping them takes a token under her name.
+- A look back counts from the moment that its line is read. A subscriber that's behind catches up to there first, and then the look back takes turns with new detections.
+- A look back stops at a hang-up, a takeover, a shutdown or a `BYE down`. A standing list keeps the entries that it had saved, and another `LOOKBACK` finds the rest.
