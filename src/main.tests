@@ -1011,15 +1011,26 @@ test "entries that have gone are counted in their place" {
   })
 }
 
-test "a notice that's too large to keep expires at once, and the list goes on" {
+test "a notice that's too large to keep is called missed, and expires nothing" {
   with_history(History { entries: Limits { max_bytes: 500 } }, () => {
-    open_with("star 10 0 1\n{long_name} 20 0 1\n")
+    large = each("{long_name} 20 0 1\n", "small 20 0 1\n".repeat(1001))
+    open_with("star 10 0 1\n{large}")
     report(1)
     expect send("rubin", "2 61000 20 0\n") == "OK 2\n"
     report(3)
-    expect receive("ann")
-      == entry_lines(1, 1, 2, "star") + "EXPIRED 1\n" + entry_lines(3, 3, 4, "star")
-    expect visit("novae 0") == "OK 2 3\nEXPIRED 2\n" + entry_lines(3, 3, 4, "star")
+    stream = entry_lines(1, 1, 2, "star") + "ENTRY 2\nMISSED 1\n" + entry_lines(3, 3, 4, "star")
+    expect receive("ann") == stream
+    expect visit("novae 0") == "OK {1 + large.count("\n")} 3\n{stream}"
+  })
+}
+
+test "a notice of just the size that a list keeps is an entry" {
+  with_history(History { entries: Limits { max_bytes: notice(9, "star").size } }, () => {
+    open_with("star 10 0 1\n")
+    report(9)
+    expect receive("ann") == entry_lines(1, 9, 10, "star")
+    report(10)
+    expect receive("ann") == "ENTRY 2\nMISSED 1\n"
   })
 }
 

@@ -13,17 +13,24 @@ const max_batch_size = 1000
 // A stretch ends once it has this much text, so that a list that's behind needs little memory.
 const max_bytes = 256 << 10
 
-// `texts` has the entries for the detections up to `progress`.
+// `texts` has the entries for the detections up to `progress`. A notice over `max_notice_size`
+// would expire itself and every entry before it, so it's called missed instead.
 pub type Stretch {
+  max_notice_size: Size,
   pub readonly progress: Progress,
   pub readonly texts: List<Frozen<Text>> = [],
   bytes: Int = 0,
 }
 
 // Goes on from `from` until it has caught up or is full, or the deadline or a cancel comes.
-pub fn check(watchlist: Frozen<Index>, from: Progress, deadline: MonotonicTime) -> Stretch {
+pub fn check(
+  watchlist: Frozen<Index>,
+  from: Progress,
+  max_notice_size: Size,
+  deadline: MonotonicTime,
+) -> Stretch {
   end = feed.progress()
-  var stretch = Stretch { progress: from.skip_lost(end) }
+  var stretch = Stretch { max_notice_size, progress: from.skip_lost(end) }
   stretch.add_missed(stretch.progress.total() - from.total())
   while stretch.progress.position < end.position {
     batch = feed.batch_from(stretch.progress.position, max_batch_size)
@@ -78,8 +85,12 @@ fn Stretch.check_one(edit self, watchlist: Frozen<Index>, detection: Detection) 
 
   claim Stretch.add.calls.size <= 1
   claim before Stretch.add(_, text) {
-    text.value == notice.compose(watchlist, detection)
-      or (text.value == "MISSED 1\n" and memory.for_notice returned none)
+    if memory.for_notice returned none
+        or notice.compose(watchlist, detection).size > old @max_notice_size {
+      text.value == "MISSED 1\n"
+    } else {
+      text.value == notice.compose(watchlist, detection)
+    }
   }
 
   claim if succeeds {
@@ -88,14 +99,18 @@ fn Stretch.check_one(edit self, watchlist: Frozen<Index>, detection: Detection) 
   }
 
   if matching.compose_quickly(watchlist, detection) is some(quick) {
-    if not quick.is_empty() { @add(Frozen.of(quick)) }
+    if not quick.is_empty() { @add_notice(Frozen.of(quick)) }
   } else if matching.compose_on_helper(watchlist, detection) is some(text) {
-    if not text.is_empty() { @add(text) }
+    if not text.is_empty() { @add_notice(text) }
   } else {
     @add(Frozen.of("MISSED 1\n"))
   }
 
   @progress.position += 1
+}
+
+fn Stretch.add_notice(edit self, take text: Frozen<Text>) {
+  @add(if text.size <= @max_notice_size { text } else { Frozen.of("MISSED 1\n") })
 }
 
 fn Stretch.add_missed(edit self, count: Int) {

@@ -94,7 +94,8 @@ fn Watcher.take_turn(edit self, list: StandingList, is_urgent: Bool) {
   watchlist = @watchlist else watchers.fetch(@archive, @key, list)
   @watchlist = watchlist
 
-  checked = stretch.check(watchlist, @progress, Clock.monotonic() + turn_time)
+  deadline = Clock.monotonic() + turn_time
+  checked = stretch.check(watchlist, @progress, @archive.limits.max_bytes, deadline)
   if checked.texts.is_empty() {
     @progress = checked.progress
     if @progress == list.progress { return }
