@@ -104,6 +104,9 @@ pub fn publish(detections: [Detection]) {
   })
 }
 
+// The position of the oldest detection that it holds.
+pub fn first() -> Int { shared_state.read(Shared, feed => feed.first) }
+
 // The position that the next detection will have.
 pub fn end() -> Int { shared_state.read(Shared, feed => feed.end) }
 

@@ -5,6 +5,8 @@ import ./target { Drift, Motion, Radius, Target }
 pub const max_line_size = 1024
 const max_list_name_size = 32
 
+pub type LookBackCount = Int where 1 <= it <= 200_000
+
 // What's wrong with a line. The client is told the case's name.
 pub type Problem =
   | bad_text
@@ -99,4 +101,10 @@ pub fn is_list_name(word: Str) -> Bool {
 pub fn parse_last(word: Str) -> Size? {
   if word.is_empty() or not word.bytes.all(byte => byte.is_digit()) { return none }
   (if parse_id(word) is some(number) { Size.of(number) } else { none }) else Size.largest()
+}
+
+// Reads `LOOKBACK count`. Returns none for any other line, or a bad count.
+pub fn parse_look_back(line: [u8]) -> LookBackCount? {
+  ["LOOKBACK", word] = line.utf8_lossy().words().list() else return none
+  LookBackCount.of(try parse_id(word))
 }

@@ -43,4 +43,24 @@ test "the extremes of each range are accepted" {
 test "no line makes a parser panic" (line: List<u8>) {
   _ = parse_detection(line) catch _ {}
   _ = parse_target(line) catch _ {}
+  _ = parse_look_back(line)
+}
+
+test "a look back's count is digits alone, from 1 to 200,000" {
+  expect parse_look_back("LOOKBACK 1") == 1 and parse_look_back("LOOKBACK\t200000") == 200_000
+  expect parse_look_back("LOOKBACK {"0".repeat(30)}7") == 7
+  bad = each(
+    "0",
+    "200001",
+    "-1",
+    "+1",
+    "1.0",
+    "1e3",
+    "1_0",
+    "ten",
+    "18446744073709551617",
+    "1 2",
+    "",
+  )
+  expect parse_look_back("LOOKBACK {bad}") is none
 }
