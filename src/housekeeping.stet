@@ -45,11 +45,12 @@ pub fn open(key: Key, last: Size) -> Seat {
   })
 }
 
-// Returns the reply to a line that's no part of an upload.
+// Returns the reply to a line that's no part of an upload, and doesn't begin a look back.
 pub fn answer(owner: Str, line: [u8]) -> Text {
   match line.utf8_lossy().words().list() {
     ["LISTS"] => describe_lists(owner)
     ["DROP", name] => drop(Key { owner, name })
+    ["LOOKBACK", _] => "ERR bad_count\n"
     else => "ERR bad_command\n"
   }
 }

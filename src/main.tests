@@ -1358,3 +1358,140 @@ test "astronomers who act at once on lists of the same name each have their own"
     expect visit("novae 0") == "OK 1 1\n" + entry_lines(1, 1, 2, "ann-star")
   })
 }
+
+// ## Looking back on a plain connection
+
+// The ticket's cases 1 and 2, which leave "ann" and "bo" connected.
+fn look_back_at_a_burst() {
+  subscribe("ann", "")
+  expect send("ann", "LOOKBACK 10\n") == "LOOKED 0\n"
+  close("ann")
+  expect send(
+    "rubin",
+    "300001 61412 30 0 band=g\n300002 61412 40 0\n300003 61412 30 0.001\n300001 61412 30 0\n",
+  ) == "OK 300001\nOK 300002\nOK 300003\nDUPLICATE 300001\n"
+  subscribe("ann", "grb 30 0 5\n")
+  expect send("ann", "LOOKBACK 10\n")
+    == "MATCH 1 300001 61412 30 0 band=g\nNEAREST grb 0.000000\n"
+      + "MATCH 1 300003 61412 30 0.001\nNEAREST grb 3.600000\nLOOKED 3\n"
+
+  subscribe("bo", "x 30 0 5\n", "bo")
+  expect send("bo", "LOOKBACK 2\n")
+    == "MATCH 1 300003 61412 30 0.001\nNEAREST x 3.600000\nLOOKED 2\n"
+  expect receive("ann") == ""
+  expect send("rubin", "300004 61412 30 -0.001\n") == "OK 300004\n"
+  expect receive("ann") == "MATCH 1 300004 61412 30 -0.001\nNEAREST grb 3.600000\n"
+  expect receive("bo") == "MATCH 1 300004 61412 30 -0.001\nNEAREST x 3.600000\n"
+}
+
+fn expect_bad_look_backs_refused(connection: Str) {
+  for count in ["0", "200001", "-1", "ten"] {
+    expect send(connection, "LOOKBACK {count}\n") == "ERR bad_count\n"
+  }
+
+  expect send(connection, "LOOKBACK\nLOOKBACK 1 2\n") == "ERR bad_command\n".repeat(2)
+  expect upload(connection, "LOOKBACK 5\n") == "ERR bad_fields 1\n"
+}
+
+test "a look back finds what went by before she connected, and a bad one is refused" {
+  with_broker(() => {
+    report(1)
+    restart_after(:sigterm)
+    look_back_at_a_burst()
+    expect_bad_look_backs_refused("bo")
+  })
+}
+
+test "a look back checks each detection at its own date" {
+  with_broker(() => {
+    expect send("rubin", "300006 61412.35 269.44604 4.77114\n300007 57388.5 269.44604 4.77114\n")
+      == "OK 300006\nOK 300007\n"
+    subscribe("ann", "barnard 269.448503 4.739420 1 -801.551 10362.394 2016\n")
+    expect send("ann", "LOOKBACK 2\n")
+      == "MATCH 1 300006 61412.35 269.44604 4.77114\nNEAREST barnard 0.033114\nLOOKED 2\n"
+  })
+}
+
+test "a look back doesn't repeat a detection, even for another target" {
+  with_broker(() => {
+    // The larger list is searched on a helper thread.
+    filler = "beside 10 0.0003 1\n".repeat(each(0, 20_000))
+    report(0)
+    report(1)
+    subscribe("ann", "{filler}old 10 0 1\n")
+    report(2)
+    expect send("ann", "LOOKBACK 2\n") == notice(2, "old") + notice(1, "old") + "LOOKED 2\n"
+    expect upload("ann", "new 10 0 1\n") == "OK 1\n"
+    expect send("ann", "LOOKBACK 3\nLOOKBACK 3\n") == notice(0, "new") + "LOOKED 3\nLOOKED 3\n"
+  })
+}
+
+test "a subscriber that's behind catches up, looks back, and only then has her next line answered" {
+  with_broker(() => {
+    expect send("rubin", detection_lines(0, 5)).count("OK") == 5
+    subscribe("ann", "{long_name} 10 0 1\n")
+    expect send("rubin", detection_lines(5, 300)).count("OK") == 295
+    expect send("ann", "LOOKBACK 298\nhello\n") + receive("ann")
+      == notices(5, 300, long_name) + notices(2, 5, long_name) + "LOOKED 298\nERR bad_command\n"
+  })
+}
+
+// Sends a line without reading what it brings, so that the connection fills.
+fn send_and_stall(connection: Str, line: Str) -> Text {
+  early = write_bytes(connection, line, 0s).bytes().utf8_lossy()
+  wait(1s)
+  early
+}
+
+test "a stalled look back holds nobody up, and takes turns with new detections" {
+  with_broker(() => {
+    expect send("rubin", detection_lines(0, 300)).count("OK") == 300
+    subscribe("bo", "star 10 0 1\n", "bo")
+    subscribe("ann", "{long_name} 10 0 1\n")
+    var stream = send_and_stall("ann", "LOOKBACK 300\n")
+    report(300)
+    expect receive("bo") == notice(300, "star")
+
+    stream.add(receive("ann"))
+    at = stream.cut_text("MATCH 1 300 ").0.count("MATCH")
+    expect at < 300
+    expect stream
+      == notices(0, at, long_name)
+        + notice(300, long_name)
+        + notices(at, 300, long_name)
+        + "LOOKED 300\n"
+  })
+}
+
+test "what the feed drops during a look back is counted as missed" {
+  with_history(History { max_detections: 300 }, () => {
+    expect send("rubin", detection_lines(0, 310)).count("OK") == 310
+    subscribe("ann", "{long_name} 10 0 1\n")
+    report(310)
+    var stream = receive("ann") + send_and_stall("ann", "LOOKBACK 1000\n")
+    elsewhere = detection_lines(311, 611).replace(" 10 0\n", " 20 0\n")
+    expect send("rubin", elsewhere).count("OK") == 300
+
+    stream.add(receive("ann"))
+    sent = stream.count("MATCH")
+    expect stream
+      == notice(310, long_name)
+        + notices(11, 10 + sent, long_name)
+        + "MISSED {300 - sent}\nLOOKED 300\n"
+  })
+}
+
+test "a shutdown cuts a look back short, but not the new detections" {
+  with_broker(() => {
+    expect send("rubin", detection_lines(0, 300)).count("OK") == 300
+    subscribe("ann", "{long_name} 10 0 1\n")
+    early = send_and_stall("ann", "LOOKBACK 300\n")
+    report(300)
+    (_, rest) = tasks.all(send_sigterm, () => read_to_end("ann", 1s))
+    stream = early + rest
+    expect stream
+      == notices(0, stream.count("MATCH") - 1, long_name)
+        + notice(300, long_name)
+        + "BYE shutdown\n"
+  })
+}

@@ -11,12 +11,14 @@ import server/slots
 import ./feed
 import ./housekeeping
 import ./index { Index }
+import ./look_back { LookBack }
 import ./matching
 import ./memory
 import ./notice
-import ./protocol { Detection, Goodbye, max_line_size }
+import ./protocol { Detection, Goodbye, LookBackCount, max_line_size }
 import ./seats
 import ./state
+import ./told { Told }
 import ./upload { Upload }
 
 const max_batch_size = 1000
@@ -33,6 +35,7 @@ type Subscriber {
   owner: Text,
   watchlist: Frozen<Index>,
   position: Int,
+  told: Told = Told(),
   upload: Upload? = none,
   room: memory.Room? = none,
 }
@@ -49,7 +52,7 @@ pub fn serve(edit connection: listener.Connection, owner: Str) fails listener.En
   claim never uses saved_state.Store except [housekeeping.answer]
   claim never uses seats.Shared except [housekeeping.answer]
   claim never uses slots.Slots except [housekeeping.answer]
-  claim never uses feed.Shared except [feed.end, feed.batch_from, feed.wait_for_pending]
+  claim never uses feed.Shared except [feed.first, feed.end, feed.batch_from, feed.wait_for_pending]
   claim never uses shared_state.change except [housekeeping.answer]
   claim never uses Log except [listener.Connection.send, housekeeping.answer]
   claim never uses network.io except [
@@ -83,6 +86,8 @@ pub fn serve(edit connection: listener.Connection, owner: Str) fails listener.En
 fn Subscriber.follow(edit self, edit connection: listener.Connection)
     fails listener.EndReason | Goodbye {
   loop {
+    // This waits out a look back, which may have to count those that have been dropped.
+    @told.forget_before(feed.first())
     began = Clock.monotonic()
     @take_turn(edit connection, feed.end())
 
@@ -148,6 +153,8 @@ fn Subscriber.handle_line(edit self, edit connection: listener.Connection, line:
     upload.add_if_room(line, edit @room)
   } else if command == "WATCHLIST" {
     @upload = Upload()
+  } else if protocol.parse_look_back(command) is some(count) {
+    @look_back(edit connection, count)
   } else {
     tell(edit connection, housekeeping.answer(@owner, command))
   }
@@ -194,9 +201,61 @@ fn Subscriber.finish_backlog(edit self, edit connection: listener.Connection) {
   loop {
     @take_turn(edit connection, end)
     if @position >= end { return }
-    if connection.wait_for(feed.has_grown, 0s, () => false) is :peer_closed {
-      fail listener.EndReason.closed
-    }
+    fail_if_closed(edit connection)
+  }
+}
+
+fn fail_if_closed(edit connection: listener.Connection) {
+  if connection.wait_for(feed.has_grown, 0s, () => false) is :peer_closed {
+    fail listener.EndReason.closed
+  }
+}
+
+// Goes back over the latest detections, taking turns with new ones.
+fn Subscriber.look_back(edit self, edit connection: listener.Connection, count: LookBackCount) {
+  var look = LookBack(count, feed.end())
+
+  // From here on, catching up can't come to a detection that the look back has sent.
+  @finish_backlog(edit connection)
+  loop {
+    @take_turn_looking(edit connection, edit look)
+    if look.is_done() { break }
+    @take_turn(edit connection, feed.end())
+    fail_if_closed(edit connection)
+  }
+
+  tell(edit connection, look.reply())
+}
+
+fn Subscriber.take_turn_looking(
+  edit self,
+  edit connection: listener.Connection,
+  edit look: LookBack,
+) {
+  if listener.is_draining() { fail listener.EndReason.draining }
+  deadline = Clock.monotonic() + turn_time
+  while not look.is_done() and Clock.monotonic() < deadline {
+    batch = look.read_on(@told)
+    if batch.missed > 0 { tell(edit connection, "MISSED {batch.missed}\n") }
+    @look_at(edit connection, edit look, batch.detections, deadline)
+  }
+
+  connection.flush()
+}
+
+// `detections` are the ones from `look.next` on.
+fn Subscriber.look_at(
+  edit self,
+  edit connection: listener.Connection,
+  edit look: LookBack,
+  detections: [Frozen<Detection>],
+  deadline: MonotonicTime,
+) {
+  for detection in detections {
+    if not tasks.yield_now() { fail listener.EndReason.draining }
+    if Clock.monotonic() >= deadline { return }
+    if not @told.has(look.next) and @check(edit connection, detection) { @told.add(look.next) }
+    look.step()
   }
 }
 
@@ -258,7 +317,7 @@ fn Subscriber.check_batch(
   for detection in batch.detections {
     if not tasks.yield_now() { fail listener.EndReason.draining }
     if Clock.monotonic() >= deadline { return }
-    @check(edit connection, detection)
+    if @check(edit connection, detection) { @told.add(@position) }
     @position += 1
   }
 }
@@ -275,7 +334,8 @@ fn Subscriber.skip(edit self, edit connection: listener.Connection, count: Int) 
   @position += count
 }
 
-fn Subscriber.check(self, edit connection: listener.Connection, detection: Detection) {
+// Returns whether anything was sent.
+fn Subscriber.check(self, edit connection: listener.Connection, detection: Detection) -> Bool {
   // Whichever thread does the work, what's sent is the notice from the whole watchlist, once. It's
   // only called missed instead if there's no memory for it.
   claim before tell(_, text) {
@@ -284,6 +344,7 @@ fn Subscriber.check(self, edit connection: listener.Connection, detection: Detec
   }
 
   claim tell.calls.size <= 1
+  claim if succeeds { result == (tell returned _) }
 
   // A check that's cut off is made again before the goodbye, so it mustn't have sent anything.
   claim if fails { fails :aborted or listener.Connection.send never called }
@@ -293,13 +354,13 @@ fn Subscriber.check(self, edit connection: listener.Connection, detection: Detec
 
   if matching.compose_quickly(@watchlist, detection) is some(quick) {
     if not quick.is_empty() { tell(edit connection, quick) }
-    return
+    return not quick.is_empty()
   }
 
   connection.flush()
-  text = matching.compose_on_helper(@watchlist, detection)
-    else return tell(edit connection, "MISSED 1\n")
+  text = matching.compose_on_helper(@watchlist, detection) else Frozen.of("MISSED 1\n")
   if not text.is_empty() { tell(edit connection, text.value) }
+  not text.is_empty()
 }
 
 // Sends a whole message. Unless it's marked as whole, a goodbye after it would be a reset.
