@@ -13,12 +13,14 @@ const max_batch_size = 1000
 // A stretch ends once it has this much text, so that a list that's behind needs little memory.
 const max_bytes = 256 << 10
 
-// `texts` has the entries for the detections up to `progress`. A notice over `max_notice_size`
-// would expire itself and every entry before it, so it's called missed instead.
+// `texts` has the entries for the detections up to `progress`, and `matched` has the positions of
+// those that matched. A notice over `max_notice_size` would expire itself and every entry before
+// it, so it's called missed instead.
 pub type Stretch {
   max_notice_size: Size,
   pub readonly progress: Progress,
   pub readonly texts: List<Frozen<Text>> = [],
+  pub readonly matched: List<Int> = [],
   bytes: Int = 0,
 }
 
@@ -49,12 +51,15 @@ fn Stretch.check_batch(
 ) -> Bool {
   // The detections are checked in order, each once, after a MISSED for any that were dropped.
   claim Stretch.add_missed(count: batch.missed) returned _
-  claim before Stretch.check_one(checker, _, detection) {
+  claim before Stretch.check_one(checker, _, detection, _) {
     Stretch.check_one.calls.size < batch.detections.size
       and identical(detection, batch.detections[Stretch.check_one.calls.size].value)
       and checker.progress.position
         == old @progress.position + batch.missed + Stretch.check_one.calls.size
   }
+
+  // Each is checked under its own position.
+  claim before Stretch.check_one(checker, _, _, position) { position == checker.progress.position }
 
   // It has moved past just those.
   claim @progress.position
@@ -70,18 +75,19 @@ fn Stretch.check_batch(
       return false
     }
 
-    @check_one(watchlist, detection) catch _ { return false }  // It was canceled.
+    // It was canceled.
+    @check_one(watchlist, detection, @progress.position) catch _ { return false }
+    @progress.position += 1
   }
 
   true
 }
 
-fn Stretch.check_one(edit self, watchlist: Frozen<Index>, detection: Detection) {
-  // It only moves past a detection with one entry for it, or if nothing matches.
+fn Stretch.check_one(edit self, watchlist: Frozen<Index>, detection: Detection, position: Int) {
+  // A detection gets one entry, unless nothing matches.
   claim if fails { identical(self, old self) }
-  claim if succeeds {
-    @progress == Progress { ..old @progress, position: old @progress.position + 1 }
-  }
+  claim @progress == old @progress
+  claim @matched == if Stretch.add called { old @matched + [position] } else { old @matched }
 
   claim Stretch.add.calls.size <= 1
   claim before Stretch.add(_, text) {
@@ -99,17 +105,15 @@ fn Stretch.check_one(edit self, watchlist: Frozen<Index>, detection: Detection) 
   }
 
   if matching.compose_quickly(watchlist, detection) is some(quick) {
-    if not quick.is_empty() { @add_notice(Frozen.of(quick)) }
-  } else if matching.compose_on_helper(watchlist, detection) is some(text) {
-    if not text.is_empty() { @add_notice(text) }
+    if not quick.is_empty() { @add_notice(Frozen.of(quick), position) }
   } else {
-    @add(Frozen.of("MISSED 1\n"))
+    text = matching.compose_on_helper(watchlist, detection) else Frozen.of("MISSED 1\n")
+    if not text.is_empty() { @add_notice(text, position) }
   }
-
-  @progress.position += 1
 }
 
-fn Stretch.add_notice(edit self, take text: Frozen<Text>) {
+fn Stretch.add_notice(edit self, take text: Frozen<Text>, position: Int) {
+  @matched.push(position)
   @add(if text.size <= @max_notice_size { text } else { Frozen.of("MISSED 1\n") })
 }
 

@@ -9,6 +9,8 @@ test "what's lost in a restart or a save is counted once, and the rest is checke
   expect first.texts.map(text => copy text.value)
     == ["MISSED 4\n", "MATCH 1 1 61000 10 0\nNEAREST star 0.000000\n"]
 
+  expect first.matched == [0]
+
   // The store has two more ids than have reached the feed.
   feed.count_lost(103)
   second = check(watchlist, first.progress, 1000, deadline)

@@ -115,13 +115,18 @@ fn Watcher.save(edit self, checked: Stretch) {
       }
   }
 
-  (key, basis) = (copy @key, copy @basis)
+  (key, basis, oldest_needed) = (copy @key, copy @basis, feed.first())
 
   // If an earlier save did happen, the segment has entries that mustn't be overwritten.
   if not @is_settled and not state.change_lists(key, saved => saved.settle(key, basis)) { return }
 
   @is_settled = false
   history = @archive.append(basis.id, basis.history, checked.texts)
+  watchers.edit_ledger(basis, ledger => {
+    ledger.note_save(basis.history.newest(), history.newest(), checked.matched)
+    ledger.forget_before(oldest_needed)
+  })
+
   progress = checked.progress
   @is_settled = state.change_lists(key, saved => saved.record(key, basis, progress, history))
 }

@@ -1,11 +1,13 @@
-// Runs a watcher for each standing list, and passes it the list's targets.
+// Runs a watcher for each standing list, passes it the list's targets and keeps its ledger.
 import shared_state { SharedState, Table, Visitor }
 import tasks
 import ./archive { Archive }
 import ./feed
 import ./index { Index }
+import ./ledger { Ledger }
 import ./lists { Key, StandingList }
 import ./state { database }
+import ./told { Told }
 import ./watcher
 
 // A save that was given up on may still add a list or lose a detection, and nobody is woken for it.
@@ -16,9 +18,11 @@ pub const has_new_list = tasks.Notify.new()
 pub shared port Shared = SharedState<Watchers>
 
 // `offers` has the watchlists that are in memory and waiting for their watchers, by version.
+// `ledgers` go by the list's id, and are here so that they outlast a watcher that's stopped.
 pub type Watchers {
   running: Table<Key, Bool> = Table(),
   offers: Table<Key, (Int, Frozen<Index>)> = Table(),
+  ledgers: Table<Int, Ledger> = Table(),
 }
 
 // If a watcher is stopped, this lets another take its place.
@@ -30,6 +34,7 @@ pub unique type Offer { key: Key, version: Int } cleanup withdraw(key, version)
 fn Watchers.visit_tables(edit self, edit visitor: Visitor) {
   @running.visit(edit visitor)
   @offers.visit(edit visitor)
+  @ledgers.visit(edit visitor)
 }
 
 pub fn new() -> SharedState<Watchers> { shared_state.new(Watchers {}, Watchers.visit_tables) }
@@ -47,7 +52,9 @@ fn next_post() -> tasks.Next<Post> {
   while not tasks.is_canceled() {
     saved = database.state()
     feed.count_lost(saved.seen.accepted)
-    keys = saved.lists.all().map(((key, _)) => key)
+    all = saved.lists.all()
+    keep_ledgers_of(Set.of(all.map(((_, list)) => list.id)))
+    keys = all.map(((key, _)) => key)
     if shared_state.change(Shared, (watchers, _) => watchers.fill_one(keys)) is some(key) {
       return :ok(Post { key })
     }
@@ -103,4 +110,21 @@ fn withdraw(key: Key, version: Int) -> Frozen<Index>? {
 // Returns the list's targets, from memory if they're on offer.
 pub fn fetch(archive: Archive, key: Key, list: StandingList) -> Frozen<Index> {
   withdraw(key, list.version) else load(archive, list)
+}
+
+// Returns the detections that this record of a list has entries for.
+pub fn told_by(list: StandingList) -> Told {
+  shared_state.read(Shared, watchers => {
+    watchers.ledgers.get(list.id)?.told_through(list.history.newest()) else Told()
+  })
+}
+
+pub fn edit_ledger(list: StandingList, change: pure fn(edit Ledger)) {
+  shared_state.change(Shared, (watchers, _) => {
+    change(edit watchers.ledgers.get_or_insert(list.id, Ledger()))
+  })
+}
+
+fn keep_ledgers_of(ids: Set<Int>) {
+  shared_state.change(Shared, (watchers, _) => watchers.ledgers.retain((id, _) => ids.has(id)))
 }
