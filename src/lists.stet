@@ -122,9 +122,10 @@ pub fn Lists.abandon_upload(edit self, key: Key, version: Int) {
   })
 }
 
-// Whether both have the same targets, and have checked the same detections.
+// Whether both have the same targets and entries, and have checked the same detections. A look back
+// adds entries without making progress.
 pub fn StandingList.is_level_with(self, other: StandingList) -> Bool {
-  @version == other.version and @progress == other.progress
+  @version == other.version and @progress == other.progress and @history == other.history
 }
 
 // Saves what a watcher found, going on from `basis`. Returns false if that's out of date.
@@ -141,7 +142,8 @@ pub fn Lists.record(
   // Entries and progress are saved together, and never twice for the same detections.
   claim if (old self).at(key) is some(had)
       and had.version == basis.version
-      and had.progress == basis.progress {
+      and had.progress == basis.progress
+      and had.history == basis.history {
     result and @at(key) == StandingList { ..had, progress, history }
   } else {
     not result

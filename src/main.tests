@@ -1495,3 +1495,62 @@ test "a shutdown cuts a look back short, but not the new detections" {
         + "BYE shutdown\n"
   })
 }
+
+// ## Looking back on a standing list
+
+test "a look back's matches are entries, which outlast a restart" {
+  with_broker(() => {
+    look_back_at_a_burst()
+    expect open("late", "late 0", "bo") == "OK 0 0\n"
+    expect upload("late", "p 40 0 5\nq 40 0.001 5\n") == "OK 2\n"
+    expect_bad_look_backs_refused("late")
+    first = "ENTRY 1\nMATCH 2 300002 61412 40 0\nNEAREST p 0.000000\nALSO q 3.600000\n"
+    expect send("late", "LOOKBACK 200000\n") == first + "LOOKED 4\n"
+    expect send("rubin", "300005 61412 40 0.001\n") == "OK 300005\n"
+    second = "ENTRY 2\nMATCH 2 300005 61412 40 0.001\nNEAREST q 0.000000\nALSO p 3.600000\n"
+    expect receive("late") == second
+
+    restart_after(:sigterm)
+    expect open("again", "late 0", "bo") == "OK 2 2\n" + first + second
+    expect send("again", "LOOKBACK 10\n") == "LOOKED 0\n"
+  })
+}
+
+test "a list's look back doesn't repeat a detection on any connection, until the list is dropped" {
+  with_broker(() => {
+    report(0)
+    report(1)
+    open_with("old 10 0 1\n")
+    close("ann")
+    report(2)
+    expect open("second", "novae 1") == "OK 1 1\n"
+    expect send("second", "LOOKBACK 2\n") == entry_lines(2, 1, 2, "old") + "LOOKED 2\n"
+    expect open("third", "novae 2") == "OK 1 2\n" and upload("third", "new 10 0 1\n") == "OK 1\n"
+    expect send("third", "LOOKBACK 3\nLOOKBACK 3\nhello\n")
+      == entry_lines(3, 0, 1, "new") + "LOOKED 3\nLOOKED 3\nERR bad_command\n"
+
+    close("third")
+    expect send("plain", "SUBSCRIBE ann-0123456789abcdef\nDROP novae\n") == "OK\nDROPPED novae\n"
+    expect send(
+      "ann",
+      "SUBSCRIBE ann-0123456789abcdef novae 0\nWATCHLIST\nstar 10 0 1\nEND\nLOOKBACK 3\n",
+    ) == "OK 0 0\nOK 1\n" + entry_lines(1, 0, 3, "star") + "LOOKED 3\n"
+  })
+}
+
+test "a look back's notice that's too large to keep is called missed, once" {
+  with_history(History { entries: Limits { max_bytes: 500 } }, () => {
+    report(0)
+    open_with("{long_name} 10 0 1\n")
+    expect send("ann", "LOOKBACK 1\nLOOKBACK 1\n") == "ENTRY 1\nMISSED 1\nLOOKED 1\nLOOKED 1\n"
+  })
+}
+
+test "a look back's entries that expire unread are counted before the LOOKED" {
+  with_history(History { entries: Limits { max_entries: 2 } }, () => {
+    expect send("rubin", detection_lines(0, 5)).count("OK") == 5
+    open_with("star 10 0 1\n")
+    expect send("ann", "LOOKBACK 5\n")
+      == "EXPIRED 3\n" + entry_lines(4, 3, 5, "star") + "LOOKED 5\n"
+  })
+}

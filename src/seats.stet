@@ -1,6 +1,7 @@
 // The astronomers' open connections, each of which has a seat.
 import shared_state { SharedState, Table, Visitor }
 import ./lists { Key }
+import ./look_back { LookBack }
 import ./protocol { Goodbye }
 
 // Each connection has a watchlist, so this limits the memory that one astronomer can take.
@@ -9,8 +10,12 @@ const max_connections = 8
 pub shared port Shared = SharedState<Seats>
 
 // `list` is the name of the standing list that it's for. Once it has been dismissed it no longer
-// counts, though a dead link can take a minute to close.
-data Occupant { ticket: Int, list: Text?, dismissal: Goodbye? = none }
+// counts, though a dead link can take a minute to close. `look` is its latest look back, which the
+// list's watcher carries out for only as long as the seat counts.
+data Occupant { ticket: Int, list: Text?, dismissal: Goodbye? = none, look: LookBack? = none }
+
+// A look back that isn't done, and the seat that's waiting for it.
+pub data Request { ticket: Int, look: LookBack }
 
 pub type Seats { by_owner: Table<Text, List<Occupant>> = Table(), next_ticket: Int = 0 }
 
@@ -73,7 +78,40 @@ fn Occupant.has_open(self, key: Key) -> Bool { @dismissal is none and @list == k
 
 // Returns why the connection has to go, if it does.
 pub fn Seat.dismissal(self) -> Goodbye? {
+  shared_state.read(Shared, seats => seats.occupant_of(self)?.dismissal)
+}
+
+fn Seats.occupant_of(self, seat: Seat) -> read Occupant? {
+  @by_owner.at(seat.owner).first_where(occupant => occupant.ticket == seat.ticket)
+}
+
+pub fn Seat.request(self, key: Key, look: LookBack) {
+  update_request(key, Request { ticket: @ticket, look })
+}
+
+// Returns the connection's latest look back, once that's done.
+pub fn Seat.finished_look(self) -> LookBack? {
+  look = try shared_state.read(Shared, seats => seats.occupant_of(self)?.look)
+  if look.is_done() { look } else { none }
+}
+
+pub fn request_for(key: Key) -> Request? {
   shared_state.read(Shared, seats => {
-    seats.by_owner.at(@owner).first_where(occupant => occupant.ticket == @ticket)?.dismissal
+    occupant = try (try seats.by_owner.get(key.owner)).first_where(
+      each => each.has_open(key) and each.look is not none
+    )
+    look = try occupant.look
+    if look.is_done() { none } else { Request { ticket: occupant.ticket, look } }
+  })
+}
+
+// Does nothing if that seat has been given up.
+pub fn update_request(key: Key, request: Request) {
+  shared_state.change(Shared, (seats, tx) => {
+    for edit occupant in seats.by_owner.at_to_edit(key.owner) {
+      if occupant.ticket == request.ticket { occupant.look = request.look }
+    }
+
+    tx.wake_all(key.news())
   })
 }

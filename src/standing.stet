@@ -7,15 +7,16 @@ import ./feed
 import ./housekeeping
 import ./index { Index }
 import ./lists { Key, Lists, StandingList }
+import ./look_back { LookBack }
 import ./memory
-import ./protocol { Goodbye, max_line_size }
+import ./protocol { Goodbye, LookBackCount, max_line_size }
 import ./seats { Seat }
 import ./state
 import ./subscriber { receive_more, tell }
 import ./upload { Upload }
 import ./watchers
 
-// While an upload waits for the old list's backlog, it looks for a shutdown this often.
+// While a command waits for the list's watcher, it looks for a shutdown this often.
 const poll_time = 250ms
 
 // `room` is for indexing the upload.
@@ -94,6 +95,26 @@ fn Session.send_page(
   connection.mark_idle()
 }
 
+fn Session.send_through(edit self, edit connection: listener.Connection, newest: Int) {
+  while @cursor.next <= newest { @send_page(edit connection, newest) }
+}
+
+// Goes on sending entries while a command waits for the list's watcher.
+fn Session.send_until(
+  edit self,
+  edit connection: listener.Connection,
+  is_ready: concurrent nonblocking fn(Session) -> Bool,
+) {
+  loop {
+    @send_page(edit connection)
+    @check_seat()
+    if is_ready(self) { return }
+    if listener.is_draining() { fail listener.EndReason.draining }
+    outcome = connection.wait_for(@key.news(), poll_time, () => @has_news() or is_ready(self))
+    if outcome is :peer_closed { fail listener.EndReason.closed }
+  }
+}
+
 // Handles lines until there's news, and either the deadline has come or there are no more.
 fn Session.listen(edit self, edit connection: listener.Connection, deadline: MonotonicTime) {
   loop {
@@ -119,9 +140,20 @@ fn Session.handle_line(edit self, edit connection: listener.Connection, line: [u
     upload.add_if_room(line, edit @room)
   } else if command == "WATCHLIST" {
     @upload = Upload()
+  } else if protocol.parse_look_back(command) is some(count) {
+    @look_back(edit connection, count)
   } else {
     tell(edit connection, housekeeping.answer(@key.owner, command))
   }
+}
+
+// The list's watcher does the looking, since it holds the targets and saves the entries.
+fn Session.look_back(edit self, edit connection: listener.Connection, count: LookBackCount) {
+  @seat.request(@key, LookBack(count, feed.end()))
+  @send_until(edit connection, session => session.seat.finished_look() is not none)
+  look = @seat.finished_look() else panic("it has just finished")
+  @send_through(edit connection, @list().history.newest())
+  tell(edit connection, look.reply())
 }
 
 fn Session.replace_watchlist(edit self, edit connection: listener.Connection, take upload: Upload) {
@@ -155,7 +187,7 @@ fn Session.replace_watchlist(edit self, edit connection: listener.Connection, ta
   list = @commit(version, watchlist)
 
   // Entries before the OK are from the old list, and those after it are from the new.
-  while @cursor.next <= list.history.newest() { @send_page(edit connection, list.history.newest()) }
+  @send_through(edit connection, list.history.newest())
   tell(edit connection, "OK {list.target_count}\n")
 }
 
@@ -178,16 +210,7 @@ fn Session.save_draft(self, watchlist: Index) -> Int {
 // Whatever has been accepted so far belongs to the old list. Its entries go on being sent.
 fn Session.wait_for_backlog(edit self, edit connection: listener.Connection) {
   end = feed.progress()
-  loop {
-    @send_page(edit connection)
-    if @list().progress.covers(end) { return }
-    if listener.is_draining() { fail listener.EndReason.draining }
-    outcome = connection.wait_for(@key.news(), poll_time, () => {
-      @has_news() or lists.find(@key)?.progress.covers(end) == true
-    })
-
-    if outcome is :peer_closed { fail listener.EndReason.closed }
-  }
+  @send_until(edit connection, session => lists.find(session.key)?.progress.covers(end) == true)
 }
 
 // This one change replaces the list, so a crash leaves the old one or the new one, whole.

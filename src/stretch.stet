@@ -2,20 +2,22 @@
 import tasks
 import ./feed
 import ./index { Index }
+import ./look_back { LookBack }
 import ./matching
 import ./memory
 import ./notice
 import ./progress { Progress }
 import ./protocol { Detection }
+import ./told { Told }
 
 const max_batch_size = 1000
 
 // A stretch ends once it has this much text, so that a list that's behind needs little memory.
 const max_bytes = 256 << 10
 
-// `texts` has the entries for the detections up to `progress`, and `matched` has the positions of
-// those that matched. A notice over `max_notice_size` would expire itself and every entry before
-// it, so it's called missed instead.
+// `texts` has the entries that take the list to `progress`, and `matched` has the positions of the
+// detections that matched. A notice over `max_notice_size` would expire itself and every entry
+// before it, so it's called missed instead.
 pub type Stretch {
   max_notice_size: Size,
   pub readonly progress: Progress,
@@ -40,6 +42,50 @@ pub fn check(
   }
 
   stretch
+}
+
+// Goes on with a look back in the same way, for a list that's at `progress` and stays there.
+pub fn look_back(
+  watchlist: Frozen<Index>,
+  progress: Progress,
+  edit look: LookBack,
+  told: Told,
+  max_notice_size: Size,
+  deadline: MonotonicTime,
+) -> Stretch {
+  var stretch = Stretch { max_notice_size, progress }
+  while not look.is_done() {
+    batch = look.read_on(told)
+    stretch.add_missed(batch.missed)
+    if not stretch.look_at(watchlist, edit look, told, batch.detections, deadline) { break }
+  }
+
+  stretch
+}
+
+// `detections` are the ones from `look.next` on. Returns false if it had to stop early.
+fn Stretch.look_at(
+  edit self,
+  watchlist: Frozen<Index>,
+  edit look: LookBack,
+  told: Told,
+  detections: [Frozen<Detection>],
+  deadline: MonotonicTime,
+) -> Bool {
+  for detection in detections {
+    if not @may_go_on(deadline) { return false }
+    if not told.has(look.next) {
+      @check_one(watchlist, detection, look.next) catch _ { return false }  // It was canceled.
+    }
+
+    look.step()
+  }
+
+  true
+}
+
+fn Stretch.may_go_on(self, deadline: MonotonicTime) -> Bool {
+  tasks.yield_now() and Clock.monotonic() < deadline and @bytes < max_bytes
 }
 
 // Returns false if it had to stop early.
@@ -71,9 +117,7 @@ fn Stretch.check_batch(
   @add_missed(batch.missed)
   @progress.position += batch.missed
   for detection in batch.detections {
-    if not tasks.yield_now() or Clock.monotonic() >= deadline or @bytes >= max_bytes {
-      return false
-    }
+    if not @may_go_on(deadline) { return false }
 
     // It was canceled.
     @check_one(watchlist, detection, @progress.position) catch _ { return false }

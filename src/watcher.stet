@@ -3,13 +3,16 @@
 // Each turn starts from the list's saved record, and saves its entries and its progress in one
 // change. If that fails, or the list has been replaced meanwhile, the turn's work is just dropped.
 // So a detection is in one entry at most, and none is passed over.
+//
+// While she's looking back, every other turn goes to that, and its entries are saved the same way.
 import tasks
 import ./archive { Archive }
 import ./feed
 import ./index { Index }
 import ./lists { Key, Lists, StandingList }
+import ./look_back { LookBack }
 import ./progress { Progress }
-import ./seats
+import ./seats { Request }
 import ./state
 import ./stretch { Stretch }
 import ./watchers
@@ -34,6 +37,7 @@ type Watcher {
   watchlist: Frozen<Index>? = none,
   next_checkpoint: MonotonicTime,
   is_settled: Bool = false,
+  has_just_looked: Bool = false,
 }
 
 // Returns once the list has been dropped, or soon after a cancel.
@@ -68,7 +72,7 @@ fn Watcher.finish(edit self) {
 
 // It looks again at each checkpoint, in case a save that was given up on has changed something.
 fn Watcher.wait_for_work(self) {
-  if lists.find(@key) != @basis { return }
+  if lists.find(@key) != @basis or seats.request_for(@key) is not none { return }
   _ = tasks.cancel_on_wake(@key.news(), () => {
     feed.has_grown.wait_until(checkpoint_time, () => feed.end() > @progress.position)
   })
@@ -88,6 +92,8 @@ fn Watcher.try_turn(edit self, list: StandingList, is_urgent: Bool) -> Bool {
 }
 
 fn Watcher.take_turn(edit self, list: StandingList, is_urgent: Bool) {
+  // This is read before any wait, so that it goes with these targets and not an earlier upload's.
+  request = seats.request_for(@key)
   if list.version != @basis.version { @watchlist = none }
   if not list.is_level_with(@basis) { @progress = list.progress }
   @basis = list
@@ -95,6 +101,12 @@ fn Watcher.take_turn(edit self, list: StandingList, is_urgent: Bool) {
   @watchlist = watchlist
 
   deadline = Clock.monotonic() + turn_time
+  if request is some(asked) and @is_due(asked.look) {
+    @has_just_looked = true
+    return @look_back(watchlist, asked, deadline)
+  }
+
+  @has_just_looked = false
   checked = stretch.check(watchlist, @progress, @archive.limits.max_bytes, deadline)
   if checked.texts.is_empty() {
     @progress = checked.progress
@@ -102,11 +114,34 @@ fn Watcher.take_turn(edit self, list: StandingList, is_urgent: Bool) {
     if not is_urgent and Clock.monotonic() < @next_checkpoint { return }
   }
 
-  tasks.uncanceled(state.save_timeout, () => @save(checked))
+  _ = tasks.uncanceled(state.save_timeout, () => @save(checked, request?.look))
   @next_checkpoint = Clock.monotonic() + checkpoint_time
 }
 
-fn Watcher.save(edit self, checked: Stretch) {
+// The list catches up first, so that it can't later come to a detection that the look back has
+// sent.
+fn Watcher.is_due(self, look: LookBack) -> Bool {
+  not @has_just_looked and @progress.skip_lost(feed.progress()).position >= look.end
+}
+
+fn Watcher.look_back(
+  edit self,
+  watchlist: Frozen<Index>,
+  request: Request,
+  deadline: MonotonicTime,
+) {
+  var look = request.look
+  told = watchers.told_by(@basis)
+  found =
+    stretch.look_back(watchlist, @progress, edit look, told, @archive.limits.max_bytes, deadline)
+  if found.texts.is_empty()
+      or tasks.uncanceled(state.save_timeout, () => @save(found, request.look)) {
+    seats.update_request(@key, Request { ..request, look })
+  }
+}
+
+// Returns false if the record was out of date. `look` is any look back, as the turn found it.
+fn Watcher.save(edit self, checked: Stretch, look: LookBack?) -> Bool {
   // A record only names entries that have been written, together with the progress that made them.
   claim before Lists.record(_, _, _, progress, history) {
     progress == checked.progress
@@ -115,13 +150,18 @@ fn Watcher.save(edit self, checked: Stretch) {
       }
   }
 
-  (key, basis, oldest_needed) = (copy @key, copy @basis, feed.first())
+  (key, basis) = (copy @key, copy @basis)
 
   // If an earlier save did happen, the segment has entries that mustn't be overwritten.
-  if not @is_settled and not state.change_lists(key, saved => saved.settle(key, basis)) { return }
+  if not @is_settled and not state.change_lists(key, saved => saved.settle(key, basis)) {
+    return false
+  }
 
   @is_settled = false
   history = @archive.append(basis.id, basis.history, checked.texts)
+
+  // A look back may yet have to count some that the feed has dropped.
+  oldest_needed = if look is some(going) { min(going.next, feed.first()) } else { feed.first() }
   watchers.edit_ledger(basis, ledger => {
     ledger.note_save(basis.history.newest(), history.newest(), checked.matched)
     ledger.forget_before(oldest_needed)
@@ -129,4 +169,5 @@ fn Watcher.save(edit self, checked: Stretch) {
 
   progress = checked.progress
   @is_settled = state.change_lists(key, saved => saved.record(key, basis, progress, history))
+  @is_settled
 }
