@@ -659,8 +659,15 @@ type Spot = Int where 0 <= it < 3
 type Entry = target(Name, Spot) | wide(Name) | bad_line
 type Entries = List<Entry> where it.size <= 4
 
-// Only `bo_uploads` differs between the two worlds.
-type Move = ann_uploads(Entries) | bo_uploads(Entries, Entries) | detect(Spot) | repeat | ann_strays
+// Only Bo's moves differ between the two worlds.
+type Move =
+  | ann_uploads(Entries)
+  | bo_uploads(Entries, Entries)
+  | bo_looks_back
+  | detect(Spot)
+  | repeat
+  | ann_strays
+
 type Moves = List<Move> where it.size <= 8
 
 fn upload_text(entries: [Entry]) -> Text {
@@ -689,6 +696,7 @@ fn seen_by_others(moves: [Move], is_second_world: Bool) -> List<Text> {
       :ann_uploads(entries) => heard.push(send("ann", upload_text(entries)))
       :bo_uploads(first, second) =>
         _ = send("bo", upload_text(if is_second_world { second } else { first }))
+      :bo_looks_back => _ = send("bo", if is_second_world { "LOOKBACK 5\n" } else { "hello\n" })
       :detect(spot) => heard.push(send("rubin", "{id} 61000 {10 + spot} 0\n"))
       :repeat => heard.push(send("rubin", "0 61000 10 0\n"))
       :ann_strays => heard.push(send("ann", "END\nsecret\n"))
@@ -707,7 +715,9 @@ fn seen_by_others(moves: [Move], is_second_world: Bool) -> List<Text> {
   heard
 }
 
-test "nothing that anyone else is sent depends on an astronomer's targets" (moves: Moves) {
+test "nothing that anyone else is sent depends on an astronomer's targets or look backs" (
+  moves: Moves,
+) {
   scenarios.run(main, autostart: false, settings: settings.map(setting => setting[..]), () => {
     first = seen_by_others(moves, false)
     expect first == seen_by_others(moves, true)
@@ -1552,5 +1562,210 @@ test "a look back's entries that expire unread are counted before the LOOKED" {
     open_with("star 10 0 1\n")
     expect send("ann", "LOOKBACK 5\n")
       == "EXPIRED 3\n" + entry_lines(4, 3, 5, "star") + "LOOKED 5\n"
+  })
+}
+
+// ## Looking back, through races and failures
+
+type Count = Int where 1 <= it <= 6
+type Spots = List<Spot> where it.size <= 3
+type Act = detect(Spots) | watch(Spots) | look(Count) | reconnect
+type Acts = List<Act> where it.size <= 12
+
+// The rules for one subscriber, where a detection's id is its index in `detected`.
+type Model {
+  is_standing: Bool,
+  detected: List<Spot> = [],
+  watched: Set<Spot> = Set(),
+  sent: Set<Int> = Set(),
+}
+
+// Returns what she's sent for a detection.
+fn Model.check(edit self, id: Int) -> Text {
+  spot = @detected[id]
+  if not @watched.has(spot) or not @sent.add(id) { return "" }
+  text = "MATCH 1 {id} 61000 {10 + spot} 0\nNEAREST at-{spot} 0.000000\n"
+  if @is_standing { "ENTRY {@sent.size}\n{text}" } else { text }
+}
+
+test "through any uploads and look backs, she's sent each match once" (
+  acts: Acts,
+  is_standing: Bool,
+) {
+  with_history(History { max_detections: 4 }, () => {
+    var model = Model { is_standing }
+    if is_standing { open_with("") } else { subscribe("ann", "") }
+    for act in acts + [:watch([0, 1, 2]), :look(6)] {
+      var stream = ""
+      match act {
+        :detect(spots) => {
+          for spot in spots {
+            id = model.detected.size
+            expect send("rubin", "{id} 61000 {10 + spot} 0\n") == "OK {id}\n"
+            model.detected.push(spot)
+            stream.add(model.check(id))
+          }
+
+          expect receive("ann") == stream
+        }
+        :watch(spots) => {
+          model.watched = Set.of(spots)
+          expect upload("ann", model.watched.map(spot => "at-{spot} {10 + spot} 0 1\n").join(""))
+            == "OK {model.watched.size}\n"
+        }
+        :look(count) => {
+          ids = copy range_of(model.detected.size).last_items(min(count, 4))
+          for id in ids { stream.add(model.check(id)) }
+          expect send("ann", "LOOKBACK {count}\n") == "{stream}LOOKED {ids.size}\n"
+        }
+        :reconnect => {
+          close("ann")
+          if is_standing {
+            expect open("ann", "novae {model.sent.size}")
+              == "OK {model.watched.size} {model.sent.size}\n"
+          } else {
+            subscribe("ann", "")
+            model = Model { is_standing, detected: model.detected }
+          }
+        }
+      }
+    }
+  })
+}
+
+// The ids of the notices in a stream, in order.
+fn matched_ids(stream: Str) -> List<Int> {
+  stream.lines().filter_map(line => line.strip_prefix("MATCH ")?.words().get(1)?.to_int())
+}
+
+test "look backs that race with detections and each other miss nothing, and repeat nothing" {
+  with_broker(() => {
+    expect send("rubin", detection_lines(0, 3)).count("OK") == 3
+    open_with("star 10 0 1\n")
+    subscribe("plain", "star 10 0 1\n")
+    subscribe("bo", "star 10 0 1\n", "bo")
+    connect_observatory("rubin-2")
+    set_disk_fault(:slow(each(1ms, 20ms)))
+    replies = simulate(
+      only: [],
+      () => tasks.map(
+        [
+          ("ann", "LOOKBACK 9\nLOOKBACK 9\n"),
+          ("plain", "LOOKBACK 9\nLOOKBACK 9\n"),
+          ("rubin", "3 61000 10 0\n"),
+          ("rubin-2", "4 61000 10 0\n"),
+        ],
+        ((connection, text)) => send(connection, text),
+      ),
+    )
+
+    expect replies[2..] == ["OK 3\n", "OK 4\n"]
+    wait(1s)
+    accepted = [0, 1, 2] + matched_ids(receive("bo"))
+    expect accepted.sorted() == range_of(5)
+    for i, connection in ["ann", "plain"] {
+      stream = replies[i] + receive(connection)
+      expect matched_ids(stream).sorted() == range_of(5) and stream.count("LOOKED") == 2
+
+      // By each LOOKED n, she has had the first n that were accepted.
+      var so_far = ""
+      for line in stream.lines() {
+        so_far.add("{line}\n")
+        n = line.strip_prefix("LOOKED ")?.to_int() else continue
+        expect n >= 3 and accepted[..n].all(id => matched_ids(so_far).has(id))
+      }
+    }
+  })
+}
+
+// Gives Ann a list whose look back at 600 detections takes three saves, on a slow disk.
+fn begin_slow_look_back() -> Text {
+  expect send("rubin", detection_lines(0, 600)).count("OK") == 600
+  open_with("{long_name} 10 0 1\n")
+  set_disk_fault(:slow(1s))
+  send_and_stall("ann", "LOOKBACK 600\n")
+}
+
+fn read_to_looked(connection: Str, text: Str = "") -> Text {
+  write_bytes_until(
+    connection,
+    text,
+    60s,
+    so_far => so_far.bytes().last_items(20).contains("LOOKED"),
+  )
+    .bytes()
+    .utf8_lossy()
+}
+
+test "a list checks new detections during a look back, and counts what's dropped meanwhile" {
+  with_history(History { max_detections: 600 }, () => {
+    early = begin_slow_look_back()
+    _ = write_bytes("rubin", detection_lines(600, 900), 0s)
+    stream = early + read_to_looked("ann")
+    wait(20s)
+
+    ids = matched_ids(stream + receive("ann"))
+    gap = 900 - ids.size
+    expect gap > 0 and stream.count("MISSED") == 1 and stream.contains("\nMISSED {gap}\n")
+    expect ids.filter(id => id < 600) == range_of(300 - gap) + range_of(600)[300..]
+    expect ids.filter(id => id >= 600) == range_of(900)[600..]
+    expect stream.ends_with("LOOKED 600\n") and stream.contains(notice(600, long_name))
+  })
+}
+
+test "a look back stops with its connection, and another finds just the rest" {
+  with_broker(() => {
+    _ = begin_slow_look_back()
+    if each(true, false) { close("ann") }
+    _ = write_bytes("second", "SUBSCRIBE ann-0123456789abcdef novae 0\n", 0s)
+    wait(20s)
+    set_disk_fault(:ok)
+    saved = receive("second").count("ENTRY")
+    expect 0 < saved < 600
+    expect read_to_looked("second", "LOOKBACK 600\n")
+      == entry_lines(saved + 1, saved, 600, long_name) + "LOOKED 600\n"
+  })
+}
+
+test "a look back that can't be saved isn't confirmed, and can be made again" {
+  with_broker(() => {
+    report(0)
+    open_with("star 10 0 1\n")
+    set_disk_fault(:full)
+    expect read_to_end("ann", text: "LOOKBACK 1\n") == "BYE down\n"
+    set_disk_fault(:ok)
+    wait(2s)
+    expect open("again", "novae 0") == "OK 1 0\n"
+    expect send("again", "LOOKBACK 1\n") == entry_lines(1, 0, 1, "star") + "LOOKED 1\n"
+  })
+}
+
+test "whatever fails, a look back's entries are saved by its LOOKED, and none is made twice" {
+  with_history(History { entries: Limits { segment_bytes: 80 } }, () => {
+    expect send("rubin", detection_lines(0, 2)) == "OK 0\nOK 1\n"
+    open_with("star 10 0 1\n")
+    report(2)
+    wait(2s)
+    stream = simulate(() => {
+      sent = send("ann", "LOOKBACK 3\n")
+      wait(2s)
+      sent + receive("ann")
+    })
+
+    received = whole_entries(stream)
+    all = entry_lines(1, 2, 3, "star") + entry_lines(2, 0, 2, "star")
+    has_looked = stream.contains("LOOKED")
+    if has_looked { expect stream.starts_with("{all}LOOKED 3\n") }
+
+    wait(2m)
+    _ = open("again", "novae 0")
+    again = read_to_looked("again", "LOOKBACK 3\n")
+    restart_after(:power_cut)
+    everything = whole_entries(visit("novae 0"))
+    expect everything.first_items(received.size) == received
+
+    // If the broker was restarted, it no longer held the first two.
+    expect everything == whole_entries(all)
+      or (not has_looked and again == "LOOKED 0\n" and everything == whole_entries(all)[..1])
   })
 }
