@@ -2,6 +2,7 @@
 // given the program's path in PROGRAM, and a free port in PORT.
 import exec
 import net
+import tasks
 import server/listener
 
 pub const observatory_token: Literal = "rubin-0123456789abcdef"
@@ -56,6 +57,39 @@ pub fn report_at_center(
     observatory.send(List.filled_by(2000, i => "{at_center(start + i)}{notes}\n").join(""))
     for id in start..start + 2000 { expect_line(edit observatory, "OK {id}") }
   }
+}
+
+// Opens a list, such as "novae 0". The reply is left to be read.
+pub fn open(socket: net.Conn, list: Str) -> listener.Connection {
+  var connection = listener.wrap_outgoing(socket.id(), 60s)
+  connection.send("SUBSCRIBE {astronomer_token} {list}\n")
+  connection
+}
+
+pub fn create(port: net.Port, name: Str, targets: Str) {
+  socket = net.connect("127.0.0.1", port)
+  var astronomer = open(socket, "{name} 0")
+  astronomer.send("WATCHLIST\n{targets}END\n")
+  expect_line(edit astronomer, "OK 0 0")
+  expect_line(edit astronomer, "OK {targets.count("\n")}")
+}
+
+// Returns what LISTS says, without its first line.
+pub fn list_lines(port: net.Port) -> List<Text> {
+  socket = net.connect("127.0.0.1", port)
+  var astronomer = sign_in(socket, "SUBSCRIBE {astronomer_token}")
+  astronomer.send("LISTS\n")
+  count = read_line(edit astronomer).strip_prefix("LISTS ")?.to_int() else panic("that's not LISTS")
+  List.filled_by(count, _ => read_line(edit astronomer))
+}
+
+pub fn wait_for_list(port: net.Port, line: Str) {
+  for _ in 0..600 {
+    if list_lines(port).has(line) { return }
+    _ = tasks.sleep(100ms)
+  }
+
+  panic("LISTS didn't come to say `{line}`")
 }
 
 // Each broker has the data folder of the one before it.

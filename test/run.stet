@@ -212,6 +212,34 @@ fn hang_up_while_behind(port: net.Port, first: Int) {
   check(becomes_free(port), "a connection that had closed still counted after 10 s")
 }
 
+// A look back that would take many minutes holds up neither the observatory nor anyone's new
+// detections, and ends when she hangs up.
+fn look_back_at_length(port: net.Port, first: Int) {
+  sockets = List.filled_by(8, _ => net.connect("127.0.0.1", port))
+  var observatory = sign_in(sockets[0], "PUBLISH {observatory_token}")
+  report_at_center(edit observatory, first, 200_000)
+  var quick = sign_in(sockets[1], "SUBSCRIBE {astronomer_token}")
+  for socket in sockets[2..] { _ = sign_in(socket, "SUBSCRIBE {astronomer_token}") }
+
+  quick.send("WATCHLIST\ncenter 150 2 1\nEND\n")
+  expect_line(edit quick, "OK 1")
+  alone = time_bursts(edit observatory, edit quick, first + 200_000)
+
+  eighth = net.connect("127.0.0.1", port)
+  var costly = sign_in(eighth, "SUBSCRIBE {astronomer_token}")
+  upload_costly(edit costly, "elsewhere 10 0 1")
+  costly.send("LOOKBACK 200000\n")
+  _ = tasks.sleep(200ms)
+  observatory.send("{first + 206_000} 61412.25 10 0\n")
+  expect_line(edit observatory, "OK {first + 206_000}")
+  expect_line(edit costly, "MATCH 1 {first + 206_000} 61412.25 10 0")
+
+  beside = time_bursts(edit observatory, edit quick, first + 206_001)
+  check(beside < alone * 10, "a burst took {alone} alone, and {beside} beside a look back")
+  _ = take eighth
+  check(becomes_free(port), "a connection that had closed was still looking back after 10 s")
+}
+
 fn becomes_free(port: net.Port) -> Bool {
   for _ in 0..100 {
     _ = tasks.sleep(100ms)
@@ -245,4 +273,8 @@ fn main() {
   replace_in_a_flood(port)
   hang_up_while_behind(port, 5_000_000)
   stop(restarted)
+
+  looking = start(port, "1000000000")
+  look_back_at_length(port, 6_000_000)
+  stop(looking)
 }

@@ -5,41 +5,9 @@ import settings
 import tasks
 import server/listener
 import ./client {
-  astronomer_token, at_center, check, expect_line, grid_place, night_size, observatory_token,
-  read_line, report_at_center, sign_in, start, stop, upload_grid,
-}
-
-// Opens a list, such as "novae 0". The reply is left to be read.
-fn open(socket: net.Conn, list: Str) -> listener.Connection {
-  var connection = listener.wrap_outgoing(socket.id(), 60s)
-  connection.send("SUBSCRIBE {astronomer_token} {list}\n")
-  connection
-}
-
-fn create(port: net.Port, name: Str, targets: Str) {
-  socket = net.connect("127.0.0.1", port)
-  var astronomer = open(socket, "{name} 0")
-  astronomer.send("WATCHLIST\n{targets}END\n")
-  expect_line(edit astronomer, "OK 0 0")
-  expect_line(edit astronomer, "OK {targets.count("\n")}")
-}
-
-// Returns what LISTS says, without its first line.
-fn list_lines(port: net.Port) -> List<Text> {
-  socket = net.connect("127.0.0.1", port)
-  var astronomer = sign_in(socket, "SUBSCRIBE {astronomer_token}")
-  astronomer.send("LISTS\n")
-  count = read_line(edit astronomer).strip_prefix("LISTS ")?.to_int() else panic("that's not LISTS")
-  List.filled_by(count, _ => read_line(edit astronomer))
-}
-
-fn wait_for_list(port: net.Port, line: Str) {
-  for _ in 0..600 {
-    if list_lines(port).has(line) { return }
-    _ = tasks.sleep(100ms)
-  }
-
-  panic("LISTS didn't come to say `{line}`")
+  astronomer_token, at_center, check, create, expect_line, grid_place, list_lines, night_size,
+  observatory_token, open, read_line, report_at_center, sign_in, start, stop, upload_grid,
+  wait_for_list,
 }
 
 fn drop_all(port: net.Port) {
