@@ -11,11 +11,24 @@ pub type Ledger { settled: Told = Told(), pending: List<Int> = [], newest: Int =
 
 pub fn Ledger.new() -> Ledger { Ledger {} }
 
+// Whether a detection counts as told, for a list whose newest entry is `newest`.
+spec fn Ledger.counts(self, position: Size, newest: Int) -> Bool {
+  @settled.has(position) or (newest >= @newest and @pending.has(position))
+}
+
 // Returns the detections that are in the list's entries up to `newest`.
 pub fn Ledger.told_through(self, newest: Int) -> Told {
+  claim every position: Size { result.has(position) == @counts(position, newest) }
+
   var told = copy @settled
   if newest >= @newest {
-    for position in @pending { told.add(position) }
+    for at, position in @pending {
+      invariant every other: Size {
+        told.has(other) == (@settled.has(other) or @pending[..at].has(other))
+      }
+
+      told.add(position)
+    }
   }
 
   told
@@ -23,6 +36,15 @@ pub fn Ledger.told_through(self, newest: Int) -> Told {
 
 // Notes a save that takes the newest entry from `from` to `to`. No earlier save may be in doubt.
 pub fn Ledger.note_save(edit self, from: Int, to: Int, positions: [Int]) {
+  // Until the list has its entries, the save changes nothing. Then it adds just its own positions.
+  claim every position: Size {
+    from >= to or @counts(position, from) == (old self).counts(position, from)
+  }
+
+  claim every position: Size {
+    @counts(position, to) == ((old self).counts(position, from) or positions.has(position))
+  }
+
   @settled = @told_through(from)
   @pending = copy positions
   @newest = to

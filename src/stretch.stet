@@ -72,6 +72,20 @@ fn Stretch.look_at(
   detections: [Frozen<Detection>],
   deadline: MonotonicTime,
 ) -> Bool {
+  // A detection is checked under its own position, and only if the list has no entry for it.
+  claim before Stretch.check_one(_, _, detection, position) {
+    not told.has(position) and identical(detection, detections[position - old look.next].value)
+  }
+
+  // It only moves past one that has an entry, or now gets one, or matches nothing.
+  claim every position in old look.next..look.next {
+    told.has(position) or @matched.has(position) or every target in watchlist.targets {
+      not target.matches(detections[position - old look.next].sighting)
+    }
+  }
+
+  claim @progress == old @progress
+
   for detection in detections {
     if not @may_go_on(deadline) { return false }
     if not told.has(look.next) {

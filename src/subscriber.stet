@@ -174,7 +174,7 @@ fn Subscriber.replace_watchlist(
 
   // Until the OK, detections meet the old watchlist, and nothing is sent here after it.
   claim if fails { identical(@watchlist, old @watchlist) }
-  claim before Subscriber.check(checker, _, _) { identical(checker.watchlist, old @watchlist) }
+  claim before Subscriber.check(checker, _, _, _) { identical(checker.watchlist, old @watchlist) }
   claim if succeeds and (old upload).refusal is none {
     last tell(_, text) returned _ and text == "OK {(old upload).targets.size}\n"
   }
@@ -251,10 +251,22 @@ fn Subscriber.look_at(
   detections: [Frozen<Detection>],
   deadline: MonotonicTime,
 ) {
+  // Nothing is sent for a detection that she has been told of.
+  claim before Subscriber.check(checker, _, detection, position) {
+    not checker.told.has(position)
+      and identical(detection, detections[position - old look.next].value)
+  }
+
+  // It only moves past one that she has now been told of, or that matches nothing.
+  claim every at in 0..look.next - old look.next {
+    @told.has(old look.next + at)
+      or every target in @watchlist.targets { not target.matches(detections[at].sighting) }
+  }
+
   for detection in detections {
     if not tasks.yield_now() { fail listener.EndReason.draining }
     if Clock.monotonic() >= deadline { return }
-    if not @told.has(look.next) and @check(edit connection, detection) { @told.add(look.next) }
+    if not @told.has(look.next) { @check(edit connection, detection, look.next) }
     look.step()
   }
 }
@@ -294,10 +306,11 @@ fn Subscriber.check_batch(
   deadline: MonotonicTime,
 ) {
   // The detections are checked in order, each once, and each while `position` is its own.
-  claim before Subscriber.check(checker, _, detection) {
+  claim before Subscriber.check(checker, _, detection, position) {
     Subscriber.check.calls.size < batch.detections.size
       and identical(detection, batch.detections[Subscriber.check.calls.size].value)
       and checker.position == old @position + batch.missed + Subscriber.check.calls.size
+      and position == checker.position
   }
 
   // Even if it's cut off, it has moved past just those that it checked or said were missed.
@@ -317,7 +330,7 @@ fn Subscriber.check_batch(
   for detection in batch.detections {
     if not tasks.yield_now() { fail listener.EndReason.draining }
     if Clock.monotonic() >= deadline { return }
-    if @check(edit connection, detection) { @told.add(@position) }
+    @check(edit connection, detection, @position)
     @position += 1
   }
 }
@@ -334,17 +347,26 @@ fn Subscriber.skip(edit self, edit connection: listener.Connection, count: Int) 
   @position += count
 }
 
-// Returns whether anything was sent.
-fn Subscriber.check(self, edit connection: listener.Connection, detection: Detection) -> Bool {
+// `position` is the detection's, in the feed.
+fn Subscriber.check(
+  edit self,
+  edit connection: listener.Connection,
+  detection: Detection,
+  position: Int,
+) {
   // Whichever thread does the work, what's sent is the notice from the whole watchlist, once. It's
   // only called missed instead if there's no memory for it.
   claim before tell(_, text) {
-    text == notice.compose(@watchlist, detection)
+    text == notice.compose(old @watchlist, detection)
       or (text == "MISSED 1\n" and memory.for_notice returned none)
   }
 
   claim tell.calls.size <= 1
-  claim if succeeds { result == (tell returned _) }
+
+  // It counts as told just if that was sent.
+  claim every other: Size {
+    @told.has(other) == ((old @told).has(other) or (other == position and tell returned _))
+  }
 
   // A check that's cut off is made again before the goodbye, so it mustn't have sent anything.
   claim if fails { fails :aborted or listener.Connection.send never called }
@@ -353,14 +375,16 @@ fn Subscriber.check(self, edit connection: listener.Connection, detection: Detec
   }
 
   if matching.compose_quickly(@watchlist, detection) is some(quick) {
-    if not quick.is_empty() { tell(edit connection, quick) }
-    return not quick.is_empty()
+    if quick.is_empty() { return }
+    tell(edit connection, quick)
+  } else {
+    connection.flush()
+    text = matching.compose_on_helper(@watchlist, detection) else Frozen.of("MISSED 1\n")
+    if text.is_empty() { return }
+    tell(edit connection, text.value)
   }
 
-  connection.flush()
-  text = matching.compose_on_helper(@watchlist, detection) else Frozen.of("MISSED 1\n")
-  if not text.is_empty() { tell(edit connection, text.value) }
-  not text.is_empty()
+  @told.add(position)
 }
 
 // Sends a whole message. Unless it's marked as whole, a goodbye after it would be a reset.

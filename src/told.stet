@@ -2,7 +2,7 @@
 // back doesn't repeat one. It takes a bit for each detection that the feed holds.
 
 // `words` has 64 positions each. Those before `first_word` have been forgotten.
-pub type Told { first_word: Int = 0, words: List<u64> = [] }
+pub type Told { first_word: Size = 0, words: List<u64> = [] }
 
 pub fn Told.new() -> Told { Told {} }
 
@@ -15,6 +15,8 @@ pub fn Told.has(self, position: Size) -> Bool {
 }
 
 pub fn Told.add(edit self, position: Size) {
+  claim every other: Size { @has(other) == (other == position or (old self).has(other)) }
+
   at = position / 64 - @first_word
   if at < 0 { return }
   @words.grow_to(at + 1, 0)
@@ -23,6 +25,15 @@ pub fn Told.add(edit self, position: Size) {
 
 // Frees the memory for detections that nothing will ask about again.
 pub fn Told.forget_before(edit self, position: Size) {
+  // Nothing stops being told, and only an earlier position can start to be.
+  claim every other: Size {
+    if (old self).has(other) { @has(other) }
+  }
+
+  claim every other: Size {
+    if other >= position { @has(other) == (old self).has(other) }
+  }
+
   count = position / 64 - @first_word
   if count <= 0 { return }
   @words.remove_range(0, min(count, @words.size))

@@ -9,6 +9,7 @@ import tasks
 import ./archive { Archive }
 import ./feed
 import ./index { Index }
+import ./ledger { Ledger }
 import ./lists { Key, Lists, StandingList }
 import ./look_back { LookBack }
 import ./progress { Progress }
@@ -148,6 +149,15 @@ fn Watcher.save(edit self, checked: Stretch, look: LookBack?) -> Bool {
       and any Archive.append(_, _, from, texts) returned extended {
         from == old @basis.history and identical(texts, checked.texts) and extended == history
       }
+  }
+
+  // Their detections are in the ledger by then, under the numbers that those entries have.
+  claim before Lists.record(_, _, _, _, history) {
+    any Ledger.note_save(_, from, to, positions) returned _ {
+      from == (old @basis).history.newest()
+        and to == history.newest()
+        and positions == checked.matched
+    }
   }
 
   (key, basis) = (copy @key, copy @basis)
