@@ -1,6 +1,6 @@
 # Sky Watchlist Matcher
 
-A broker that matches each new telescope detection against astronomers' lists of sky positions, allowing for stars that move. An observatory reports detections over TCP. Each astronomer uploads a watchlist, and is sent the detections that match it, with the nearest target, its separation and any other targets that could be the match. A standing list is saved, and goes on matching while she's away.
+A broker that matches each new telescope detection against astronomers' lists of sky positions, allowing for stars that move. An observatory reports detections over TCP. Each astronomer uploads a watchlist, and is sent the detections that match it, with the nearest target, its separation and any other targets that could be the match. A standing list is saved, and goes on matching while she's away. If she adds a target late, she can look back for it.
 
 ## Running it
 
@@ -57,7 +57,7 @@ It's always safe to send a detection again if no reply came.
 - `OK count`: the watchlist has been replaced. Notices before this line are from the old one, and those after it are from the new.
 - `ERR reason line`: the upload was refused at that line of targets, and the old watchlist stays. The reason is `bad_text`, `bad_fields`, `bad_ra`, `bad_dec`, `bad_radius`, `bad_drift`, `bad_epoch`, `too_many_targets`, or `full` if memory is short. Outside an upload, any line that isn't a command gets `ERR bad_command`.
 - `MATCH count ID MJD RA DEC [NOTES]` and then `count` lines: one `NEAREST name separation`, and an `ALSO name separation` for each other target whose radius holds the detection. They go by separation, in arcseconds, and then by name.
-- `MISSED count`: that many detections may have matched, but weren't sent. You fell further behind than the broker keeps, which is 200,000 if there's memory for their notes, or there was no memory for a notice of very many matches, or a `BYE` is next and you didn't catch up in the two seconds before it.
+- `MISSED count`: that many detections may have matched, but weren't sent. You fell further behind than the broker keeps, which is 200,000 if there's memory for their notes, or there was no memory for a notice of very many matches, or a standing list's notice was over 50 MB, or a `BYE` is next and you didn't catch up in the two seconds before it.
 
 Before it closes a connection, the broker sends `BYE reason` if it can. That's `bad_greeting`, `denied`, `try_later`, `too_many_connections`, `too_long`, `timeout`, `full`, `shutdown`, or `down` if it couldn't save. By a plain subscriber's `BYE`, every detection so far has been checked or counted in a `MISSED`. If a connection ends without one, as when you read too slowly at a shutdown or the broker has crashed, any number may have been lost, and the last notice may be cut short.
 
@@ -72,6 +72,14 @@ An upload replaces the standing list, and its `OK count` only comes once it's sa
 - `LISTS` gives `LISTS count`, and then `LIST name targets last newest` for each of your lists, in byte order. `last` is the highest LAST that you've given.
 - `DROP name` deletes a list and its entries, and gives `DROPPED name`, or `ERR no_list`, or `ERR in_use` while it's open.
 
+### Looking back
+On either kind of connection, outside an upload, `LOOKBACK count` checks the latest `count` accepted detections against your watchlist as it is now, each at its own date. That includes those from before you connected or created the list. `count` is digits alone, from 1 to 200,000. Any other word gets `ERR bad_count`, and no count or two get `ERR bad_command`. The broker sends:
+- A notice for each match, oldest first, unless this plain connection or this standing list has already had that detection. On a standing list they're entries, with the next numbers. Notices of new detections may come among them.
+- `MISSED count`, if newer detections push some out of the broker while the look back is partway through.
+- `LOOKED n`, which is never an entry. n is how many it went back over, which is less than `count` if the broker holds fewer. It holds none from before a restart.
+
+Your later lines are answered after the `LOOKED`. If the connection ends first, the look back may be incomplete.
+
 ## How it works
 - **sky** and **target** have the geometry. Places are unit vectors, so the poles and 0h aren't special.
 - **index** sorts a watchlist into bands of declination, in tiers by how far a target's radius and drift can reach.
@@ -80,12 +88,15 @@ An upload replaces the standing list, and its `OK count` only comes once it's sa
 - **lists** has each standing list's record, which is saved in the **state** beside the ids. Its targets and **entries** are in the **archive**'s files, which only count once the record names them. The **sweeper** removes the rest.
 - **watchers** runs a **watcher** for each list, which checks a **stretch** of the feed and saves the entries together with its **progress**. It shares **matching** with the subscriber.
 - **standing** sends a list's entries and saves its uploads. **housekeeping** opens, lists and drops lists, and **seats** says who's connected to which.
+- **look_back** says how far a look back has got, and **told** has the detections that it mustn't repeat, in about 25 KB for each subscriber. A standing list's look back is passed through its seat to its watcher, which keeps those in a **ledger**.
 - **memory** sets room aside for uploads and large notices, and keeps some for the feed and the ids.
 - **protocol** parses lines, and **talk** signs clients in.
 
 On a four-core machine, a million targets load in 1.5 s and take 135 MB, or three times that while they load. The broker takes about 35,000 detections a second with three such watchlists, and 3,000 with a hundred of 100,000 targets. A search of over 20,000 targets is done on a helper thread, so a costly list doesn't delay the rest. Lighter ones take turns of a millisecond on one core: 2,000 notices take 0.01 s alone or beside a million fast stars in one field, and 0.6 s beside eight lists that are each just under that limit.
 
-A standing list takes the same memory as a plain one, and its entries take none. A million targets take 107 MB of disk, and load in 0.2 s at a restart. A hundred lists that all match every detection save about 19,000 entries a second each.
+A standing list takes the same memory as a plain one, and its entries take none but their bits in the ledger. A million targets take 107 MB of disk, and load in 0.2 s at a restart. A hundred lists that all match every detection save about 19,000 entries a second each.
+
+A look back at 200,000 detections that all match takes about a second. During eight at once, the observatory waited 11 ms at most for a reply.
 
 ## What's proved, and what's tested
 The numbers are those of the rules in NOTES.md. The proofs assume that the libraries' tables, saves, files and connections work as documented, and say nothing of a crash or of timing.
@@ -103,7 +114,7 @@ The numbers are those of the rules in NOTES.md. The proofs assume that the libra
 
 **Whole watchlists, on a plain connection (5)**
 - Proved: each line that's added to an upload gives it that line's target, or the upload is refused for good. A good line that there's room for isn't refused.
-- Proved: of a client's lines, only an `END` replaces the watchlist, by exactly the upload's targets, and only once its `OK` has been sent. A refused upload leaves the old one. Each notice is made from the whole watchlist of the time, and checking a detection doesn't change it.
+- Proved: of a client's lines, only an `END` replaces the watchlist, by exactly the upload's targets, and only once its `OK` has been sent. A refused upload leaves the old one. Each notice is made from the whole watchlist of the time, and neither checking a detection nor looking back changes it.
 - Only tested: that each of a client's lines reaches its upload, even while its subscriber is behind, that the loop which reads them leaves the watchlist alone, and that what was accepted before an upload meets the old list. One race has three uploads, three observatory connections and a subscriber that's far behind.
 
 **Nothing missed unawares, on a plain connection (6)**
@@ -116,8 +127,8 @@ The numbers are those of the rules in NOTES.md. The proofs assume that the libra
 - Only tested: that what others are sent, and what's logged, is the same whatever an astronomer uploads to a plain watchlist. That leaves out what comes of sharing a machine. Large or costly lists can show in another client's timing, in a `MISSED`, or in a refusal for lack of memory.
 
 **A standing list's entries (8)**
-- Proved: within each read of the feed, a list goes through the detections in order, and moves past one only by making one entry of its notice, finding no match or counting it in a `MISSED`. The saved count of accepted detections grows by just the ids that are called new.
-- Proved: a list's entries and its progress are recorded in one change, after the entries have been written, and only if the list still has the targets and the progress that the watcher started from. Opening a list or replacing its targets leaves both as they were. An existing list's record accepts just a LAST from the highest so far to the newest entry.
+- Proved: within each read of the feed, a list goes through the detections in order, and moves past one only by making one entry of its notice, finding no match or counting it in a `MISSED`. A notice becomes a `MISSED 1` just if it's over the list's limit on text or memory for it was refused. The saved count of accepted detections grows by just the ids that are called new.
+- Proved: a list's entries and its progress are recorded in one change, after the entries have been written, and only if the list still has the targets, the entries and the progress that the watcher started from. Opening a list or replacing its targets leaves both as they were. An existing list's record accepts just a LAST from the highest so far to the newest entry.
 - Only tested: that those parts add up to "exactly once, or covered", through dropped links, takeovers, shutdowns, kills, power losses and a bad disk. So are the count in a `MISSED` after a restart, the files' contents, and which entries a reader is sent and which have expired, which is compared with a plain model. A damaged file of targets stops the broker from starting, but the entries have no checksum.
 
 **Replacing a standing list (9)**
@@ -128,6 +139,13 @@ The numbers are those of the rules in NOTES.md. The proofs assume that the libra
 - Proved: an astronomer is served, and her list is opened, under the name that goes with her token. A change to one list's record leaves every other record as it was. The compiler checks that entries are only read for a connection that has opened a list.
 - Only tested: that her commands keep to that name, that two lists never share a file, and that no target is logged.
 
-Parsing, the text of the other replies and the limits are only tested. test/run.stet runs the built broker with a million targets, over a million ids, and a subscriber that's minutes behind when it uploads, hangs up or is shut down. test/memory.stet crowds its memory with watchlists, uploads, notices and notes. test/standing.stet overflows a list by count and by size, kills the broker in a flood, and restarts it with its memory full of lists.
+**Looking back (4, 11 and 12)**
+- Proved: a look back begins at the latest `count` positions of the feed, and each of its reads gives the feed's own next detections. It only skips those that the feed has dropped. If it has begun by then, it counts those that aren't marked as told, and otherwise it leaves them out of n.
+- Proved, on both kinds of connection: within each read, it never checks a detection that's marked as told, and only moves past one that's marked, gets its notice or a `MISSED 1`, or matches nothing. `LOOKED` is only composed once it has reached its end.
+- Proved: checking a detection marks it just if something was sent or made into an entry for it. Freeing old marks unmarks nothing. A list's marks are noted before its entries are recorded, and count just from when it has those entries.
+- Only tested: that those parts add up to "told once by `LOOKED`", which is compared with a plain model, and tried in races, takeovers, crashes and on a bad disk. That includes catching up first, freeing only the marks that aren't needed, sending the `MISSED` for a gap, and sending a list's entries before its `LOOKED`.
+- Only tested: that a look back holds nobody up, and that what others are sent is the same without it. As with uploads, that leaves out what comes of sharing a machine's time, memory and disk.
 
-Checked at run time: the range of each number that comes in, and of the vectors that are worked out from them, and that a full search checks no more targets than there are.
+Parsing, the text of the other replies and the limits are only tested. test/run.stet runs the built broker with a million targets, over a million ids, and a subscriber that's minutes behind when it uploads, hangs up or is shut down, or whose look back would take minutes. test/memory.stet crowds its memory with watchlists, uploads, notices and notes. test/standing.stet overflows a list by count and by size, kills the broker in a flood, and restarts it with its memory full of lists. test/look_back.stet looks back at 200,000 matches on each kind of connection, and gives a list a notice of 55 MB.
+
+Checked at run time: the range of each number that comes in, and of the vectors that are worked out from them, that a full search checks no more targets than there are, and that a look back stays within its range.
