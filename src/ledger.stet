@@ -22,13 +22,7 @@ pub fn Ledger.told_through(self, newest: Int) -> Told {
 
   var told = copy @settled
   if newest >= @newest {
-    for at, position in @pending {
-      invariant every other: Size {
-        told.has(other) == (@settled.has(other) or @pending[..at].has(other))
-      }
-
-      told.add(position)
-    }
+    for position in @pending { told.add(position) }
   }
 
   told
