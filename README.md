@@ -99,7 +99,11 @@ A standing list takes the same memory as a plain one, and its entries take none 
 A look back at 200,000 detections that all match takes about a second. During eight at once, the observatory waited 11 ms at most for a reply.
 
 ## What's proved, and what's tested
-The numbers are those of the rules in NOTES.md. The proofs assume that the libraries' tables, saves, files and connections work as documented, and say nothing of a crash or of timing.
+The numbers are those of the rules in NOTES.md. The proofs assume that the libraries' tables, saves, files and connections work as documented, and say nothing of a crash or of timing. The *feed* is the latest detections, which the broker keeps in memory, and a *read* takes up to 1,000 of them.
+
+Two gaps apply throughout:
+- The proofs are about single steps, such as one read or one save. The code that joins the steps is only tested, including that each is given the right input and that nothing is skipped between two reads.
+- Everyone shares one machine's time, memory and disk. Someone else's large list or look back can slow you down, turn a very large notice of yours into a `MISSED`, or get your upload refused. The tests that clients don't affect each other leave that out.
 
 **Finding and listing targets (1 to 3)**
 - Proved, for every place, date, radius and drift: the index keeps every target that it's given, and finds just those that checking every one would, each once. That includes the poles, 0h and floating-point rounding.
@@ -119,32 +123,36 @@ The numbers are those of the rules in NOTES.md. The proofs assume that the libra
 
 **Nothing missed unawares, on a plain connection (6)**
 - Proved: a subscriber goes through each read of the feed in order, even if it's cut off, and within that read moves past a detection only by sending its notice, finding no match or counting it in a `MISSED`. A notice gives way to a `MISSED` only if memory for it was refused. Once it's following the feed, it's only sent a `BYE` after it has reached the feed's end.
-- Only tested: that nothing moves it on between two reads, that it's woken for each detection, that the last `MISSED` before a `BYE` counts all that are left, and that a shutdown waits for a save in progress. So is that neither a stalled subscriber nor a costly list holds anyone up, and that nobody is cut off when memory is short, which rests on measured estimates.
+- Only tested: that it's woken for each detection, that the last `MISSED` before a `BYE` counts all that are left, and that a shutdown waits for a save in progress. So is that neither a stalled subscriber nor a costly list holds anyone up, and that nobody is cut off when memory is short, which rests on measured estimates.
 
 **Signing in and privacy (7)**
 - Proved: a client is only served as the observatory, or as an astronomer, after a token was found valid for that side. Checking the token is the library's job.
 - Checked by the compiler: the code that holds a plain watchlist can't use files or change the feed, only saves or logs by passing a command to housekeeping, and only reaches the network through a connection's reads, waits and sends.
-- Only tested: that what others are sent, and what's logged, is the same whatever an astronomer uploads to a plain watchlist. That leaves out what comes of sharing a machine. Large or costly lists can show in another client's timing, in a `MISSED`, or in a refusal for lack of memory.
+- Only tested: that what others are sent, and what's logged, is the same whatever an astronomer uploads to a plain watchlist.
 
 **A standing list's entries (8)**
 - Proved: within each read of the feed, a list goes through the detections in order, and moves past one only by making one entry of its notice, finding no match or counting it in a `MISSED`. A notice becomes a `MISSED 1` just if it's over the list's limit on text or memory for it was refused. The saved count of accepted detections grows by just the ids that are called new.
-- Proved: a list's entries and its progress are recorded in one change, after the entries have been written, and only if the list still has the targets, the entries and the progress that the watcher started from. Opening a list or replacing its targets leaves both as they were. An existing list's record accepts just a LAST from the highest so far to the newest entry.
+- Proved: a list's entries and its progress are recorded in one change, after the entries have been written. That change is given an earlier copy of the list, and is refused if the targets, entries or progress have changed since. That the copy is the one that the detections were checked against is only tested.
+- Proved: opening a list or replacing its targets leaves its entries and progress as they were. An existing list accepts just a LAST from the highest so far to the newest entry.
 - Only tested: that those parts add up to "exactly once, or covered", through dropped links, takeovers, shutdowns, kills, power losses and a bad disk. So are the count in a `MISSED` after a restart, the files' contents, and which entries a reader is sent and which have expired, which is compared with a plain model. A damaged file of targets stops the broker from starting, but the entries have no checksum.
 
 **Replacing a standing list (9)**
-- Proved: the targets that are passed on to be saved are just those of a whole, good upload. Their file is synced before the one change that puts them in the old ones' place, and the `OK` only comes after that change.
-- Only tested: that they load again as they were, in the same memory, and that a crash at any write leaves the old list or the new one. So are that each line reaches its upload, and that the `OK` falls between the old list's entries and the new one's.
+- Proved: the targets that are passed on to be saved are just those of an upload with no bad line. Their file is synced before the one change that puts them in the old ones' place, and the `OK` only comes after that change.
+- Only tested: that they load again as they were, in the same memory, and that a crash at any write leaves the old list or the new one. So are that each line reaches its upload, that nothing is saved before its `END`, that the new targets are the ones used from then on, and that the `OK` falls between the old list's entries and the new one's.
 
 **Whose lists they are (10)**
-- Proved: an astronomer is served, and her list is opened, under the name that goes with her token. A change to one list's record leaves every other record as it was. The compiler checks that entries are only read for a connection that has opened a list.
-- Only tested: that her commands keep to that name, that two lists never share a file, and that no target is logged.
+- Proved: an astronomer is served under the name that goes with her token. A change to one list's record leaves every other record as it was. The compiler checks that only the code for a standing list's connection reads entries.
+- Only tested: that the lists she opens, reads, changes and drops are those under that name, that two lists never share a file, and that no target is logged.
 
 **Looking back (4, 11 and 12)**
-- Proved: a look back begins at the latest `count` positions of the feed, and each of its reads gives the feed's own next detections. It only skips those that the feed has dropped. If it has begun by then, it counts those that aren't marked as told, and otherwise it leaves them out of n.
-- Proved, on both kinds of connection: within each read, it never checks a detection that's marked as told, and only moves past one that's marked, gets its notice or a `MISSED 1`, or matches nothing. `LOOKED` is only composed once it has reached its end.
-- Proved: checking a detection marks it just if something was sent or made into an entry for it. Freeing old marks unmarks nothing. A list's marks are noted before its entries are recorded, and count just from when it has those entries.
-- Only tested: that those parts add up to "told once by `LOOKED`", which is compared with a plain model, and tried in races, takeovers, crashes and on a bad disk. That includes catching up first, freeing only the marks that aren't needed, sending the `MISSED` for a gap, and sending a list's entries before its `LOOKED`.
-- Only tested: that a look back holds nobody up, and that what others are sent is the same without it. As with uploads, that leaves out what comes of sharing a machine's time, memory and disk.
+
+A detection is marked as *told* once you've had its notice, or a `MISSED 1` in its place.
+- Proved: each read of a look back gives the feed's next detections, and only leaves out those that the feed has dropped. If they're dropped once it has begun, it counts those that aren't marked as told. `LOOKED` is only composed once it has reached its end.
+- Proved, on both kinds of connection: within each read, it never checks a detection that's marked as told. Each one that it moves past is marked by then, or matches nothing.
+- Proved: checking a detection marks it just if something was sent or made into an entry for it. Freeing old marks unmarks nothing. A standing list's marks count just from when their entries are recorded.
+- Only tested: that it goes back over the latest `count` detections, that the n in `LOOKED n` is right, and that nothing but a check marks a detection that's still needed.
+- Only tested: that those parts add up to "told once by `LOOKED`", which is compared with a plain model, and tried in races, takeovers, crashes and on a bad disk. That includes catching up first, sending the `MISSED` for a gap, and sending a list's entries before its `LOOKED`.
+- Only tested: that a look back holds nobody up, and that what others are sent is the same without it.
 
 Parsing, the text of the other replies and the limits are only tested. test/run.stet runs the built broker with a million targets, over a million ids, and a subscriber that's minutes behind when it uploads, hangs up or is shut down, or whose look back would take minutes. test/memory.stet crowds its memory with watchlists, uploads, notices and notes. test/standing.stet overflows a list by count and by size, kills the broker in a flood, and restarts it with its memory full of lists. test/look_back.stet looks back at 200,000 matches on each kind of connection, and gives a list a notice of 55 MB.
 
