@@ -1,10 +1,7 @@
 # Notes
 
 ## Open questions
-These were decided without the owner.
-- **Should a look back repeat a detection that I've already been sent?** We assume not, even if it now matches other targets, since rule 4 and SPEC.md say "at most once" and the ticket doesn't lift that. It still counts in `LOOKED n`. To see it again, look back on a new plain connection.
-- **Should a look back retry a notice that became a `MISSED 1`?** We assume not, so that a detection is in one entry at most. The same goes for an entry that expired unread.
-- **What of detections that the broker drops while a look back is partway through?** We count them in n and in a `MISSED`, since rule 11 would otherwise have a gap. Only those that had gone before it got to its first are left out, with no `MISSED`.
+None.
 
 ## Rules that must always hold
 1. I'm told of just the targets that checking every one would find, at the poles and across 0h too.
@@ -19,6 +16,9 @@ These were decided without the owner.
 10. Nobody else can see or change my standing lists or their entries.
 11. By `LOOKED n`, I've been told of each of those n detections that matches my watchlist, or it's covered by a `MISSED` or `EXPIRED`.
 12. My looking back doesn't hold up the observatory, or change what anyone else is sent.
+13. However many standing lists match a burst, it doesn't cut anyone off or lose a detection.
+14. The night's detections don't use up the room for my upload.
+15. I'm never sent a damaged entry, and one doesn't stop my list.
 
 ## Other rules
 - Ids are whole numbers that roughly rise. The broker remembers the highest million, and refuses any id below those.
@@ -51,3 +51,5 @@ These were decided without the owner.
 - The lists of an astronomer who no longer has a token go on matching. Dropping them takes a token under her name.
 - A look back counts from the moment that its line is read. A subscriber that's behind catches up to there first, and then the look back takes turns with new detections.
 - A look back stops at a hang-up, a takeover, a shutdown or a `BYE down`. A standing list keeps the entries that it had saved, and another `LOOKBACK` finds the rest.
+- A look back repeats nothing that she has had, even for a new target, though that still counts in `LOOKED n`. Nor does it retry a `MISSED 1` or an expired entry.
+- Detections that are dropped while a look back is partway through count in n and in a `MISSED`. Those that had gone before it got to its first count in neither.
