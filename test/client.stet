@@ -9,6 +9,7 @@ pub const observatory_token: Literal = "rubin-0123456789abcdef"
 pub const astronomer_token: Literal = "ann-0123456789abcdef"
 pub const grid_side = 1000  // The largest watchlist is a grid of this many targets each way.
 pub const night_size = 250_000
+pub const long_notes: Text = " " + "n".repeat(500)
 
 pub fn check(holds: Bool, what: Str) {
   if not holds { panic("{what}") }
@@ -57,6 +58,21 @@ pub fn report_at_center(
     observatory.send(List.filled_by(2000, i => "{at_center(start + i)}{notes}\n").join(""))
     for id in start..start + 2000 { expect_line(edit observatory, "OK {id}") }
   }
+}
+
+// Reports the ids from `first` to `last`, at Dec 0.
+pub fn report(port: net.Port, first: Int, last: Int, ra: Int, notes: Str = "") {
+  socket = net.connect("127.0.0.1", port)
+  var observatory = sign_in(socket, "PUBLISH {observatory_token}")
+  for ids in List.filled_by(last + 1 - first, i => first + i).chunks(2000) {
+    observatory.send(ids.map(id => "{id} 61412 {ra} 0{notes}\n").join(""))
+    for id in ids { expect_line(edit observatory, "OK {id}") }
+  }
+}
+
+pub fn upload(edit astronomer: listener.Connection, targets: Str) {
+  astronomer.send("WATCHLIST\n{targets}END\n")
+  expect_line(edit astronomer, "OK {targets.count("\n")}")
 }
 
 // Opens a list, such as "novae 0". The reply is left to be read.
@@ -109,4 +125,10 @@ pub fn start(port: net.Port, memory: Setting) -> exec.Child {
 
 pub fn stop(broker: exec.Child) {
   check(exec.stop(broker, :term, 10s) is :exited(0), "the broker didn't stop cleanly")
+}
+
+pub fn with_broker<E>(port: net.Port, memory: Setting, run: fn() fails E) {
+  broker = start(port, memory)
+  run()
+  stop(broker)
 }

@@ -3,18 +3,8 @@ import net
 import settings
 import server/listener
 import ./client {
-  astronomer_token, check, create, expect_line, observatory_token, open, read_line, sign_in, start,
-  stop, wait_for_list,
-}
-
-// Reports the ids from `first` to `last`, at Dec 0.
-fn report(port: net.Port, first: Int, last: Int, ra: Int) {
-  socket = net.connect("127.0.0.1", port)
-  var observatory = sign_in(socket, "PUBLISH {observatory_token}")
-  for ids in List.filled_by(last + 1 - first, i => first + i).chunks(2000) {
-    observatory.send(ids.map(id => "{id} 61412 {ra} 0\n").join(""))
-    for id in ids { expect_line(edit observatory, "OK {id}") }
-  }
+  astronomer_token, check, create, expect_line, open, read_line, report, sign_in, start, stop,
+  wait_for_list,
 }
 
 fn expect_notice(edit astronomer: listener.Connection, id: Int) {

@@ -5,7 +5,7 @@ import settings
 import server/listener
 import ./client {
   astronomer_token, check, expect_line, night_size, observatory_token, read_line, report_at_center,
-  sign_in, start, stop, upload_grid,
+  sign_in, upload_grid, with_broker,
 }
 
 const longest_notes = " " + "n".repeat(1000)
@@ -148,12 +148,6 @@ fn crowd_at_random(port: net.Port, first: Int) {
       }
     }
   }
-}
-
-fn with_broker<E>(port: net.Port, memory: Setting, run: fn() fails E) {
-  broker = start(port, memory)
-  run()
-  stop(broker)
 }
 
 fn main() {
