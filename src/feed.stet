@@ -110,6 +110,11 @@ pub fn first() -> Int { shared_state.read(Shared, feed => feed.first) }
 // The position that the next detection will have.
 pub fn end() -> Int { shared_state.read(Shared, feed => feed.end) }
 
+// How much more memory it may come to take.
+pub fn spare_bytes() -> Int {
+  shared_state.read(Shared, feed => feed.max_bytes - feed.bytes)
+}
+
 // The progress of a list that has caught up.
 pub fn progress() -> Progress {
   shared_state.read(Shared, feed => Progress {

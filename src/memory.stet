@@ -1,8 +1,11 @@
 // Shares out the process's memory, so that there's always room to accept a detection.
 import runtime
 import serving { Split }
+import ./feed
+import ./seen
+import ./state { database }
 
-const bytes_for_ids = 16 << 20        // for a million of them
+const bytes_per_id = 16
 const min_bytes_for_feed = 48 << 20   // for a full feed of lines up to 80 bytes long
 const max_bytes_for_feed = 320 << 20  // for a full feed of the longest lines
 
@@ -31,6 +34,11 @@ fn set_aside(bytes: Size, is_lasting: Bool) -> Room? {
   // The runtime would reserve up to `cut`, but from `large` on it refuses saves and stops tasks.
   limit = runtime.read(:memory_limit) else 0
   unusable = Split.cut.of(limit) - Split.large.of(limit)
-  _kept_free = try runtime.reserve(for_feed() + bytes_for_ids + unusable, is_lasting)
+  _kept_free = try runtime.reserve(yet_to_be_used() + unusable, is_lasting)
   Room { reservation: try runtime.reserve(bytes, is_lasting) }
+}
+
+// How much the feed and the ids may still grow. The runtime already counts what they hold.
+pub fn yet_to_be_used() -> Size {
+  feed.spare_bytes() + bytes_per_id * (seen.max_remembered - database.state().seen.count())
 }

@@ -18,6 +18,8 @@ pub Seen is store.Tables
 
 pub fn Seen.new() -> Seen { Seen {} }
 
+pub fn Seen.count(self) -> Size { @ids.size() }
+
 pub fn Seen.refuses(self, id: Int) -> Bool { id <= @highest_forgotten or @ids.has(id) }
 
 pub fn Seen.admit(edit self, id: Int, capacity: Size) -> Verdict {

@@ -49,10 +49,16 @@ pub fn serve(edit connection: listener.Connection, owner: Str) fails listener.En
       saved_state.Store {
   // The targets can only leave by this connection. Apart from housekeeping, which is only given a
   // command, it can't save anything, and it only reads the state that it shares with the others.
-  claim never uses saved_state.Store except [housekeeping.answer]
+  claim never uses saved_state.Store except [housekeeping.answer, memory.yet_to_be_used]
   claim never uses seats.Shared except [housekeeping.answer]
   claim never uses slots.Slots except [housekeeping.answer]
-  claim never uses feed.Shared except [feed.first, feed.end, feed.batch_from, feed.wait_for_pending]
+  claim never uses feed.Shared except [
+    feed.first,
+    feed.end,
+    feed.spare_bytes,
+    feed.batch_from,
+    feed.wait_for_pending,
+  ]
   claim never uses shared_state.change except [housekeeping.answer]
   claim never uses Log except [listener.Connection.send, housekeeping.answer]
   claim never uses network.io except [
