@@ -11,6 +11,15 @@ pub const grid_side = 1000  // The largest watchlist is a grid of this many targ
 pub const night_size = 250_000
 pub const long_notes: Text = " " + "n".repeat(500)
 
+// Besides ann and bo, a thousand astronomers have tokens.
+pub fn colleague(n: Int) -> Text { "u{n.zero_pad(3)}" }
+
+pub fn token_of(owner: Str) -> Text { "{owner}-0123456789abcdef" }
+
+const astronomer_tokens: Text = (List.filled_by(1000, colleague) + ["ann", "bo"])
+  .map(owner => "{owner}:{token_of(owner)}")
+  .join(",")
+
 pub fn check(holds: Bool, what: Str) {
   if not holds { panic("{what}") }
 }
@@ -76,32 +85,32 @@ pub fn upload(edit astronomer: listener.Connection, targets: Str) {
 }
 
 // Opens a list, such as "novae 0". The reply is left to be read.
-pub fn open(socket: net.Conn, list: Str) -> listener.Connection {
+pub fn open(socket: net.Conn, list: Str, owner: Str = "ann") -> listener.Connection {
   var connection = listener.wrap_outgoing(socket.id(), 60s)
-  connection.send("SUBSCRIBE {astronomer_token} {list}\n")
+  connection.send("SUBSCRIBE {token_of(owner)} {list}\n")
   connection
 }
 
-pub fn create(port: net.Port, name: Str, targets: Str) {
+pub fn create(port: net.Port, name: Str, targets: Str, owner: Str = "ann") {
   socket = net.connect("127.0.0.1", port)
-  var astronomer = open(socket, "{name} 0")
+  var astronomer = open(socket, "{name} 0", owner)
   astronomer.send("WATCHLIST\n{targets}END\n")
   expect_line(edit astronomer, "OK 0 0")
   expect_line(edit astronomer, "OK {targets.count("\n")}")
 }
 
 // Returns what LISTS says, without its first line.
-pub fn list_lines(port: net.Port) -> List<Text> {
+pub fn list_lines(port: net.Port, owner: Str = "ann") -> List<Text> {
   socket = net.connect("127.0.0.1", port)
-  var astronomer = sign_in(socket, "SUBSCRIBE {astronomer_token}")
+  var astronomer = sign_in(socket, "SUBSCRIBE {token_of(owner)}")
   astronomer.send("LISTS\n")
   count = read_line(edit astronomer).strip_prefix("LISTS ")?.to_int() else panic("that's not LISTS")
   List.filled_by(count, _ => read_line(edit astronomer))
 }
 
-pub fn wait_for_list(port: net.Port, line: Str) {
+pub fn wait_for_list(port: net.Port, line: Str, owner: Str = "ann") {
   for _ in 0..600 {
-    if list_lines(port).has(line) { return }
+    if list_lines(port, owner).has(line) { return }
     _ = tasks.sleep(100ms)
   }
 
@@ -114,7 +123,7 @@ pub fn start(port: net.Port, memory: Setting) -> exec.Child {
   command = exec.any_program(program, ["--listen", "127.0.0.1:{port}"])
   variables = [
     exec.EnvVar { name: "OBSERVATORY_TOKENS", value: "rubin:{observatory_token}" },
-    exec.EnvVar { name: "ASTRONOMER_TOKENS", value: "ann:{astronomer_token}" },
+    exec.any_env("ASTRONOMER_TOKENS", astronomer_tokens),
     exec.EnvVar { name: "STET_MEMORY", value: memory },
   ]
   options = exec.Start { output: :pipe, error: :inherit, settings: variables }
