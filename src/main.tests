@@ -1,4 +1,5 @@
 // These tests run the real main on a simulated network, disk and clock.
+import runtime
 import tasks
 import server/slots
 import server/scenarios {
@@ -1767,5 +1768,44 @@ test "whatever fails, a look back's entries are saved by its LOOKED, and none is
     // If the broker was restarted, it no longer held the first two.
     expect everything == whole_entries(all)
       or (not has_looked and again == "LOOKED 0\n" and everything == whole_entries(all)[..1])
+  })
+}
+
+// ## Many standing lists
+
+const crowd_tokens: Text =
+  "ASTRONOMER_TOKENS=" + List.filled_by(40, n => "u{n}:u{n}-0123456789abcdef").join(",")
+
+fn start_for_crowd() {
+  start(["--listen", "127.0.0.1:8090", crowd_tokens])
+  connect_observatory("rubin")
+}
+
+fn steps_so_far() -> Int { runtime.read(:test_steps) else panic("this is a test") }
+
+// Returns the work that it takes to restart, and give each list an entry.
+fn steps_to_resume(id: Int) -> Int {
+  send_sigterm()
+  close("rubin")
+  before = steps_so_far()
+  start_for_crowd()
+  report(id)
+  steps_so_far() - before
+}
+
+test "after a restart, watching a list takes no more work for there being many others" {
+  set_time_limit(120s)
+  scenarios.run(main, autostart: false, settings: settings.map(setting => setting[..]), () => {
+    start_for_crowd()
+    var steps = List<Int>()
+    for n in 0..320 {
+      expect open("ann", "l{n % 8} 0", "u{n / 8}") + upload("ann", "star 10 0 1\n")
+        == "OK 0 0\nOK 1\n"
+      close("ann")
+      if n + 1 is 40 | 320 { steps.push(steps_to_resume(n) / (n + 1)) }
+    }
+
+    expect visit("l7 0", "u39") == "OK 1 1\n" + entry_lines(1, 319, 320, "star")
+    expect steps[1] < steps[0] * 3 / 2
   })
 }
