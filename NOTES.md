@@ -25,7 +25,7 @@ None.
 - Losing a detection is better than repeating one. An id is saved before its detection is sent, so a crash or a disk error between the two loses it. A standing list counts it in a `MISSED`.
 - The nearest target is the nearest of those whose radius holds the detection.
 - Memory is first come, first served, so one astronomer can leave the others with `ERR full`.
-- A shutdown waits about 4 s for a slow reader, and then a second for a standing list that's behind. Ordinary matching is done on one core.
+- A shutdown waits about 4 s for a slow reader, and then a second for the standing lists that are behind, or as long as it takes each to save once, up to 30 s. Ordinary matching is done on one core.
 - A detection is known by its id alone, so a correction under the same id is a duplicate.
 - Two connections of one astronomer are two subscribers, and each gets its own notice. A standing list is one subscriber through all its connections, until it's dropped.
 - A target's name is one word, and needn't be unique.
@@ -46,7 +46,7 @@ None.
 - The files of a dropped list, of replaced targets and of expired entries are removed within seconds, and those of an upload that was cut off within about a minute. Expired entries go a megabyte at a time.
 - The broker doesn't start if a list's targets can't be read. If its entries can't, her connection gets `BYE down`, or is reset if that's partway through one.
 - A standing list's notice of over 50,000,000 bytes, without its `ENTRY` line, becomes an entry `MISSED 1`. One of that size or less is kept, though it may expire every entry before it.
-- A restart loads every list before the broker listens, which takes under a second for each million targets.
+- A restart loads every list before the broker listens, which takes under a second for each million targets. From then on, every list is as prompt as before.
 - There's no disk quota. Lists that fill the disk shut the observatory out with `BYE down`.
 - The lists of an astronomer who no longer has a token go on matching. Dropping them takes a token under her name.
 - A look back counts from the moment that its line is read. A subscriber that's behind catches up to there first, and then the look back takes turns with new detections.

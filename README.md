@@ -86,7 +86,7 @@ Your later lines are answered after the `LOOKED`. If the connection ends first, 
 - **observatory** saves each id in **seen**, and then adds the detection to the **feed**.
 - **subscriber** follows the feed with its own watchlist, which comes from an **upload**, and sends each **notice**.
 - **lists** has each standing list's record, which is saved in the **state** beside the ids. Its targets and **entries** are in the **archive**'s files, which only count once the record names them. The **sweeper** removes the rest.
-- **watchers** runs a **watcher** for each list, which checks a **stretch** of the feed and saves the entries together with its **progress**. It shares **matching** with the subscriber.
+- **watchers** gives each list's **watcher** a turn when the **rota** says that it's due. It checks a **stretch** of the feed and saves the entries together with its **progress**. It shares **matching** with the subscriber.
 - **standing** sends a list's entries and saves its uploads. **housekeeping** opens, lists and drops lists, and **seats** says who's connected to which.
 - **look_back** says how far a look back has got, and **told** has the detections that it mustn't repeat, in about 25 KB for each subscriber. A standing list's look back is passed through its seat to its watcher, which keeps those in a **ledger**.
 - **memory** sets room aside for uploads and large notices, and keeps some for the feed and the ids.

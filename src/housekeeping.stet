@@ -8,7 +8,6 @@ import ./lists { Key }
 import ./protocol { Goodbye }
 import ./seats { Seat }
 import ./state { database }
-import ./watchers
 
 // Runs `work` while none of her other connections is changing her lists, so that what it finds of
 // her seats still holds once its change has been saved.
@@ -39,7 +38,6 @@ pub fn open(key: Key, last: Size) -> Seat {
       fail reason
     }
 
-    watchers.has_new_list.wake_all()
     seat.take_over(key)
     seat
   })

@@ -16,6 +16,7 @@ import ./feed
 import ./housekeeping
 import ./memory
 import ./observatory
+import ./rota
 import ./seats
 import ./seen
 import ./standing
@@ -87,6 +88,7 @@ fn run(history: History) {
   with saved_state.Store = database.open_in(folder, saved_state.Options {}) {
     earlier = database.state().seen.accepted
     with feed.Shared = feed.new(history.max_detections, memory.for_feed(), earlier),
+        rota.Shared = rota.Rota(),
         seats.Shared = seats.new(),
         watchers.Shared = watchers.new() {
       watchers.load_all(archive)

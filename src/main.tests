@@ -1783,29 +1783,34 @@ fn start_for_crowd() {
 
 fn steps_so_far() -> Int { runtime.read(:test_steps) else panic("this is a test") }
 
-// Returns the work that it takes to restart, and give each list an entry.
+// Returns the work that it takes to restart, and have each list check a detection.
 fn steps_to_resume(id: Int) -> Int {
   send_sigterm()
   close("rubin")
   before = steps_so_far()
   start_for_crowd()
   report(id)
+  wait(2s)
   steps_so_far() - before
 }
 
+// The lists are empty, since the simulated disk's own work for a file grows with their number.
 test "after a restart, watching a list takes no more work for there being many others" {
   set_time_limit(120s)
   scenarios.run(main, autostart: false, settings: settings.map(setting => setting[..]), () => {
     start_for_crowd()
     var steps = List<Int>()
     for n in 0..320 {
-      expect open("ann", "l{n % 8} 0", "u{n / 8}") + upload("ann", "star 10 0 1\n")
-        == "OK 0 0\nOK 1\n"
-      close("ann")
+      expect visit("l{n % 8} 0", "u{n / 8}") == "OK 0 0\n"
       if n + 1 is 40 | 320 { steps.push(steps_to_resume(n) / (n + 1)) }
     }
 
-    expect visit("l7 0", "u39") == "OK 1 1\n" + entry_lines(1, 319, 320, "star")
     expect steps[1] < steps[0] * 3 / 2
+
+    // The last list had checked it by then, or it would now have a MISSED.
+    scenarios.kill()
+    close("rubin")
+    start_for_crowd()
+    expect visit("l7 0", "u39") == "OK 0 0\n"
   })
 }

@@ -10,6 +10,7 @@ import ./lists { Key, Lists, StandingList }
 import ./look_back { LookBack }
 import ./memory
 import ./protocol { Goodbye, LookBackCount, max_line_size }
+import ./rota
 import ./seats { Seat }
 import ./state
 import ./subscriber { receive_more, tell }
@@ -150,6 +151,7 @@ fn Session.handle_line(edit self, edit connection: listener.Connection, line: [u
 // The list's watcher does the looking, since it holds the targets and saves the entries.
 fn Session.look_back(edit self, edit connection: listener.Connection, count: LookBackCount) {
   @seat.request(@key, LookBack(count, feed.end()))
+  rota.Shared.call(@key)
   @send_until(edit connection, session => session.seat.finished_look() is not none)
   look = @seat.finished_look() else panic("it has just finished")
   @send_through(edit connection, @list().history.newest())

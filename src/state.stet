@@ -4,6 +4,7 @@ import server/rules
 import server/saved_state
 import server/store
 import ./lists { Key, Lists }
+import ./rota
 import ./seen { Seen }
 
 pub const save_timeout = 30s
@@ -33,6 +34,7 @@ pub fn change_lists<T: Copy + Owned>(
     })
   })
 
+  rota.Shared.call(key)
   key.news().wake_all()
   lists.have_changed.wake_all()
   outcome

@@ -16,6 +16,7 @@ import ./matching
 import ./memory
 import ./notice
 import ./protocol { Detection, Goodbye, LookBackCount, max_line_size }
+import ./rota
 import ./seats
 import ./state
 import ./told { Told }
@@ -46,11 +47,12 @@ type Subscriber {
 
 pub fn serve(edit connection: listener.Connection, owner: Str) fails listener.EndReason | Goodbye
     uses network.io, tasks, Clock, Log, Random, feed.Shared, seats.Shared, slots.Slots,
-      saved_state.Store {
+      saved_state.Store, rota.Shared {
   // The targets can only leave by this connection. Apart from housekeeping, which is only given a
   // command, it can't save anything, and it only reads the state that it shares with the others.
   claim never uses saved_state.Store except [housekeeping.answer, memory.yet_to_be_used]
   claim never uses seats.Shared except [housekeeping.answer]
+  claim never uses rota.Shared except [housekeeping.answer]
   claim never uses slots.Slots except [housekeeping.answer]
   claim never uses feed.Shared except [
     feed.first,

@@ -13,6 +13,7 @@ import ./ledger { Ledger }
 import ./lists { Key, Lists, StandingList }
 import ./look_back { LookBack }
 import ./progress { Progress }
+import ./rota { NextTurn }
 import ./seats { Request }
 import ./state
 import ./stretch { Stretch }
@@ -23,15 +24,9 @@ const turn_time = 100ms
 // Progress that made no entries is only saved this often.
 const checkpoint_time = 1s
 
-const retry_time = 1s
-
-// At a shutdown, a list has this long to catch up.
-const last_catch_up_time = 1s
-
 // `basis` is the record that the last turn started from, and `progress` may be ahead of it.
 // `is_settled` is false while an earlier save may yet turn out to have happened.
-type Watcher {
-  archive: Archive,
+pub type Watcher {
   key: Key,
   basis: StandingList,
   progress: Progress,
@@ -41,47 +36,33 @@ type Watcher {
   has_just_looked: Bool = false,
 }
 
-// Returns once the list has been dropped, or soon after a cancel.
-pub fn keep_watch(archive: Archive, key: Key) {
-  basis = lists.find(key) else return
-  var watcher = Watcher {
-    archive,
-    key,
-    basis,
-    progress: basis.progress,
-    next_checkpoint: Clock.monotonic(),
-  }
-
-  while not tasks.is_canceled() {
-    list = lists.find(key) else return
-    if watcher.try_turn(list, is_urgent: list.draft is not none) {
-      watcher.wait_for_work()
-    } else {
-      _ = tasks.sleep(retry_time)
-    }
-  }
-
-  tasks.uncanceled(last_catch_up_time, () => watcher.finish())
+// Returns none if the list has been dropped.
+pub fn Watcher.of(key: Key) -> Watcher? {
+  basis = try lists.find(key)
+  Watcher { key, basis, progress: basis.progress, next_checkpoint: Clock.monotonic() }
 }
 
-// Saves all the progress that it can, so that the next start doesn't call it missed.
-fn Watcher.finish(edit self) {
+pub fn Watcher.keep_watch(edit self, archive: Archive) -> NextTurn {
+  list = lists.find(@key) else {
+    @watchlist = none
+    return :when_called
+  }
+
+  if not @try_turn(archive, list, is_urgent: list.draft is not none) { return :when_called }
+  has_news = lists.find(@key) != @basis or seats.request_for(@key) is not none
+  if has_news or feed.end() > @progress.position { :now } else { :when_feed_grows }
+}
+
+// Catches up and saves its progress, for at least one turn.
+pub fn Watcher.finish(edit self, archive: Archive, deadline: MonotonicTime) {
   while lists.find(@key) is some(list) and not list.progress.covers(feed.progress()) {
-    if tasks.is_canceled() or not @try_turn(list, is_urgent: true) { return }
+    if not @try_turn(archive, list, is_urgent: true) or Clock.monotonic() >= deadline { return }
   }
-}
-
-// It looks again at each checkpoint, in case a save that was given up on has changed something.
-fn Watcher.wait_for_work(self) {
-  if lists.find(@key) != @basis or seats.request_for(@key) is not none { return }
-  _ = tasks.cancel_on_wake(@key.news(), () => {
-    feed.has_grown.wait_until(checkpoint_time, () => feed.end() > @progress.position)
-  })
 }
 
 // Returns false if the disk let it down.
-fn Watcher.try_turn(edit self, list: StandingList, is_urgent: Bool) -> Bool {
-  @take_turn(list, is_urgent) catch e {
+fn Watcher.try_turn(edit self, archive: Archive, list: StandingList, is_urgent: Bool) -> Bool {
+  @take_turn(archive, list, is_urgent) catch e {
     // The files of a list that has been dropped or replaced may well have gone.
     if lists.find(@key)?.version != list.version { return true }
     Log.line("couldn't keep watch for a standing list: {e}")
@@ -92,30 +73,30 @@ fn Watcher.try_turn(edit self, list: StandingList, is_urgent: Bool) -> Bool {
   true
 }
 
-fn Watcher.take_turn(edit self, list: StandingList, is_urgent: Bool) {
+fn Watcher.take_turn(edit self, archive: Archive, list: StandingList, is_urgent: Bool) {
   // This is read before any wait, so that it goes with these targets and not an earlier upload's.
   request = seats.request_for(@key)
   if list.version != @basis.version { @watchlist = none }
   if not list.is_level_with(@basis) { @progress = list.progress }
   @basis = list
-  watchlist = @watchlist else watchers.fetch(@archive, @key, list)
+  watchlist = @watchlist else watchers.fetch(archive, @key, list)
   @watchlist = watchlist
 
   deadline = Clock.monotonic() + turn_time
   if request is some(asked) and @is_due(asked.look) {
     @has_just_looked = true
-    return @look_back(watchlist, asked, deadline)
+    return @look_back(archive, watchlist, asked, deadline)
   }
 
   @has_just_looked = false
-  checked = stretch.check(watchlist, @progress, @archive.limits.max_bytes, deadline)
+  checked = stretch.check(watchlist, @progress, archive.limits.max_bytes, deadline)
   if checked.texts.is_empty() {
     @progress = checked.progress
     if @progress == list.progress { return }
     if not is_urgent and Clock.monotonic() < @next_checkpoint { return }
   }
 
-  _ = tasks.uncanceled(state.save_timeout, () => @save(checked, request?.look))
+  _ = tasks.uncanceled(state.save_timeout, () => @save(archive, checked, request?.look))
   @next_checkpoint = Clock.monotonic() + checkpoint_time
 }
 
@@ -127,6 +108,7 @@ fn Watcher.is_due(self, look: LookBack) -> Bool {
 
 fn Watcher.look_back(
   edit self,
+  archive: Archive,
   watchlist: Frozen<Index>,
   request: Request,
   deadline: MonotonicTime,
@@ -134,15 +116,15 @@ fn Watcher.look_back(
   var look = request.look
   told = watchers.told_by(@basis)
   found =
-    stretch.look_back(watchlist, @progress, edit look, told, @archive.limits.max_bytes, deadline)
+    stretch.look_back(watchlist, @progress, edit look, told, archive.limits.max_bytes, deadline)
   if found.texts.is_empty()
-      or tasks.uncanceled(state.save_timeout, () => @save(found, request.look)) {
+      or tasks.uncanceled(state.save_timeout, () => @save(archive, found, request.look)) {
     seats.update_request(@key, Request { ..request, look })
   }
 }
 
 // Returns false if the record was out of date. `look` is any look back, as the turn found it.
-fn Watcher.save(edit self, checked: Stretch, look: LookBack?) -> Bool {
+fn Watcher.save(edit self, archive: Archive, checked: Stretch, look: LookBack?) -> Bool {
   // A record only names entries that have been written, together with the progress that made them.
   claim before Lists.record(_, _, _, progress, history) {
     progress == checked.progress
@@ -168,7 +150,7 @@ fn Watcher.save(edit self, checked: Stretch, look: LookBack?) -> Bool {
   }
 
   @is_settled = false
-  history = @archive.append(basis.id, basis.history, checked.texts)
+  history = archive.append(basis.id, basis.history, checked.texts)
 
   // A look back may yet have to count some that the feed has dropped.
   oldest_needed = if look is some(going) { min(going.next, feed.first()) } else { feed.first() }

@@ -1,4 +1,5 @@
-// Runs a watcher for each standing list, passes it the list's targets and keeps its ledger.
+// Gives each standing list's watcher its turns, passes it the list's targets and keeps its ledger.
+// A list only has a task during its turn, since a task takes far more memory than a short list.
 import shared_state { SharedState, Table, Visitor }
 import tasks
 import ./archive { Archive }
@@ -6,75 +7,110 @@ import ./feed
 import ./index { Index }
 import ./ledger { Ledger }
 import ./lists { Key, StandingList }
+import ./rota { NextTurn, Turn }
 import ./state { database }
 import ./told { Told }
-import ./watcher
+import ./watcher { Watcher }
 
-// A save that was given up on may still add a list or lose a detection, and nobody is woken for it.
+// Every list is called this often. A turn may have failed, or left progress unsaved. And a save
+// that was given up on may still change a list or lose a detection, and nobody is woken for it.
 const poll_time = 1s
 
-pub const has_new_list = tasks.Notify.new()
+// At a shutdown, the lists have this long to catch up, though each gets at least one turn.
+const last_catch_up_time = 1s
 
 pub shared port Shared = SharedState<Watchers>
 
 // `offers` has the watchlists that are in memory and waiting for their watchers, by version.
 // `ledgers` go by the list's id, and are here so that they outlast a watcher that's stopped.
 pub type Watchers {
-  running: Table<Key, Bool> = Table(),
   offers: Table<Key, (Int, Frozen<Index>)> = Table(),
   ledgers: Table<Int, Ledger> = Table(),
 }
-
-// If a watcher is stopped, this lets another take its place.
-unique type Post { key: Key } cleanup vacate(key)
 
 // Dropping this takes the watchlist back.
 pub unique type Offer { key: Key, version: Int } cleanup withdraw(key, version)
 
 fn Watchers.visit_tables(edit self, edit visitor: Visitor) {
-  @running.visit(edit visitor)
   @offers.visit(edit visitor)
   @ledgers.visit(edit visitor)
 }
 
 pub fn new() -> SharedState<Watchers> { shared_state.new(Watchers {}, Watchers.visit_tables) }
 
-// Runs until it's canceled.
+// Runs until it's canceled. Then it saves all the progress that it can, so that the next start
+// doesn't call it missed.
 pub fn run(archive: Archive) {
+  _ = tasks.all(
+    keep_polling,
+    () => take_turns(wait_for_turn, watcher => watcher.keep_watch(archive)),
+  )
+
+  deadline = Clock.monotonic() + last_catch_up_time
+  tasks.uncanceled(state.save_timeout, () => {
+    poll()
+    take_turns(begin_turn, watcher => {
+      tasks.uncanceled(last_catch_up_time, () => watcher.finish(archive, deadline))
+      :when_called
+    })
+  })
+}
+
+// A task goes on to the next turn if one is due, which is quicker than starting another.
+fn take_turns(first_turn: concurrent fn() -> Turn?, work: concurrent fn(edit Watcher) -> NextTurn) {
   tasks.workers(
     max_tasks: tasks.unlimited,
-    next_post,
-    post => watcher.keep_watch(archive, post.key),
+    () => if first_turn() is some(turn) { tasks.Next.ok(turn) } else { :done },
+    first => {
+      take_turn(first, work)
+      while begin_turn() is some(turn) { take_turn(turn, work) }
+    },
   )
 }
 
-fn next_post() -> tasks.Next<Post> {
-  while not tasks.is_canceled() {
-    saved = database.state()
-    feed.count_lost(saved.seen.accepted)
-    all = saved.lists.all()
-    keep_ledgers_of(Set.of(all.map(((_, list)) => list.id)))
-    keys = all.map(((key, _)) => key)
-    if shared_state.change(Shared, (watchers, _) => watchers.fill_one(keys)) is some(key) {
-      return :ok(Post { key })
-    }
+fn take_turn(turn: Turn, work: fn(edit Watcher) -> NextTurn) {
+  var watcher = turn.watcher?.value
+    else Watcher.of(turn.key)
+    else return rota.Shared.end_turn(turn, :when_called)
+  next = work(edit watcher)
+  rota.Shared.end_turn(Turn { key: turn.key, watcher: Frozen.of(watcher) }, next)
+}
 
-    _ = has_new_list.wait(poll_time)
+// Returns none if no list is due, or it's canceled.
+fn begin_turn() -> Turn? {
+  if not tasks.yield_now() { return none }
+  rota.Shared.begin_turn(feed.end())
+}
+
+fn wait_for_turn() -> Turn? {
+  while not tasks.is_canceled() {
+    if begin_turn() is some(turn) { return turn }
+    _ = tasks.cancel_on_wake(rota.has_called, () => feed.has_grown.wait())
   }
 
-  :done
+  none
 }
 
-fn Watchers.fill_one(edit self, keys: [Key]) -> Key? {
-  key = try keys.first_where(key => not @running.has(key))
-  @running.put(key, true)
-  key
+fn keep_polling() {
+  loop {
+    tasks.isolated(poll) catch stop {
+      if not tasks.is_canceled() { Log.line("couldn't call the standing lists: {stop}") }
+    }
+
+    if tasks.sleep(poll_time) is not :woke { return }
+  }
 }
 
-fn vacate(key: Key) {
+fn poll() {
+  saved = database.state()
+  feed.count_lost(saved.seen.accepted)
+  all = saved.lists.all()
+  rota.Shared.call_all(all.map(((key, _)) => key))
+
+  ids = Set.of(all.map(((_, list)) => list.id))
   shared_state.change(Shared, (watchers, _) => {
-    watchers.running.remove(key)
-    watchers.offers.remove(key)
+    watchers.offers.retain((key, _) => saved.lists.get(key) is not none)
+    watchers.ledgers.retain((id, _) => ids.has(id))
   })
 }
 
@@ -123,8 +159,4 @@ pub fn edit_ledger(list: StandingList, change: pure fn(edit Ledger)) {
   shared_state.change(Shared, (watchers, _) => {
     change(edit watchers.ledgers.get_or_insert(list.id, Ledger()))
   })
-}
-
-fn keep_ledgers_of(ids: Set<Int>) {
-  shared_state.change(Shared, (watchers, _) => watchers.ledgers.retain((id, _) => ids.has(id)))
 }
