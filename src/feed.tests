@@ -48,3 +48,12 @@ test "a detection only counts as lost once no batch is on its way" with Shared =
   count_lost(103)
   expect progress() == Progress { earlier: 100, position: 1, lost: 2 }
 }
+
+test "a batch is lost once its task has gone, even with no cleanup"
+    with Shared = new(5, 1000, 100) {
+  // Near the memory limit, the runtime stops a cleanup as it stopped the task.
+  tasks.isolated(() => Pending().cancel_cleanup())
+  count_lost(103)
+  expect progress() == Progress { earlier: 100, lost: 3 }
+  expect tasks.within(1s, wait_for_pending) is :whole(_)
+}

@@ -99,6 +99,20 @@ pub fn create(port: net.Port, name: Str, targets: Str, owner: Str = "ann") {
   expect_line(edit astronomer, "OK {targets.count("\n")}")
 }
 
+// Gives each of that many astronomers the lists `l0` to `l7`.
+pub fn create_lists(port: net.Port, astronomers: Int, targets_of: fn(Int) -> Text) {
+  for n in 0..astronomers {
+    for k in 0..8 { create(port, "l{k}", targets_of(k), colleague(n)) }
+  }
+}
+
+// Expects an entry in which just the target `x` matches.
+pub fn expect_entry(edit astronomer: listener.Connection, number: Int, detection: Str) {
+  for line in ["ENTRY {number}", "MATCH 1 {detection}", "NEAREST x 0.000000"] {
+    expect_line(edit astronomer, line)
+  }
+}
+
 // Returns what LISTS says, without its first line.
 pub fn list_lines(port: net.Port, owner: Str = "ann") -> List<Text> {
   socket = net.connect("127.0.0.1", port)

@@ -2,21 +2,7 @@
 import net
 import settings
 import tasks
-import server/listener
-import ./client { check, colleague, create, expect_line, open, report, with_broker }
-
-// Gives each of that many astronomers the lists `l0` to `l7`.
-fn create_lists(port: net.Port, astronomers: Int, targets_of: fn(Int) -> Text) {
-  for n in 0..astronomers {
-    for k in 0..8 { create(port, "l{k}", targets_of(k), colleague(n)) }
-  }
-}
-
-fn expect_entry(edit astronomer: listener.Connection, number: Int, detection: Str) {
-  for line in ["ENTRY {number}", "MATCH 1 {detection}", "NEAREST x 0.000000"] {
-    expect_line(edit astronomer, line)
-  }
-}
+import ./client { check, create_lists, expect_entry, expect_line, open, report, with_broker }
 
 // Returns how long the last astronomer's last list takes to send its next entry.
 fn time_entry(port: net.Port, number: Int) -> Duration {
