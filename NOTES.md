@@ -22,7 +22,7 @@ None.
 
 ## Other rules
 - Ids are whole numbers that roughly rise. The broker remembers the highest million, and refuses any id below those.
-- Losing a detection is better than repeating one. An id is saved before its detection is sent, so a crash or a disk error between the two loses it. A standing list counts it in a `MISSED`.
+- Losing a detection is better than repeating one. An id is saved before its detection is sent, so a crash or a disk error between the two loses it. Each standing list counts it in a `MISSED` within seconds.
 - The nearest target is the nearest of those whose radius holds the detection.
 - Memory is first come, first served, so one astronomer can leave the others with `ERR full`.
 - A shutdown waits about 4 s for a slow reader, and then a second for the standing lists that are behind, or as long as it takes each to save once, up to 30 s. Ordinary matching is done on one core.

@@ -16,7 +16,7 @@ pub shared port Shared = SharedState<Feed>
 
 // A detection's position is the number that came before it. `recent` has those from `first` up to
 // `end`, by position. For the proofs, `published` has all that there have ever been. `earlier` and
-// `lost` are as in a Progress.
+// `lost` are as in a Progress. `pending` has the tasks with a batch on its way.
 pub type Feed {
   capacity: Size,
   max_bytes: Size,
@@ -24,7 +24,7 @@ pub type Feed {
   first: Int = 0,
   end: Int = 0,
   bytes: Int = 0,
-  pending_count: Int = 0,
+  pending: List<tasks.UnitId> = [],
   earlier: Int = 0,
   lost: Int = 0,
   published: ProofOnly<List<Frozen<Detection>>> = proof_only([]),
@@ -45,7 +45,7 @@ pub type Feed {
 fn bytes_of(detection: Detection) -> Int { 128 + detection.text.size * 3 / 2 }
 
 // Held while a batch's ids are being saved, so that a shutdown can wait for its detections.
-pub unique type Pending { is_held: Bool } cleanup count_pending(-1)
+pub unique type Pending { task: tasks.UnitId } cleanup settle(task)
 
 // What a reader gets in one turn. `missed` counts those that were dropped before it got to them,
 // and `next` is the position for its next turn.
@@ -127,8 +127,13 @@ pub fn progress() -> Progress {
 // `accepted` is the store's count. While no batch is on its way, any that the feed hasn't had are
 // lost.
 pub fn count_lost(accepted: Int) {
+  // Whatever stopped a task may have stopped its cleanup too.
+  for task in shared_state.read(Shared, feed => feed.pending) {
+    if task.has_ended() { settle(task) }
+  }
+
   shared_state.change(Shared, (feed, _) => {
-    if feed.pending_count == 0 { feed.lost = accepted - feed.earlier - feed.end }
+    if feed.pending.is_empty() { feed.lost = accepted - feed.earlier - feed.end }
   })
 }
 
@@ -137,14 +142,15 @@ pub fn batch_from(position: Int, max_size: Size) -> Batch {
 }
 
 pub fn Pending.new() -> Pending {
-  count_pending(1)
-  Pending { is_held: true }
+  task = tasks.current_unit()
+  shared_state.change(Shared, (feed, _) => feed.pending.push(task))
+  Pending { task }
 }
 
-fn count_pending(change: Int) {
+fn settle(task: tasks.UnitId) {
   shared_state.change(Shared, (feed, tx) => {
-    feed.pending_count += change
-    if feed.pending_count == 0 { tx.wake_all(has_settled) }
+    feed.pending.retain(other => other != task)
+    if feed.pending.is_empty() { tx.wake_all(has_settled) }
   })
 }
 
@@ -152,6 +158,6 @@ fn count_pending(change: Int) {
 pub fn wait_for_pending() {
   _ = has_settled.wait_until(
     forever,
-    () => shared_state.read(Shared, feed => feed.pending_count == 0),
+    () => shared_state.read(Shared, feed => feed.pending.is_empty()),
   )
 }
