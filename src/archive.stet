@@ -13,8 +13,8 @@ import ./target { Target }
 
 const targets_per_block = 256
 
-// Entries are read this much at a time, so that a reader needs little memory for even the largest.
-const page_size = 64 << 10
+// Entries are read this much at a time, since a burst may leave every reader holding a page.
+const page_size = 16 << 10
 
 // In a segment, each entry's text comes after its size.
 const header_size = 4
@@ -189,8 +189,10 @@ pub fn Archive.read_entries<E>(
   }
 
   // The last entry may go on past the page.
+  page_end = page.size
+  _ = take page
   send(text)
-  for from in page.size..at by page_size { send(tail.read_page(from, at)) }
+  for from in page_end..at by page_size { send(tail.read_page(from, at)) }
 
   Cursor { next: place.number, known: place }
 }

@@ -45,3 +45,14 @@ pub fn Ledger.note_save(edit self, from: Int, to: Int, positions: [Int]) {
 }
 
 pub fn Ledger.forget_before(edit self, position: Int) { @settled.forget_before(position) }
+
+// Frees the positions of a save that's known to have happened, which take more than their bits.
+pub fn Ledger.confirm_save(edit self) {
+  claim every position: Size {
+    @counts(position, old @newest) == (old self).counts(position, old @newest)
+  }
+
+  @note_save(@newest, @newest, [])
+}
+
+pub fn Ledger.bytes(self) -> Int { @settled.bytes() }

@@ -178,6 +178,8 @@ pub fn Lists.owned_by(self, owner: Str) -> List<(Text, StandingList)> {
   @rows.all().under(owner).to_list().map((((_, name), list)) => (name, list))
 }
 
+pub fn Lists.count(self) -> Size { @rows.size() }
+
 pub fn Lists.all(self) -> List<(Key, StandingList)> {
   @rows.all().to_list().map((((owner, name), list)) => (Key { owner, name }, list))
 }

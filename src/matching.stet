@@ -23,7 +23,9 @@ pub fn compose_quickly(watchlist: Index, detection: Detection) -> Text? {
 
   found = try watchlist.search_up_to(detection.sighting, max_quick_checks)
   if found.is_empty() { return "" }
-  if found.size <= max_quick_matches { notice.compose(watchlist, detection) } else { none }
+  if found.size > max_quick_matches { return none }
+  bytes = found.sum(at => notice.memory_for(watchlist.targets[at]))
+  if bytes < memory.small_notice_bytes { notice.compose(watchlist, detection) } else { none }
 }
 
 // Returns none if there's no memory for the notice.

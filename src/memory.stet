@@ -1,16 +1,21 @@
 // Shares out the process's memory, so that there's always room to accept a detection.
 import runtime
 import serving { Split }
+import tasks
 import ./feed
 import ./seen
 import ./state { database }
+import ./watchers
 
 const bytes_per_id = 16
 const min_bytes_for_feed = 48 << 20   // for a full feed of lines up to 80 bytes long
 const max_bytes_for_feed = 320 << 20  // for a full feed of the longest lines
 
+const bytes_per_ledger = 28 << 10  // for a bit for each detection in a full feed
+const bytes_per_turn = 512 << 10   // for the entries that a standing list is saving
+
 // A notice that needs less than this is never refused.
-const small_notice_bytes = 1 << 20
+pub const small_notice_bytes = 1 << 20
 
 // Memory that's promised to one piece of work, and to no other, until this is dropped.
 pub unique type Room { reservation: runtime.Reservation? }
@@ -21,7 +26,16 @@ pub fn for_feed() -> Size {
   (limit / 10).clamp(min_bytes_for_feed, max_bytes_for_feed)
 }
 
-// Watchlists last, so they're refused sooner than notices are. That leaves the notices some room.
+// How many standing lists may have their turns at once. The rest wait, and hold no entries.
+pub fn max_turns() -> Int {
+  limit = runtime.read(:memory_limit) else return tasks.unlimited
+  for_turns(limit).ceil_div(bytes_per_turn)
+}
+
+fn for_turns(limit: Int) -> Int { limit / 32 }
+
+// Watchlists last, so the runtime refuses them a sixteenth of the limit sooner than notices. That
+// leaves room for the turns, and some for the notices.
 pub fn for_watchlist(bytes: Size) -> Room? { set_aside(bytes, is_lasting: true) }
 
 pub fn for_notice(bytes: Size) -> Room? {
@@ -29,16 +43,22 @@ pub fn for_notice(bytes: Size) -> Room? {
   set_aside(bytes, is_lasting: false)
 }
 
-// Returns none unless the feed and the record of ids would still have all the room that they need.
+// Returns none unless a night's detections would still have all the room that they need.
 fn set_aside(bytes: Size, is_lasting: Bool) -> Room? {
   // The runtime would reserve up to `cut`, but from `large` on it refuses saves and stops tasks.
   limit = runtime.read(:memory_limit) else 0
   unusable = Split.cut.of(limit) - Split.large.of(limit)
-  _kept_free = try runtime.reserve(yet_to_be_used() + unusable, is_lasting)
+  turns = if is_lasting { 0 } else { for_turns(limit) }
+  _kept_free = try runtime.reserve(yet_to_be_used() + turns + unusable, is_lasting)
   Room { reservation: try runtime.reserve(bytes, is_lasting) }
 }
 
-// How much the feed and the ids may still grow. The runtime already counts what they hold.
+// How much the feed, the ids and the ledgers may still grow. The runtime counts what they hold.
 pub fn yet_to_be_used() -> Size {
-  feed.spare_bytes() + bytes_per_id * (seen.max_remembered - database.state().seen.count())
+  saved = database.state()
+  for_ids = bytes_per_id * (seen.max_remembered - saved.seen.count())
+
+  // A dropped list's ledger is held for up to a second.
+  for_ledgers = max(bytes_per_ledger * saved.lists.count() - watchers.ledger_bytes(), 0)
+  feed.spare_bytes() + for_ids + for_ledgers
 }

@@ -87,10 +87,12 @@ pub fn compose(index: Index, detection: Detection) -> Text {
   text
 }
 
-// The most memory that `compose` takes, which is none if nothing matches. Each match has a record
-// while they're sorted, and a line in a text that's copied as it grows.
+// The most memory that `compose` takes, which is none if nothing matches.
 pub fn memory_to_compose(index: Index, sighting: Sighting) -> Size {
   claim (result == 0) == every target in index.targets { not target.matches(sighting) }
 
-  index.search(sighting).sum(at => 200 + 4 * index.targets[at].name.size)
+  index.search(sighting).sum(at => memory_for(index.targets[at]))
 }
+
+// Each match has a record while they're sorted, and a line in a text that's copied as it grows.
+pub fn memory_for(target: Target) -> Int { 200 + 4 * target.name.size }

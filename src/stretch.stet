@@ -12,8 +12,9 @@ import ./told { Told }
 
 const max_batch_size = 1000
 
-// A stretch ends once it has this much text, so that a list that's behind needs little memory.
+// A stretch ends once its entries take this much, so that a list that's behind needs little memory.
 const max_bytes = 256 << 10
+const bytes_per_entry = 64  // apart from its text
 
 // `texts` has the entries that take the list to `progress`, and `matched` has the positions of the
 // detections that matched. A notice over `max_notice_size` would expire itself and every entry
@@ -184,6 +185,6 @@ fn Stretch.add_missed(edit self, count: Int) {
 fn Stretch.add(edit self, take text: Frozen<Text>) {
   claim identical(@texts, old @texts + [old text])
 
-  @bytes += text.size
+  @bytes += bytes_per_entry + text.size
   @texts.push(text)
 }

@@ -21,6 +21,7 @@ import ./seats
 import ./state
 import ./told { Told }
 import ./upload { Upload }
+import ./watchers
 
 const max_batch_size = 1000
 
@@ -47,12 +48,13 @@ type Subscriber {
 
 pub fn serve(edit connection: listener.Connection, owner: Str) fails listener.EndReason | Goodbye
     uses network.io, tasks, Clock, Log, Random, feed.Shared, seats.Shared, slots.Slots,
-      saved_state.Store, rota.Shared {
+      saved_state.Store, rota.Shared, watchers.Shared {
   // The targets can only leave by this connection. Apart from housekeeping, which is only given a
   // command, it can't save anything, and it only reads the state that it shares with the others.
   claim never uses saved_state.Store except [housekeeping.answer, memory.yet_to_be_used]
   claim never uses seats.Shared except [housekeeping.answer]
   claim never uses rota.Shared except [housekeeping.answer]
+  claim never uses watchers.Shared except [watchers.ledger_bytes]
   claim never uses slots.Slots except [housekeeping.answer]
   claim never uses feed.Shared except [
     feed.first,

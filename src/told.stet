@@ -6,6 +6,9 @@ pub type Told { first_word: Size = 0, words: List<u64> = [] }
 
 pub fn Told.new() -> Told { Told {} }
 
+// The memory that it takes, allowing for that to be rounded up.
+pub fn Told.bytes(self) -> Int { 9 * @words.size }
+
 fn bit_of(position: Size) -> u64 { u64(1) << (position % 64) }
 
 // A position that has been forgotten counts as told, since losing is better than repeating.

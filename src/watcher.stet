@@ -161,5 +161,9 @@ fn Watcher.save(edit self, archive: Archive, checked: Stretch, look: LookBack?) 
 
   progress = checked.progress
   @is_settled = state.change_lists(key, saved => saved.record(key, basis, progress, history))
+  if @is_settled and not checked.matched.is_empty() {
+    watchers.edit_ledger(basis, ledger => ledger.confirm_save())
+  }
+
   @is_settled
 }

@@ -7,6 +7,7 @@ import ./feed
 import ./index { Index }
 import ./ledger { Ledger }
 import ./lists { Key, StandingList }
+import ./memory
 import ./rota { NextTurn, Turn }
 import ./state { database }
 import ./told { Told }
@@ -19,6 +20,10 @@ const poll_time = 1s
 // At a shutdown, the lists have this long to catch up, though each gets at least one turn.
 const last_catch_up_time = 1s
 
+// A task goes on taking turns for this long, which is quicker than starting one for each. One that
+// ran for a millisecond would have to give way to the connections.
+const shift_time = 500us
+
 pub shared port Shared = SharedState<Watchers>
 
 // `offers` has the watchlists that are in memory and waiting for their watchers, by version.
@@ -26,6 +31,7 @@ pub shared port Shared = SharedState<Watchers>
 pub type Watchers {
   offers: Table<Key, (Int, Frozen<Index>)> = Table(),
   ledgers: Table<Int, Ledger> = Table(),
+  ledger_bytes: Int = 0,  // at the last poll
 }
 
 // Dropping this takes the watchlist back.
@@ -56,14 +62,14 @@ pub fn run(archive: Archive) {
   })
 }
 
-// A task goes on to the next turn if one is due, which is quicker than starting another.
 fn take_turns(first_turn: concurrent fn() -> Turn?, work: concurrent fn(edit Watcher) -> NextTurn) {
   tasks.workers(
-    max_tasks: tasks.unlimited,
+    max_tasks: memory.max_turns(),
     () => if first_turn() is some(turn) { tasks.Next.ok(turn) } else { :done },
     first => {
+      end = Clock.monotonic() + shift_time
       take_turn(first, work)
-      while begin_turn() is some(turn) { take_turn(turn, work) }
+      while Clock.monotonic() < end and begin_turn() is some(turn) { take_turn(turn, work) }
     },
   )
 }
@@ -111,6 +117,10 @@ fn poll() {
   shared_state.change(Shared, (watchers, _) => {
     watchers.offers.retain((key, _) => saved.lists.get(key) is not none)
     watchers.ledgers.retain((id, _) => ids.has(id))
+
+    var bytes = 0
+    watchers.ledgers.each((_, ledger) => { bytes += ledger.bytes() })
+    watchers.ledger_bytes = bytes
   })
 }
 
@@ -160,3 +170,5 @@ pub fn edit_ledger(list: StandingList, change: pure fn(edit Ledger)) {
     change(edit watchers.ledgers.get_or_insert(list.id, Ledger()))
   })
 }
+
+pub fn ledger_bytes() -> Int { shared_state.read(Shared, watchers => watchers.ledger_bytes) }

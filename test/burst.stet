@@ -98,9 +98,9 @@ fn Crowd.create_lists(self, port: net.Port, edit readers: List<net.Conn>) -> Int
 fn Crowd.run(self, port: net.Port) {
   var readers = List<net.Conn>(), count = 0
   @burst.report(port, () => {
+    report(port, 1_000_001, 1_000_000 + @night_before, 30, " " + "n".repeat(60))
     count = @create_lists(port, edit readers)
     check(count >= max(@readers, 50), "there was only room for {count} lists")
-    report(port, 1_000_001, 1_000_000 + @night_before, 30, " " + "n".repeat(60))
   })
 
   for socket in take readers {
