@@ -37,7 +37,7 @@ None.
 - The latest detections are kept in a tenth of the broker's memory (`STET_MEMORY`, or else the machine's), from 48 to 320 MB. The least holds 200,000 lines of 80 bytes, or 30,000 of the longest, and the most holds 200,000 of any length.
 - An upload is refused as `full` unless it leaves room for those, 16 MB for the ids, 28 KB for each standing list, and what other uploads need to finish. At any time of night, that takes a broker of about 100 MB, or 1 GB to replace a million targets.
 - A notice that takes over 1 MB to compose, which is some 4,000 matches with short names, is sent as `MISSED 1` if it wouldn't leave that room, and a thirty-second of the memory for entries that are being saved. It doesn't wait for any.
-- Standing lists take turns, one at a time for each 16 MB of memory. In a burst, the rest fall behind and then catch up.
+- Standing lists take turns, one at a time for each 16 MB of memory. In a burst, the rest fall behind and then catch up. In a flood, the observatory is slowed to let them begin, by at most 15 ms for each 500 detections.
 - A list belongs to the name that goes with a token, so two tokens with one name share their lists.
 - Of the reasons to refuse an opening, the first that applies is given: `bad_greeting`, `denied`, `bad_position`, `too_many_lists`, `too_many_connections`. A LAST is digits alone, and one of any size above the newest entry is a `bad_position`.
 - A `DROP` of a name that no list could have is `ERR no_list`. With no name, or two, it's `ERR bad_command`.

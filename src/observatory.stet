@@ -5,11 +5,15 @@ import server/rules
 import server/saved_state
 import ./feed
 import ./protocol { Detection, Problem, max_line_size }
+import ./rota
 import ./seen { Verdict }
 import ./state { State, database, save_timeout }
 
 // The lines that have already arrived are saved together, so that a flood needs few disk syncs.
 const max_batch_size = 500
+
+// After a batch, the standing lists get a moment to begin on it, or a flood would outrun them.
+const max_pause_per_detection = 30us
 
 type Report = valid(Detection) | invalid(Problem)
 
@@ -30,6 +34,8 @@ pub fn serve(edit connection: listener.Connection, max_ids: Size) {
     }
 
     connection.send(replies(reports, verdicts))
+    connection.flush()
+    rota.give_way(max_pause_per_detection * detections.size)
   }
 }
 

@@ -1,12 +1,14 @@
 // Which standing lists are due a turn. They get one in the order that they were called, and none
 // has two at once. It's edited in place, since every list has a turn for each batch of detections.
 import tasks
+import ./feed
 import ./lists { Key }
 import ./watcher { Watcher }
 
 pub const has_called = tasks.Notify.new()
+const has_none_due = tasks.Notify.new()
 
-pub shared port Shared = Rota { call, call_all, begin_turn, end_turn }
+pub shared port Shared = Rota { call, call_all, begin_turn, end_turn, has_due }
 
 // When a list needs its next turn.
 pub type NextTurn = now | when_feed_grows | when_called
@@ -38,17 +40,20 @@ fn Rota.call_all(edit self, keys: [Key]) {
   @rows.retain((_, row) => row.status is not :waiting(:when_called))
 }
 
-fn Rota.begin_turn(edit self, feed_end: Int) -> Turn? {
-  if feed_end > @feed_end {
-    @feed_end = feed_end
-    for key, edit row in @rows {
-      if row.status is not :waiting(:when_feed_grows) { continue }
-      row.status = :waiting(:now)
-      @due.push_back(key)
-    }
+fn Rota.wake_resting(edit self, feed_end: Int) {
+  if feed_end == @feed_end { return }
+  @feed_end = feed_end
+  for key, edit row in @rows {
+    if row.status is not :waiting(:when_feed_grows) { continue }
+    row.status = :waiting(:now)
+    @due.push_back(key)
   }
+}
 
+fn Rota.begin_turn(edit self, feed_end: Int) -> Turn? {
+  @wake_resting(feed_end)
   key = try @due.pop_front()
+  if @due.is_empty() { has_none_due.wake_all() }
   edit row = @rows.get(key) else panic("a list that's due isn't forgotten")
   row.status = :busy(tasks.current_unit())
   Turn { key, watcher: row.watcher.take() }
@@ -60,4 +65,14 @@ fn Rota.end_turn(edit self, turn: Turn, next: NextTurn) {
     @due.push_back(turn.key)
     has_called.wake_all()
   }
+}
+
+fn Rota.has_due(edit self, feed_end: Int) -> Bool {
+  @wake_resting(feed_end)
+  not @due.is_empty()
+}
+
+// Waits until every list that's due has begun its turn, or the time is up.
+pub fn give_way(time: Duration) {
+  _ = has_none_due.wait_until(time, () => not Shared.has_due(feed.end()))
 }

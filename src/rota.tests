@@ -31,3 +31,20 @@ test "each list that needs a turn gets one, and none has two at once" (steps: Li
 
   expect owed.is_empty()
 }
+
+test "giving way lasts until the lists that are due have begun, or the time is up"
+    with Shared = Rota(), feed.Shared = feed.new(5, 1000, 0) {
+  Shared.call(Key { owner: "ann", name: "novae" })
+  (began, delay) = (Clock.monotonic(), each(3ms, 1s))
+  (ended, _) = tasks.all(
+    () => {
+      give_way(10ms)
+      Clock.monotonic()
+    },
+    () => {
+      _ = tasks.sleep(delay)
+      _ = Shared.begin_turn(0)
+    },
+  )
+  expect ended - began == min(delay, 10ms)
+}
