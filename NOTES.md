@@ -24,7 +24,7 @@ None.
 - Ids are whole numbers that roughly rise. The broker remembers the highest million, and refuses any id below those.
 - Losing a detection is better than repeating one. An id is saved before its detection is sent, so a crash or a disk error between the two loses it. Each standing list counts it in a `MISSED` within seconds.
 - The nearest target is the nearest of those whose radius holds the detection.
-- Memory is first come, first served, so one astronomer can leave the others with `ERR full`.
+- Apart from look backs, memory is first come, first served, so one astronomer can leave the others with `ERR full`.
 - A shutdown waits about 4 s for a slow reader, and then a second for the standing lists that are behind, or as long as it takes each to save once, up to 30 s. Ordinary matching is done on one core.
 - A detection is known by its id alone, so a correction under the same id is a duplicate.
 - Two connections of one astronomer are two subscribers, and each gets its own notice. A standing list is one subscriber through all its connections, until it's dropped.
@@ -36,7 +36,8 @@ None.
 - Once a shutdown begins, no more detections are accepted, even those that have arrived, so the observatory can send them again. Subscribers stay until the ones that were being saved have reached them, which a slow disk can stretch to 30 s.
 - The latest detections are kept in a tenth of the broker's memory (`STET_MEMORY`, or else the machine's), from 48 to 320 MB. The least holds 200,000 lines of 80 bytes, or 30,000 of the longest, and the most holds 200,000 of any length.
 - An upload is refused as `full` unless it leaves room for those, 16 MB for the ids, 28 KB for each standing list, and what other uploads need to finish. At any time of night, that takes a broker of about 100 MB, or 1 GB to replace a million targets.
-- A notice that takes over 1 MB to compose, which is some 4,000 matches with short names, is sent as `MISSED 1` if it wouldn't leave that room, and a thirty-second of the memory for entries that are being saved. It doesn't wait for any.
+- A notice that takes over 1 MB to compose, which is some 4,000 matches with short names, is sent as `MISSED 1` if it wouldn't leave that room, and a thirty-second of the memory for entries that are being saved.
+- When memory is short, look backs give way. An upload or a new detection's notice waits for what they hold, and for nothing else. A look back waits for other look backs, and gets a `MISSED 1` if there's no room even without them.
 - Standing lists take turns, one at a time for each 16 MB of memory. In a burst, the rest fall behind and then catch up. In a flood, the observatory is slowed to let them begin, by at most 15 ms for each 500 detections.
 - A list belongs to the name that goes with a token, so two tokens with one name share their lists.
 - Of the reasons to refuse an opening, the first that applies is given: `bad_greeting`, `denied`, `bad_position`, `too_many_lists`, `too_many_connections`. A LAST is digits alone, and one of any size above the newest entry is a `bad_position`.

@@ -14,6 +14,7 @@ import ./archive { Archive }
 import ./entries
 import ./feed
 import ./housekeeping
+import ./loans
 import ./memory
 import ./observatory
 import ./rota
@@ -88,6 +89,7 @@ fn run(history: History) {
   with saved_state.Store = database.open_in(folder, saved_state.Options {}) {
     earlier = database.state().seen.accepted
     with feed.Shared = feed.new(history.max_detections, memory.for_feed(), earlier),
+        loans.Shared = loans.Loans(),
         rota.Shared = rota.Rota(),
         seats.Shared = seats.new(),
         watchers.Shared = watchers.new() {

@@ -29,7 +29,11 @@ pub fn compose_quickly(watchlist: Index, detection: Detection) -> Text? {
 }
 
 // Returns none if there's no memory for the notice.
-pub fn compose_on_helper(watchlist: Frozen<Index>, detection: Detection) -> Frozen<Text>? {
+pub fn compose_on_helper(
+  watchlist: Frozen<Index>,
+  detection: Detection,
+  purpose: memory.Purpose,
+) -> Frozen<Text>? {
   claim if succeeds { (result is none) == (memory.for_notice returned none) }
   claim if succeeds and result is some(text) { text.value == notice.compose(watchlist, detection) }
   claim if succeeds and result is some(text) and text.is_empty() {
@@ -40,7 +44,7 @@ pub fn compose_on_helper(watchlist: Frozen<Index>, detection: Detection) -> Froz
     else fail listener.EndReason.draining
   if bytes == 0 { return Frozen.of("") }
 
-  _room = try memory.for_notice(bytes)
+  _room = try memory.for_notice(bytes, purpose)
   cores.compute(() => Frozen.of(notice.compose(watchlist, detection)))
     else fail listener.EndReason.draining
 }

@@ -3,6 +3,7 @@ import runtime
 import serving { Split }
 import tasks
 import ./feed
+import ./loans
 import ./seen
 import ./state { database }
 import ./watchers
@@ -16,6 +17,14 @@ const bytes_per_turn = 512 << 10   // for the entries that a standing list is sa
 
 // A notice that needs less than this is never refused.
 pub const small_notice_bytes = 1 << 20
+
+// Work that's waiting for room looks again this often.
+const retry_time = 20ms
+
+pub type Purpose = new_detection | look_back
+
+// A look back has to give way, and ask again later.
+pub data NotNow {}
 
 // Memory that's promised to one piece of work, and to no other, until this is dropped.
 pub unique type Room { reservation: runtime.Reservation? }
@@ -36,11 +45,41 @@ fn for_turns(limit: Int) -> Int { limit / 32 }
 
 // Watchlists last, so the runtime refuses them a sixteenth of the limit sooner than notices. That
 // leaves room for the turns, and some for the notices.
-pub fn for_watchlist(bytes: Size) -> Room? { set_aside(bytes, is_lasting: true) }
+pub fn for_watchlist(bytes: Size) -> Room? { take_precedence(bytes, is_lasting: true) }
 
-pub fn for_notice(bytes: Size) -> Room? {
+pub fn for_notice(bytes: Size, purpose: Purpose) -> Room? fails NotNow {
+  claim if fails { purpose is :look_back }
+
   if bytes < small_notice_bytes { return Room { reservation: none } }
-  set_aside(bytes, is_lasting: false)
+  match purpose {
+    :new_detection => take_precedence(bytes, is_lasting: false)
+    :look_back => lend(bytes)
+  }
+}
+
+// If there's no room, this waits for any that look backs have borrowed.
+fn take_precedence(bytes: Size, is_lasting: Bool) -> Room? {
+  loop {
+    if set_aside(bytes, is_lasting) is some(room) { return room }
+    if not loans.Shared.recall(Clock.monotonic()) or tasks.sleep(retry_time) is not :woke {
+      return none
+    }
+  }
+}
+
+// A look back only joins others if that leaves as much room as they'd have between them, since a
+// reader who stalls keeps her notice.
+fn lend(bytes: Size) -> Room? fails NotNow {
+  lent = loans.Shared.lent_to_others()
+  if loans.Shared.is_recalled(Clock.monotonic())
+      or (lent > 0 and set_aside(lent + 2 * bytes, is_lasting: false) is none) {
+    _ = tasks.sleep(retry_time)
+    fail NotNow {}
+  }
+
+  room = try set_aside(bytes, is_lasting: false)
+  loans.Shared.lend(bytes, Clock.monotonic())
+  room
 }
 
 // Returns none unless a night's detections would still have all the room that they need.

@@ -74,7 +74,7 @@ fn Stretch.look_at(
   deadline: MonotonicTime,
 ) -> Bool {
   // A detection is checked under its own position, and only if the list has no entry for it.
-  claim before Stretch.check_one(_, _, detection, position) {
+  claim before Stretch.check_one(_, _, detection, position, _) {
     not told.has(position) and identical(detection, detections[position - old look.next].value)
   }
 
@@ -90,7 +90,8 @@ fn Stretch.look_at(
   for detection in detections {
     if not @may_go_on(deadline) { return false }
     if not told.has(look.next) {
-      @check_one(watchlist, detection, look.next) catch _ { return false }  // It was canceled.
+      // It was canceled, or has to give way.
+      @check_one(watchlist, detection, look.next, :look_back) catch _ { return false }
     }
 
     look.step()
@@ -112,7 +113,7 @@ fn Stretch.check_batch(
 ) -> Bool {
   // The detections are checked in order, each once, after a MISSED for any that were dropped.
   claim Stretch.add_missed(count: batch.missed) returned _
-  claim before Stretch.check_one(checker, _, detection, _) {
+  claim before Stretch.check_one(checker, _, detection, _, _) {
     Stretch.check_one.calls.size < batch.detections.size
       and identical(detection, batch.detections[Stretch.check_one.calls.size].value)
       and checker.progress.position
@@ -120,7 +121,9 @@ fn Stretch.check_batch(
   }
 
   // Each is checked under its own position.
-  claim before Stretch.check_one(checker, _, _, position) { position == checker.progress.position }
+  claim before Stretch.check_one(checker, _, _, position, _) {
+    position == checker.progress.position
+  }
 
   // It has moved past just those.
   claim @progress.position
@@ -135,14 +138,20 @@ fn Stretch.check_batch(
     if not @may_go_on(deadline) { return false }
 
     // It was canceled.
-    @check_one(watchlist, detection, @progress.position) catch _ { return false }
+    @check_one(watchlist, detection, @progress.position, :new_detection) catch _ { return false }
     @progress.position += 1
   }
 
   true
 }
 
-fn Stretch.check_one(edit self, watchlist: Frozen<Index>, detection: Detection, position: Int) {
+fn Stretch.check_one(
+  edit self,
+  watchlist: Frozen<Index>,
+  detection: Detection,
+  position: Int,
+  purpose: memory.Purpose,
+) {
   // A detection gets one entry, unless nothing matches.
   claim if fails { identical(self, old self) }
   claim @progress == old @progress
@@ -166,7 +175,7 @@ fn Stretch.check_one(edit self, watchlist: Frozen<Index>, detection: Detection, 
   if matching.compose_quickly(watchlist, detection) is some(quick) {
     if not quick.is_empty() { @add_notice(Frozen.of(quick), position) }
   } else {
-    text = matching.compose_on_helper(watchlist, detection) else Frozen.of("MISSED 1\n")
+    text = matching.compose_on_helper(watchlist, detection, purpose) else Frozen.of("MISSED 1\n")
     if not text.is_empty() { @add_notice(text, position) }
   }
 }

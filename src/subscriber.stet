@@ -11,6 +11,7 @@ import server/slots
 import ./feed
 import ./housekeeping
 import ./index { Index }
+import ./loans
 import ./look_back { LookBack }
 import ./matching
 import ./memory
@@ -48,7 +49,7 @@ type Subscriber {
 
 pub fn serve(edit connection: listener.Connection, owner: Str) fails listener.EndReason | Goodbye
     uses network.io, tasks, Clock, Log, Random, feed.Shared, seats.Shared, slots.Slots,
-      saved_state.Store, rota.Shared, watchers.Shared {
+      saved_state.Store, rota.Shared, loans.Shared, watchers.Shared {
   // The targets can only leave by this connection. Apart from housekeeping, which is only given a
   // command, it can't save anything, and it only reads the state that it shares with the others.
   claim never uses saved_state.Store except [housekeeping.answer, memory.yet_to_be_used]
@@ -184,7 +185,10 @@ fn Subscriber.replace_watchlist(
 
   // Until the OK, detections meet the old watchlist, and nothing is sent here after it.
   claim if fails { identical(@watchlist, old @watchlist) }
-  claim before Subscriber.check(checker, _, _, _) { identical(checker.watchlist, old @watchlist) }
+  claim before Subscriber.check(checker, _, _, _, _) {
+    identical(checker.watchlist, old @watchlist)
+  }
+
   claim if succeeds and (old upload).refusal is none {
     last tell(_, text) returned _ and text == "OK {(old upload).targets.size}\n"
   }
@@ -262,7 +266,7 @@ fn Subscriber.look_at(
   deadline: MonotonicTime,
 ) {
   // Nothing is sent for a detection that she has been told of.
-  claim before Subscriber.check(checker, _, detection, position) {
+  claim before Subscriber.check(checker, _, detection, position, _) {
     not checker.told.has(position)
       and identical(detection, detections[position - old look.next].value)
   }
@@ -276,7 +280,11 @@ fn Subscriber.look_at(
   for detection in detections {
     if not tasks.yield_now() { fail listener.EndReason.draining }
     if Clock.monotonic() >= deadline { return }
-    if not @told.has(look.next) { @check(edit connection, detection, look.next) }
+    if not @told.has(look.next) {
+      _borrower = loans.Borrower()
+      @check(edit connection, detection, look.next, :look_back) catch memory.NotNow(_) { return }
+    }
+
     look.step()
   }
 }
@@ -316,7 +324,7 @@ fn Subscriber.check_batch(
   deadline: MonotonicTime,
 ) {
   // The detections are checked in order, each once, and each while `position` is its own.
-  claim before Subscriber.check(checker, _, detection, position) {
+  claim before Subscriber.check(checker, _, detection, position, _) {
     Subscriber.check.calls.size < batch.detections.size
       and identical(detection, batch.detections[Subscriber.check.calls.size].value)
       and checker.position == old @position + batch.missed + Subscriber.check.calls.size
@@ -340,7 +348,10 @@ fn Subscriber.check_batch(
   for detection in batch.detections {
     if not tasks.yield_now() { fail listener.EndReason.draining }
     if Clock.monotonic() >= deadline { return }
-    @check(edit connection, detection, @position)
+    @check(edit connection, detection, @position, :new_detection) catch memory.NotNow(_) {
+      panic("only a look back gives way")
+    }
+
     @position += 1
   }
 }
@@ -363,6 +374,7 @@ fn Subscriber.check(
   edit connection: listener.Connection,
   detection: Detection,
   position: Int,
+  purpose: memory.Purpose,
 ) {
   // Whichever thread does the work, what's sent is the notice from the whole watchlist, once. It's
   // only called missed instead if there's no memory for it.
@@ -389,7 +401,7 @@ fn Subscriber.check(
     tell(edit connection, quick)
   } else {
     connection.flush()
-    text = matching.compose_on_helper(@watchlist, detection) else Frozen.of("MISSED 1\n")
+    text = matching.compose_on_helper(@watchlist, detection, purpose) else Frozen.of("MISSED 1\n")
     if text.is_empty() { return }
     tell(edit connection, text.value)
   }

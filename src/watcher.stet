@@ -11,6 +11,7 @@ import ./feed
 import ./index { Index }
 import ./ledger { Ledger }
 import ./lists { Key, Lists, StandingList }
+import ./loans
 import ./look_back { LookBack }
 import ./progress { Progress }
 import ./rota { NextTurn }
@@ -113,6 +114,7 @@ fn Watcher.look_back(
   request: Request,
   deadline: MonotonicTime,
 ) {
+  _borrower = loans.Borrower()
   var look = request.look
   told = watchers.told_by(@basis)
   found =
