@@ -93,3 +93,77 @@ test "an entry is read whole wherever a page ends" {
   expected = expected_stream(texts, archive.limits, cursor.next, 3)
   expect read_through(archive, history, edit cursor, 3) == expected
 }
+
+type Harm = change | cut_short | zero_fill | remove_bytes | insert_bytes
+
+fn Harm.apply(self, edit contents: List<u8>, at: Int, count: Size) {
+  end = min(at + count, contents.size)
+  match self {
+    :change => contents[at] ^= u8(count)
+    :cut_short => contents.truncate(at)
+    :zero_fill => {
+      for i in at..end { contents[i] = 0 }
+    }
+    :remove_bytes => contents.remove_range(at, end)
+    :insert_bytes => {
+      for _ in 0..count { contents.insert(at, 'x') }
+    }
+  }
+}
+
+// Expects each entry from `next` on to be sent as it was saved, or counted. Returns the latter.
+fn expired_numbers(stream: Str, texts: [Text], next: Int) -> List<Int> {
+  var rest = stream, number = next, expired = List<Int>()
+  while not rest.is_empty() {
+    line = rest.cut('\n').0
+    if line.strip_prefix("EXPIRED ")?.to_int() is some(count) {
+      expired.append(List.filled_by(count, i => number + i))
+      number += count
+      rest = rest[line.size + 1..]
+    } else {
+      entry = "ENTRY {number}\n{texts[number - 1]}"
+      expect rest.starts_with(entry)
+      number += 1
+      rest = rest[entry.size..]
+    }
+  }
+
+  expect number == texts.size + 1
+  expired
+}
+
+type Saves = List<Sizes> where 1 <= it.size <= 4
+
+test "whatever harm a file comes to, it only costs the entries nearby, and none is sent changed" (
+  before: Saves,
+  after: Saves,
+  harm: Harm,
+  spot: u32,
+  count: Small,
+) {
+  scale = each(1, 500)
+  small = Archive { folder: "lists", limits: Limits { segment_bytes: 100 * scale } }
+  var history = History {}, texts = List<Text>(), at_risk = (0, 0)
+  for turn, sizes in before + after {
+    added =
+      List.filled_by(sizes.size, i => "{texts.size + i}{"n".repeat(sizes[i] * sizes[i] * scale)}\n")
+    history = small.append(1, history, added.map(text => Frozen.of(text)))
+    texts.append(added)
+    if turn != before.size - 1 { continue }
+
+    (start, end) = history.segment_of(history.segments[Int(spot) % history.segments.size])
+    path = small.segment_file(1, start)
+    var contents = io.read(path)
+    harm.apply(edit contents, Int(spot) / 4 % contents.size, 1 + count * count)
+    io.save(path, contents)
+    at_risk = (start.number, end.number)
+  }
+
+  for next in 1..=texts.size {
+    var cursor = Cursor { next }
+    expired = expired_numbers(read_through(small, history, edit cursor, texts.size), texts, next)
+    expect expired.all(number => at_risk.0 <= number < at_risk.1)
+    expect expired.sum(number => texts[number - 1].size) <= small.limits.segment_bytes
+    if harm is :change { expect expired.size <= 1 }
+  }
+}
