@@ -1,7 +1,8 @@
 # Notes
 
 ## Open questions
-None.
+This was decided without the owner.
+- **Is a file of entries that has gone altogether damage, or an error in reading?** We assume an error, as it was before, since the file might be put back. She gets `BYE down` if she asks for its entries, and can pass them with a higher LAST. The list goes on saving and sending new ones.
 
 ## Rules that must always hold
 1. I'm told of just the targets that checking every one would find, at the poles and across 0h too.
@@ -47,6 +48,7 @@ None.
 - Detections aren't saved, so those that a list hadn't finished with at a restart are always `MISSED`, even if the list is empty. That can include any from the last five seconds before a crash.
 - The files of a dropped list, of replaced targets and of expired entries are removed within seconds, and those of an upload that was cut off within about a minute. Expired entries go a megabyte at a time.
 - The broker doesn't start if a list's targets can't be read. If its entries can't, her connection gets `BYE down`, or is reset if that's partway through one.
+- Damage costs only entries in the same file, which has at most 1,000,000 bytes of them, or else just one. It's logged whenever it's found, with the file's name. An entry that's damaged while it's being sent gets her connection reset.
 - A standing list's notice of over 50,000,000 bytes, without its `ENTRY` line, becomes an entry `MISSED 1`. One of that size or less is kept, though it may expire every entry before it.
 - A restart loads every list before the broker listens, which takes under a second for each million targets. From then on, every list is as prompt as before.
 - There's no disk quota. Lists that fill the disk shut the observatory out with `BYE down`.

@@ -9,20 +9,15 @@ import io
 import tasks
 import ./entries { History, Limits, Place }
 import ./lists { StandingList }
+import ./segment { Reader, Segment, damaged, page_size }
 import ./target { Target }
 
 const targets_per_block = 256
 
-// Entries are read this much at a time, since a burst may leave every reader holding a page.
-const page_size = 16 << 10
-
-// In a segment, each entry's text comes after its size.
-const header_size = 4
-
 pub data Archive { folder: Path, limits: Limits = Limits {} }
 
-// `next` is the number of the entry that's due to a reader, and `known` is the nearest place before
-// it that has been found.
+// `next` is the number of the entry that's due to a reader, and `known` is how far the search
+// for it has got. If that's beyond it, those between have gone.
 pub data Cursor { next: Int, known: Place = Place {} }
 
 // A file of targets is a series of these, each after its size and its checksum.
@@ -34,10 +29,6 @@ fn Archive.targets_file(self, version: Int) -> Path { "{@folder}/{version}.targe
 
 fn Archive.segment_file(self, list_id: Int, start: Place) -> Path {
   "{@folder}/{list_id}-{start.number}.entries"
-}
-
-fn damaged(file: io.File) -> error.Error {
-  error.with_subject(error.failed("a standing list's file is damaged", :damaged, :app), file.name)
 }
 
 pub fn Archive.save_targets(self, version: Int, targets: [Target]) fails io.Error {
@@ -85,116 +76,99 @@ fn read_block(file: io.File, at: Int) -> (Block, Int)? {
   (try bytes.try_decode<Block>(block), header.size + size)
 }
 
-// Where an entry is in the file of the segment that begins at `start`.
-fn file_position(start: Place, place: Place) -> Int {
-  place.offset - start.offset + header_size * (place.number - start.number)
+fn Archive.segment_of(self, list_id: Int, history: History, place: Place) -> Segment {
+  (start, end) = history.segment_of(place)
+  path = @segment_file(list_id, start)
+  Segment { path, list_id, start, end, has_checksums: history.has_checksum(start) }
 }
 
 // Writes entries after those of `history`, and returns the history that would include them. It
 // overwrites any that were written before but never recorded.
 pub fn Archive.append(self, list_id: Int, history: History, texts: [Frozen<Text>]) -> History {
-  if texts.is_empty() { return history }
-  extended = history.extended(texts.map(text => text.size), @limits)
-  start = extended.segments.last() else return extended
-  is_new = start == history.end
-  if is_new { io.make_folders(@folder) }
-  file = io.open_to_write(@segment_file(list_id, start), create: is_new)
-
-  // After a failed sync, bytes can only be saved again once they've been cut off.
-  var at = file_position(start, history.end), framed = List<u8>()
-  if file.size() < at { fail damaged(file) }
-  file.resize(at)
-
-  // Small entries share a write, and a large one isn't copied.
-  for text in texts {
-    framed.extend(u32(text.size).be_bytes())
-    if text.size <= page_size {
-      framed.extend(text.value)
-    } else {
-      file.write_at(at, framed)
-      file.write_at_yielding(at + framed.size, text.value)
-      at += framed.size + text.size
-      framed.clear()
-    }
+  var extended = history, rest = texts
+  while not rest.is_empty() {
+    count = @limits.count_for_segment(rest.map(text => text.size))
+    extended = @append_to_one_segment(list_id, extended, rest[..count])
+    rest = rest[count..]
   }
 
-  file.write_at(at, framed)
-  file.sync()
   extended
 }
 
-// What a segment has from one entry on. It stays readable even if the segment is then removed.
-type Tail { file: io.File, from: Int, size: Int }
-
-fn Archive.open_tail(self, list_id: Int, history: History, place: Place) -> Tail {
-  (start, end) = history.segment_of(place)
-  Tail {
-    file: io.open(@segment_file(list_id, start)),
-    from: file_position(start, place),
-    size: file_position(place, end),
-  }
-}
-
-// Reads a page, or up to `end` if that comes first.
-fn Tail.read_page(self, at: Int, end: Int) -> List<u8> {
-  if end > @size { fail damaged(@file) }
-  @file.read_exact(@from + at, min(page_size, end - at)) else fail damaged(@file)
-}
-
-// Returns the place of the first entry that's due and still kept, or else the history's end.
-fn Archive.seek(self, list_id: Int, history: History, cursor: Cursor) -> Place {
-  var place = history.search_from(cursor.next, cursor.known), page = List<u8>(), at = 0
-  while place.number < cursor.next or not @limits.keep(place, history.end) {
-    if page.size - at < header_size {
-      tail = @open_tail(list_id, history, place)
-      (page, at) = (tail.read_page(0, tail.size), 0)
-    }
-
-    size = Int(page.be32(at) else panic("a tail has at least one entry"))
-    place = place.after(size)
-    at += header_size + size
+fn Archive.append_to_one_segment(
+  self,
+  list_id: Int,
+  history: History,
+  texts: [Frozen<Text>],
+) -> History {
+  sizes = texts.map(text => text.size)
+  reopened = if history.segment_with_room(sizes.sum(), @limits) is some(start) {
+    @segment_of(list_id, history, start).reopen()
+  } else {
+    none
   }
 
-  place
+  extended = history.extended(sizes, @limits, begins_segment: reopened is none)
+  if extended.segments.is_empty() { return extended }
+  last = @segment_of(list_id, extended, history.end)
+  if reopened is none { io.make_folders(@folder) }
+  last.write(reopened else io.open_to_write(last.path), history.end, texts)
+  extended
 }
 
-// Passes `send` about a page of what's due to a reader, up to entry `through`, and returns her new
-// cursor. Together its calls give whole entries, after an EXPIRED for any that have gone.
+// Moves on to an entry, and returns the line that counts any that were due before it.
+fn Cursor.expire_before(edit self, number: Int) -> Text {
+  count = number - @next
+  @next = number
+  if count == 0 { "" } else { "EXPIRED {count}\n" }
+}
+
+// Passes `send` up to a page of what's due to a reader, or one larger entry, and returns her new
+// cursor. Together its calls give whole entries, up to `through`, and an EXPIRED for any that have
+// gone or are damaged.
 pub fn Archive.read_entries<E>(
   self,
   list_id: Int,
   history: History,
-  cursor: Cursor,
+  from: Cursor,
   through: Int,
   send: fn([u8]) fails E,
 ) -> Cursor fails E | io.Error | error.Error {
-  require cursor.next <= through <= history.newest()
+  require from.next <= through <= history.newest()
 
-  var place = @seek(list_id, history, cursor), text = List<u8>()
-  if place.number > through {
-    send("EXPIRED {through + 1 - cursor.next}\n")
-    return Cursor { ..cursor, next: through + 1 }
+  // An entry's text is only passed on once all of it has been checked.
+  claim before Reader.each_page(_, sent, size, _) {
+    last Reader.check(_, checked) returned found and checked == sent and found == size
   }
 
-  if place.number > cursor.next { text.extend("EXPIRED {place.number - cursor.next}\n") }
-  tail = @open_tail(list_id, history, place)
-  page = tail.read_page(0, tail.size)
-  var at = 0
-  while place.number <= through and page.be32(at) is some(size) {
-    end = at + header_size + Int(size)
-    text.extend("ENTRY {place.number}\n")
-    text.extend(page[at + header_size..min(end, page.size)])
-    place = place.after(Int(size))
-    at = end
+  var cursor = from, place = history.search_from(from.next, from.known), text = List<u8>()
+  if place.number <= through {
+    var reader = Reader(@segment_of(list_id, history, place))
+    while place.number <= through and place != reader.segment.end {
+      size = reader.check(place) else {
+        place = reader.pass_damage(place)
+        continue
+      }
+
+      if place.number >= cursor.next and @limits.keep(place, history.end) {
+        if not text.is_empty() and text.size + size > page_size { break }
+        text.extend(cursor.expire_before(place.number))
+        text.extend("ENTRY {place.number}\n")
+        reader.each_page(place, size, part => {
+          if size > page_size { send(replace(edit text, [])) }
+          text.extend(part)
+        })
+
+        cursor.next += 1
+      }
+
+      place = place.after(size)
+    }
   }
 
-  // The last entry may go on past the page.
-  page_end = page.size
-  _ = take page
+  if place.number > through { text.extend(cursor.expire_before(through + 1)) }
   send(text)
-  for from in page_end..at by page_size { send(tail.read_page(from, at)) }
-
-  Cursor { next: place.number, known: place }
+  Cursor { ..cursor, known: place }
 }
 
 pub fn Archive.file_names(self) -> List<Text> {

@@ -167,3 +167,44 @@ test "whatever harm a file comes to, it only costs the entries nearby, and none 
     if harm is :change { expect expired.size <= 1 }
   }
 }
+
+fn save(history: History, texts: [Text]) -> History {
+  archive.append(1, history, texts.map(text => Frozen.of(text)))
+}
+
+fn read_from(history: History, next: Int) -> Text {
+  var cursor = Cursor { next }
+  read_through(archive, history, edit cursor, history.newest())
+}
+
+test "an older broker's entries are sent unless they're cut short, and later ones are checked" {
+  (size, expected) = each(
+    (12, "ENTRY 1\na\nENTRY 2\nb\nEXPIRED 1\n"),
+    (11, "ENTRY 1\na\nEXPIRED 2\n"),
+    (7, "ENTRY 1\na\nEXPIRED 2\n"),
+    (0, "EXPIRED 3\n"),
+  )
+  contents: List<u8> = [0, 0, 0, 2, 'a', '\n', 0, 0, 0, 2, 'b', '\n']
+  io.make_folders("lists")
+  io.save("lists/1-1.entries", contents[..size])
+  history =
+    save(History { segments: [Place {}], end: Place { number: 3, offset: 4 } }, ["c\n", "d\n"])
+  io.save("lists/1-3.entries", io.read("lists/1-3.entries").replace("c\n", "x\n"))
+  expect read_from(history, 1) == "{expected}ENTRY 4\nd\n"
+}
+
+test "another list's file doesn't pass for this one's" {
+  history = save(History {}, ["mine\n"])
+  _ = archive.append(2, History {}, [Frozen.of("hers\n")])
+  io.rename("lists/2-1.entries", "lists/1-1.entries")
+  expect read_from(history, 1) == "EXPIRED 1\n"
+}
+
+test "a large entry that's changed while it's being sent goes no further" {
+  history = save(History {}, ["a".repeat(3 * page_size) + "old\n"])
+  expect archive.read_entries(1, history, Cursor { next: 1 }, 1, part => {
+    expect not part.contains("new")
+    file = io.open_to_write("lists/1-1.entries")
+    file.write_at(file.size() - 4, "new")
+  }) fails error.Error(_)
+}

@@ -1,10 +1,11 @@
 // Which of a standing list's entries are kept, and where. Their text is in the archive.
 
-// Tests pass smaller numbers. Once a segment has `segment_bytes` of text, the next one is begun.
+// Tests pass smaller numbers. A segment has at most `segment_bytes` of text, or else just one
+// entry, which limits what damage to one file can cost.
 pub data Limits {
   max_entries: Size = 100_000,
   max_bytes: Size = 50_000_000,
-  segment_bytes: Size = 1 << 20,
+  segment_bytes: Size = 1_000_000,
 }
 
 // The start of an entry. `offset` counts the text of all the entries before it, kept or not.
@@ -15,8 +16,9 @@ pub fn Place.after(self, size: Int) -> Place {
 }
 
 // A segment is a file of consecutive entries. `segments` has the start of each, oldest first, and
-// `end` is where the next entry will start.
-pub data History { segments: List<Place> = [], end: Place = Place {} }
+// `end` is where the next entry will start. The entries from `checked_from` on have checksums,
+// which an older broker didn't write.
+pub data History { segments: List<Place> = [], end: Place = Place {}, checked_from: Int? = none }
 
 pub fn History.newest(self) -> Int { @end.number - 1 }
 
@@ -27,26 +29,47 @@ pub fn Limits.keep(self, place: Place, end: Place) -> Bool {
   end.number - place.number <= @max_entries and end.offset - place.offset <= @max_bytes
 }
 
+// Returns how many of these entries can begin a segment together.
+pub fn Limits.count_for_segment(self, sizes: [Int]) -> Int {
+  var total = 0
+  for count, size in sizes {
+    total += size
+    if count > 0 and total > @segment_bytes { return count }
+  }
+
+  sizes.size
+}
+
+pub fn History.has_checksum(self, place: Place) -> Bool {
+  @checked_from is some(first) and place.number >= first
+}
+
+// Returns the start of the last segment, if that can take this much more text.
+pub fn History.segment_with_room(self, bytes: Int, limits: Limits) -> Place? {
+  start = try @segments.last()
+  fits = @end.offset - start.offset + bytes <= limits.segment_bytes
+  if fits and @has_checksum(start) { start } else { none }
+}
+
 // Returns the history with entries of these sizes added. They all go in its last segment, unless it
 // has none, since the newest is itself too large to keep.
-pub fn History.extended(self, sizes: [Int], limits: Limits) -> History {
+pub fn History.extended(self, sizes: [Int], limits: Limits, begins_segment: Bool) -> History {
   claim result.end.number == @end.number + sizes.size
     and result.end.offset == @end.offset + sizes.sum()
 
   newest_size = sizes.last() else return self
   end = Place { number: @end.number + sizes.size, offset: @end.offset + sizes.sum() }
-  if newest_size > limits.max_bytes { return History { segments: [], end } }
+  if newest_size > limits.max_bytes { return History { ..self, segments: [], end } }
 
   var segments = copy @segments
-  has_room = segments.last() is some(start) and @end.offset - start.offset < limits.segment_bytes
-  if not has_room { segments.push(@end) }
+  if begins_segment { segments.push(@end) }
   while segments.size > 1 and not limits.keep(segments[1], end) { _ = segments.remove(0) }
 
-  History { segments, end }
+  History { segments, end, checked_from: @checked_from else @end.number }
 }
 
 // Returns where to start looking for an entry, or for the oldest that's kept if it has gone.
-// `known` is the place of any entry up to that one.
+// `known` is the place of any entry with none to be sent before it.
 pub fn History.search_from(self, number: Int, known: Place) -> Place {
   start = @segments.last_where(start => start.number <= number) else @start()
   if known.number > start.number { known } else { start }

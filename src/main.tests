@@ -1860,3 +1860,20 @@ test "a list whose entries were cut short goes on saving and sending new ones" {
     expect visit("novae 3") == "OK 1 4\n{newest}"
   })
 }
+
+test "entries that can't be read aren't called expired, and don't hold up new ones" {
+  with_broker(() => {
+    saved = save_three_entries()
+    scenarios.remove_file(first_segment)
+    restart()
+    connect_observatory("rubin")
+    report(4)
+    expect visit("novae 0") == "OK 1 4\nBYE down\n"
+    if each(true, false) {
+      scenarios.write_file(first_segment, saved)
+      expect visit("novae 0") == "OK 1 4\n" + entry_lines(1, 1, 5, "secret")
+    }
+
+    expect visit("novae 3") == "OK 1 4\n" + entry_lines(4, 4, 5, "secret")
+  })
+}
