@@ -36,7 +36,7 @@ This was decided without the owner.
 - A client that has signed in may be silent for good. One is disconnected if it's silent for 60 s before it has greeted or within a line, or leaves its output unread that long.
 - Once a shutdown begins, no more detections are accepted, even those that have arrived, so the observatory can send them again. Subscribers stay until the ones that were being saved have reached them, which a slow disk can stretch to 30 s.
 - The latest detections are kept in a tenth of the broker's memory (`STET_MEMORY`, or else the machine's), from 48 to 320 MB. The least holds 200,000 lines of 80 bytes, or 30,000 of the longest, and the most holds 200,000 of any length.
-- An upload is refused as `full` unless it leaves room for those, 16 MB for the ids, 28 KB for each standing list, and what other uploads need to finish. At any time of night, that takes a broker of about 100 MB, or 1 GB to replace a million targets.
+- An upload is refused as `full` unless it leaves room for those, 16 MB for the ids, 28 KB for each standing list, and what other uploads need to finish. At any time of night, that takes a broker of about 100 MB, or 1 GB to replace a million targets. README.md has an exception, for notes whose length changes sharply.
 - A notice that takes over 1 MB to compose, which is some 4,000 matches with short names, is sent as `MISSED 1` if it wouldn't leave that room, and a thirty-second of the memory for entries that are being saved.
 - When memory is short, look backs give way. An upload or a new detection's notice waits for what they hold, and for nothing else. A look back waits for other look backs, and gets a `MISSED 1` if there's no room even without them.
 - Standing lists take turns, one at a time for each 16 MB of memory. In a burst, the rest fall behind and then catch up. In a flood, the observatory is slowed to let them begin, by at most 15 ms for each 500 detections.

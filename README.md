@@ -65,7 +65,7 @@ Before it closes a connection, the broker sends `BYE reason` if it can. That's `
 The greeting `SUBSCRIBE token NAME LAST` opens your list NAME, and creates it if it's new. NAME is 1 to 32 ASCII letters, digits, hyphens or underscores, and case matters. LAST is the number of the last entry that you received whole, or 0. The list checks every accepted detection, whether or not you're connected, and survives restarts and a change of your token. The broker sends:
 - `OK targets newest`: the count of its targets, and the number of its newest entry, or 0.
 - `ENTRY number` and then a `MATCH` or a `MISSED`, as above. You're sent the entries after LAST, and then new ones as they come. They're numbered from 1, and a number always stands for the same entry. Detections that the list hadn't finished with at a restart are counted in a `MISSED`.
-- `EXPIRED count`: that many entries were due to you, but have gone. A list keeps its latest 100,000, or fewer if their text would pass 50 MB.
+- `EXPIRED count`: that many entries were due to you, but have gone. A list keeps its latest 100,000, or fewer if their text would pass 50 MB. An entry that has been changed or cut short on the disk counts too, and is logged. So may up to a megabyte of those after it. Entries from a broker that wrote no checksums are only checked for being cut short.
 - `BYE bad_position` if LAST is above the newest entry or below one that you gave before, `BYE too_many_lists` for a ninth list, or `BYE replaced` once another connection has opened the list, which it may even if you have eight. Entries that are unsent at a `BYE` wait for you.
 
 An upload replaces the standing list, and its `OK count` only comes once it's saved. On either kind of connection, outside an upload:
@@ -75,26 +75,30 @@ An upload replaces the standing list, and its `OK count` only comes once it's sa
 ### Looking back
 On either kind of connection, outside an upload, `LOOKBACK count` checks the latest `count` accepted detections against your watchlist as it is now, each at its own date. That includes those from before you connected or created the list. `count` is digits alone, from 1 to 200,000. Any other word gets `ERR bad_count`, and no count or two get `ERR bad_command`. The broker sends:
 - A notice for each match, oldest first, unless this plain connection or this standing list has already had that detection. On a standing list they're entries, with the next numbers. Notices of new detections may come among them.
-- `MISSED count`, if newer detections push some out of the broker while the look back is partway through.
+- `MISSED count`, if newer detections push some out of the broker while the look back is partway through, or there's no memory for a very large notice.
 - `LOOKED n`, which is never an entry. n is how many it went back over, which is less than `count` if the broker holds fewer. It holds none from before a restart.
 
 Your later lines are answered after the `LOOKED`. If the connection ends first, the look back may be incomplete.
+
+When memory is short, a look back gives way. Its large notices wait for those of other look backs, and other people's notices and uploads wait a moment to have its memory back. Two limits remain. A notice that's being sent can't be taken back, so if you take over five seconds to read a large one, someone who needs that very memory gets a `MISSED 1` or `ERR full`, and other large look backs may wait for you. And a notice that takes under 1 MB to compose never gives way.
 
 ## How it works
 - **sky** and **target** have the geometry. Places are unit vectors, so the poles and 0h aren't special.
 - **index** sorts a watchlist into bands of declination, in tiers by how far a target's radius and drift can reach.
 - **observatory** saves each id in **seen**, and then adds the detection to the **feed**.
 - **subscriber** follows the feed with its own watchlist, which comes from an **upload**, and sends each **notice**.
-- **lists** has each standing list's record, which is saved in the **state** beside the ids. Its targets and **entries** are in the **archive**'s files, which only count once the record names them. The **sweeper** removes the rest.
+- **lists** has each standing list's record, which is saved in the **state** beside the ids. Its targets and **entries** are in the **archive**'s files, which only count once the record names them. Each **segment** is a file of entries, with their checksums. The **sweeper** removes the rest.
 - **watchers** gives each list's **watcher** a turn when the **rota** says that it's due. It checks a **stretch** of the feed and saves the entries together with its **progress**. It shares **matching** with the subscriber.
 - **standing** sends a list's entries and saves its uploads. **housekeeping** opens, lists and drops lists, and **seats** says who's connected to which.
 - **look_back** says how far a look back has got, and **told** has the detections that it mustn't repeat, in about 25 KB for each subscriber. A standing list's look back is passed through its seat to its watcher, which keeps those in a **ledger**.
-- **memory** sets room aside for uploads and large notices, and keeps some for the feed and the ids.
+- **memory** sets room aside for uploads and large notices, and keeps some for the feed, the ids and the standing lists. **loans** has what look backs have borrowed.
 - **protocol** parses lines, and **talk** signs clients in.
 
 On a four-core machine, a million targets load in 1.5 s and take 135 MB, or three times that while they load. The broker takes about 35,000 detections a second with three such watchlists, and 3,000 with a hundred of 100,000 targets. A search of over 20,000 targets is done on a helper thread, so a costly list doesn't delay the rest. Lighter ones take turns of a millisecond on one core: 2,000 notices take 0.01 s alone or beside a million fast stars in one field, and 0.6 s beside eight lists that are each just under that limit.
 
-A standing list takes the same memory as a plain one, and its entries take none but their bits in the ledger. A million targets take 107 MB of disk, and load in 0.2 s at a restart. A hundred lists that all match every detection save about 19,000 entries a second each.
+A standing list takes the same memory as a plain one, and its entries take none but their bits in the ledger. A million targets take 107 MB of disk, and load in 0.2 s at a restart. A hundred lists that all match every detection save about 19,000 entries a second each. With 8,000 lists, a start takes a tenth of a second, and the first entry comes within half a second.
+
+The room for uploads stays about the same through a night. But if the length of the notes changes sharply for a whole feed, freed memory is slow to be reused. That has cost a 128 MB broker up to 12 MB of its 24, or all of it for a few seconds in a flood at full speed, so give a broker 160 MB if that may happen.
 
 A look back at 200,000 detections that all match takes about a second. During eight at once, the observatory waited 11 ms at most for a reply.
 
@@ -103,7 +107,7 @@ The numbers are those of the rules in NOTES.md. The proofs assume that the libra
 
 Two gaps apply throughout:
 - The proofs are about single steps, such as one read or one save. The code that joins the steps is only tested, including that each is given the right input and that nothing is skipped between two reads.
-- Everyone shares one machine's time, memory and disk. Someone else's large list or look back can slow you down, turn a very large notice of yours into a `MISSED`, or get your upload refused. The tests that clients don't affect each other leave that out.
+- Everyone shares one machine's time, memory and disk. Someone else's large list can slow you down, turn a very large notice of yours into a `MISSED`, or get your upload refused. The tests that clients don't affect each other leave that out, and the limits on look backs above.
 
 **Finding and listing targets (1 to 3)**
 - Proved, for every place, date, radius and drift: the index keeps every target that it's given, and finds just those that checking every one would, each once. That includes the poles, 0h and floating-point rounding.
@@ -134,7 +138,7 @@ Two gaps apply throughout:
 - Proved: within each read of the feed, a list goes through the detections in order, and moves past one only by making one entry of its notice, finding no match or counting it in a `MISSED`. A notice becomes a `MISSED 1` just if it's over the list's limit on text or memory for it was refused. The saved count of accepted detections grows by just the ids that are called new.
 - Proved: a list's entries and its progress are recorded in one change, after the entries have been written. That change is given an earlier copy of the list, and is refused if the targets, entries or progress have changed since. That the copy is the one that the detections were checked against is only tested.
 - Proved: opening a list or replacing its targets leaves its entries and progress as they were. An existing list accepts just a LAST from the highest so far to the newest entry.
-- Only tested: that those parts add up to "exactly once, or covered", through dropped links, takeovers, shutdowns, kills, power losses and a bad disk. So are the count in a `MISSED` after a restart, the files' contents, and which entries a reader is sent and which have expired, which is compared with a plain model. A damaged file of targets stops the broker from starting, but the entries have no checksum.
+- Only tested: that those parts add up to "exactly once, or covered", through dropped links, takeovers, shutdowns, kills, power losses and a bad disk. So are the count in a `MISSED` after a restart, the files' contents, and which entries a reader is sent and which have expired, which is compared with a plain model. A damaged file of targets stops the broker from starting.
 
 **Replacing a standing list (9)**
 - Proved: the targets that are passed on to be saved are just those of an upload with no bad line. Their file is synced before the one change that puts them in the old ones' place, and the `OK` only comes after that change.
@@ -152,8 +156,16 @@ A detection is marked as *told* once you've had its notice, or a `MISSED 1` in i
 - Proved: checking a detection marks it just if something was sent or made into an entry for it. Freeing old marks unmarks nothing. A standing list's marks count just from when their entries are recorded.
 - Only tested: that it goes back over the latest `count` detections, that the n in `LOOKED n` is right, and that nothing but a check marks a detection that's still needed.
 - Only tested: that those parts add up to "told once by `LOOKED`", which is compared with a plain model, and tried in races, takeovers, crashes and on a bad disk. That includes catching up first, sending the `MISSED` for a gap, and sending a list's entries before its `LOOKED`.
-- Only tested: that a look back holds nobody up, and that what others are sent is the same without it.
+- Only tested: that a look back holds nobody up, and that what others are sent is the same without it, even when memory is short.
 
-Parsing, the text of the other replies and the limits are only tested. test/run.stet runs the built broker with a million targets, over a million ids, and a subscriber that's minutes behind when it uploads, hangs up or is shut down, or whose look back would take minutes. test/memory.stet crowds its memory with watchlists, uploads, notices and notes. test/standing.stet overflows a list by count and by size, kills the broker in a flood, and restarts it with its memory full of lists. test/look_back.stet looks back at 200,000 matches on each kind of connection, and gives a list a notice of 55 MB.
+**Bursts and long nights (13 and 14)**
+- Only tested: that a burst cuts nobody off, and that a night leaves the room for uploads. Both rest on measured estimates of memory.
+- Only tested: that each list gets its turns, one at a time, and as promptly after a restart.
+
+**Damaged entries (15)**
+- Proved: an entry's text is only read out to be sent once the check of that entry has passed.
+- Only tested: that the check finds any change or cut, that damage only costs the entries nearby and is logged, and that the list goes on.
+
+Parsing, the text of the other replies and the limits are only tested. test/run.stet runs the built broker with a million targets, over a million ids, and a subscriber that's minutes behind when it uploads, hangs up or is shut down, or whose look back would take minutes. test/memory.stet crowds its memory with watchlists, uploads, notices and notes. test/standing.stet overflows a list by count and by size, kills the broker in a flood, and restarts it with its memory full of lists. test/look_back.stet looks back at 200,000 matches on each kind of connection, and gives a list a notice of 55 MB. test/give_way.stet sets large look backs against another astronomer's notices. test/night.stet uploads after long nights, test/burst.stet sends bursts to brokers that are full of lists, and test/many_lists.stet restarts one with 8,000.
 
 Checked at run time: the range of each number that comes in, and of the vectors that are worked out from them, that a full search checks no more targets than there are, and that a look back stays within its range.
