@@ -98,7 +98,7 @@ On a four-core machine, a million targets load in 1.5 s and take 135 MB, or thre
 
 A standing list takes the same memory as a plain one, and its entries take none but their bits in the ledger. A million targets take 107 MB of disk, and load in 0.2 s at a restart. A hundred lists that all match every detection save about 19,000 entries a second each. With 8,000 lists, a start takes a tenth of a second, and the first entry comes within half a second.
 
-The room for uploads stays about the same through a night. But if the length of the notes changes sharply for a whole feed, freed memory is slow to be reused. That has cost a 128 MB broker up to 12 MB of its 24, or all of it for a few seconds in a flood at full speed, so give a broker 160 MB if that may happen.
+The room for uploads stays about the same through a night. But if the length of the notes changes sharply for a whole feed, freed memory is slow to be reused. That has cost a 128 MB broker up to 15 MB of its 24, or all of it for a few seconds in a flood at full speed, so give a broker 160 MB if that may happen.
 
 A look back at 200,000 detections that all match takes about a second. During eight at once, the observatory waited 11 ms at most for a reply.
 

@@ -9,6 +9,8 @@ import ./protocol { Detection }
 // large survey's night.
 pub const max_kept = 200_000
 
+const bytes_per_detection = 128  // apart from its text
+
 pub const has_grown = tasks.Notify.new()
 const has_settled = tasks.Notify.new()
 
@@ -42,7 +44,7 @@ pub type Feed {
     or @bytes + bytes_of(@published[@first - 1]) > @max_bytes
 
 // The memory that a detection takes in the feed, allowing for its text to be rounded up.
-fn bytes_of(detection: Detection) -> Int { 128 + detection.text.size * 3 / 2 }
+fn bytes_of(detection: Detection) -> Int { bytes_per_detection + detection.text.size * 3 / 2 }
 
 // Held while a batch's ids are being saved, so that a shutdown can wait for its detections.
 pub unique type Pending { task: tasks.UnitId } cleanup settle(task)
@@ -110,9 +112,13 @@ pub fn first() -> Int { shared_state.read(Shared, feed => feed.first) }
 // The position that the next detection will have.
 pub fn end() -> Int { shared_state.read(Shared, feed => feed.end) }
 
-// How much more memory it may come to take.
+// How much more memory it may come to take. That includes a twelfth of what's allowed for its
+// texts, which was measured to go unused at any length, and which shorter lines could still use.
 pub fn spare_bytes() -> Int {
-  shared_state.read(Shared, feed => feed.max_bytes - feed.bytes)
+  shared_state.read(Shared, feed => {
+    for_texts = feed.bytes - bytes_per_detection * (feed.end - feed.first)
+    feed.max_bytes - feed.bytes + for_texts / 12
+  })
 }
 
 // The progress of a list that has caught up.
