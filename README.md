@@ -9,7 +9,9 @@ A broker that matches each new telescope detection against astronomers' lists of
     export ASTRONOMER_TOKENS=ann:ann-0123456789abcdef,bo:bo-0123456789abcdef
     tmp/main --listen 127.0.0.1:7400 --data data
 
-Use random tokens of your own. There's no TLS, so put a tunnel in front of it on an open network. The data folder holds the ids of past detections, and the standing lists with their targets and entries. Only the broker's user can read it. To back it up, stop the broker and copy all of it, since Stet's backup tool leaves out lists/. An older data folder opens as it is, but an older broker can't open it afterwards.
+Use random tokens of your own. There's no TLS, so put a tunnel in front of it on an open network. The data folder holds the ids of past detections, and the standing lists with their targets and entries. Only the broker's user can read it. To back it up, stop the broker and copy all of it, since Stet's backup tool leaves out lists/. An older data folder opens as it is, but an older broker can't open it afterwards. The broker doesn't start if another is using the folder, when it exits with code 3, or if a list's targets can't be read. If they're damaged, the code is 4.
+
+`STET_MEMORY` sets the most memory that the broker may use, which is otherwise the machine's. At any time of night, it takes about 100 MB to accept an upload, and 1 GB to replace a million targets.
 
 In a second terminal, watch Barnard's Star and the field that it's crossing. This needs bash.
 
@@ -35,6 +37,8 @@ The astronomer sees:
 
 ## The protocol
 Lines are UTF-8 words, and end in LF or CR LF. A client's may have up to 1,024 bytes, and the broker's up to 1,040. The first is `PUBLISH token` or `SUBSCRIBE token`, and the reply is `OK`, unless it opens a standing list (below). Keep reading while you send, and keep your sending side open while you listen.
+
+A detection or a target is `bad_text` if it isn't UTF-8, or if it holds a control character other than a tab, a line separator (U+2028), a paragraph separator (U+2029), or a mark that changes the direction of text, such as U+200E or U+200F.
 
 | Field | Meaning | Range |
 |-|-|-|
@@ -80,6 +84,8 @@ On either kind of connection, outside an upload, `LOOKBACK count` checks the lat
 
 Your later lines are answered after the `LOOKED`. If the connection ends first, the look back may be incomplete.
 
+A look back repeats nothing, even for a new target. If you were sent a detection for one target, looking back won't tell you that it also matches a target that you've added since. A new plain connection has had nothing, so a look back there will find the new target in that detection.
+
 When memory is short, a look back gives way. Its large notices wait for those of other look backs, and other people's notices and uploads wait a moment to have its memory back. Two limits remain. A notice that's being sent can't be taken back, so if you take over five seconds to read a large one, someone who needs that very memory gets a `MISSED 1` or `ERR full`, and other large look backs may wait for you. And a notice that takes under 1 MB to compose never gives way.
 
 ## How it works
@@ -103,52 +109,52 @@ The room for uploads stays about the same through a night. But if the length of 
 A look back at 200,000 detections that all match takes about a second. During eight at once, the observatory waited 11 ms at most for a reply.
 
 ## What's proved, and what's tested
-The numbers are those of the rules in NOTES.md. The proofs assume that the libraries' tables, saves, files and connections work as documented, and say nothing of a crash or of timing. The *feed* is the latest detections, which the broker keeps in memory, and a *read* takes up to 1,000 of them.
+The proofs assume that the libraries' tables, saves, files and connections work as documented, and say nothing of a crash or of timing. The *feed* is the latest detections, which the broker keeps in memory, and a *read* takes up to 1,000 of them.
 
 Two gaps apply throughout:
 - The proofs are about single steps, such as one read or one save. The code that joins the steps is only tested, including that each is given the right input and that nothing is skipped between two reads.
 - Everyone shares one machine's time, memory and disk. Someone else's large list can slow you down, turn a very large notice of yours into a `MISSED`, or get your upload refused. The tests that clients don't affect each other leave that out, and the limits on look backs above.
 
-**Finding and listing targets (1 to 3)**
+**Finding and listing targets**
 - Proved, for every place, date, radius and drift: the index keeps every target that it's given, and finds just those that checking every one would, each once. That includes the poles, 0h and floating-point rounding.
 - Proved: a notice's text has the right count, and one line for each target that matches and no other, even if two have the same name and place. They go by separation and then by name, and only the first is called nearest. There's no notice if nothing matches.
 - Only tested: that the match rule, the drift and the separations are right. They're compared with spherical trigonometry, to two millionths of an arcsecond, and with Barnard's Star.
 
-**At most once (4)**
+**At most once**
 - Proved: the record of ids calls an id new unless it has had it or it's stale, and never calls it new again, in the same batch or a later one.
 - Proved: what's added to the feed for a batch is just the detections that were called new, once and in order, after their ids have been saved. The compiler checks that nothing else adds to the feed or changes the record.
 - Proved: a read of the feed gives the very detections that were added at those positions, and leaves out only those that it has dropped. It drops the oldest, and only to stay within its count and its bytes, which it always does. That those bytes cover its real memory is only tested.
 - Only tested: that those parts add up to "at most once", with repeats, races, restarts, power losses and a bad disk. So are the observatory's replies, and that an id is stale only behind enough higher ones.
 
-**Whole watchlists, on a plain connection (5)**
+**Whole watchlists, on a plain connection**
 - Proved: each line that's added to an upload gives it that line's target, or the upload is refused for good. A good line that there's room for isn't refused.
 - Proved: of a client's lines, only an `END` replaces the watchlist, by exactly the upload's targets, and only once its `OK` has been sent. A refused upload leaves the old one. Each notice is made from the whole watchlist of the time, and neither checking a detection nor looking back changes it.
 - Only tested: that each of a client's lines reaches its upload, even while its subscriber is behind, that the loop which reads them leaves the watchlist alone, and that what was accepted before an upload meets the old list. One race has three uploads, three observatory connections and a subscriber that's far behind.
 
-**Nothing missed unawares, on a plain connection (6)**
+**Nothing missed unawares, on a plain connection**
 - Proved: a subscriber goes through each read of the feed in order, even if it's cut off, and within that read moves past a detection only by sending its notice, finding no match or counting it in a `MISSED`. A notice gives way to a `MISSED` only if memory for it was refused. Once it's following the feed, it's only sent a `BYE` after it has reached the feed's end.
 - Only tested: that it's woken for each detection, that the last `MISSED` before a `BYE` counts all that are left, and that a shutdown waits for a save in progress. So is that neither a stalled subscriber nor a costly list holds anyone up, and that nobody is cut off when memory is short, which rests on measured estimates.
 
-**Signing in and privacy (7)**
+**Signing in and privacy**
 - Proved: a client is only served as the observatory, or as an astronomer, after a token was found valid for that side. Checking the token is the library's job.
 - Checked by the compiler: the code that holds a plain watchlist can't use files or change the feed, only saves or logs by passing a command to housekeeping, and only reaches the network through a connection's reads, waits and sends.
 - Only tested: that what others are sent, and what's logged, is the same whatever an astronomer uploads to a plain watchlist.
 
-**A standing list's entries (8)**
+**A standing list's entries**
 - Proved: within each read of the feed, a list goes through the detections in order, and moves past one only by making one entry of its notice, finding no match or counting it in a `MISSED`. A notice becomes a `MISSED 1` just if it's over the list's limit on text or memory for it was refused. The saved count of accepted detections grows by just the ids that are called new.
 - Proved: a list's entries and its progress are recorded in one change, after the entries have been written. That change is given an earlier copy of the list, and is refused if the targets, entries or progress have changed since. That the copy is the one that the detections were checked against is only tested.
 - Proved: opening a list or replacing its targets leaves its entries and progress as they were. An existing list accepts just a LAST from the highest so far to the newest entry.
 - Only tested: that those parts add up to "exactly once, or covered", through dropped links, takeovers, shutdowns, kills, power losses and a bad disk. So are the count in a `MISSED` after a restart, the files' contents, and which entries a reader is sent and which have expired, which is compared with a plain model. A damaged file of targets stops the broker from starting.
 
-**Replacing a standing list (9)**
+**Replacing a standing list**
 - Proved: the targets that are passed on to be saved are just those of an upload with no bad line. Their file is synced before the one change that puts them in the old ones' place, and the `OK` only comes after that change.
 - Only tested: that they load again as they were, in the same memory, and that a crash at any write leaves the old list or the new one. So are that each line reaches its upload, that nothing is saved before its `END`, that the new targets are the ones used from then on, and that the `OK` falls between the old list's entries and the new one's.
 
-**Whose lists they are (10)**
+**Whose lists they are**
 - Proved: an astronomer is served under the name that goes with her token. A change to one list's record leaves every other record as it was. The compiler checks that only the code for a standing list's connection reads entries.
 - Only tested: that the lists she opens, reads, changes and drops are those under that name, that two lists never share a file, and that no target is logged.
 
-**Looking back (4, 11 and 12)**
+**Looking back**
 
 A detection is marked as *told* once you've had its notice, or a `MISSED 1` in its place.
 - Proved: each read of a look back gives the feed's next detections, and only leaves out those that the feed has dropped. If they're dropped once it has begun, it counts those that aren't marked as told. `LOOKED` is only composed once it has reached its end.
@@ -158,11 +164,11 @@ A detection is marked as *told* once you've had its notice, or a `MISSED 1` in i
 - Only tested: that those parts add up to "told once by `LOOKED`", which is compared with a plain model, and tried in races, takeovers, crashes and on a bad disk. That includes catching up first, sending the `MISSED` for a gap, and sending a list's entries before its `LOOKED`.
 - Only tested: that a look back holds nobody up, and that what others are sent is the same without it, even when memory is short.
 
-**Bursts and long nights (13 and 14)**
+**Bursts and long nights**
 - Only tested: that a burst cuts nobody off, and that a night leaves the room for uploads. Both rest on measured estimates of memory.
 - Only tested: that each list gets its turns, one at a time, and as promptly after a restart.
 
-**Damaged entries (15)**
+**Damaged entries**
 - Proved: an entry's text is only read out to be sent once the check of that entry has passed.
 - Only tested: that the check finds any change or cut, that damage only costs the entries nearby and is logged, and that the list goes on.
 
