@@ -35,7 +35,7 @@ fn read_through(from: Archive, history: History, edit cursor: Cursor, through: I
   stream.utf8_lossy()
 }
 
-// The ticket's rule, given the text of every entry that there has been.
+// What README.md says that a reader is sent, given the text of every entry that there has been.
 fn expected_stream(texts: [Text], limits: Limits, next: Int, through: Int) -> Text {
   var kept = min(texts.size, limits.max_entries)
   while texts.last_items(kept).sum(text => text.size) > limits.max_bytes { kept -= 1 }

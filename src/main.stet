@@ -54,7 +54,7 @@ data Options is cli.Cli {
 }
 
 // How much of the past is kept. Tests pass smaller numbers, to reach what happens beyond them.
-data History {
+pub data History {
   max_ids: Size = seen.max_remembered,
   max_detections: Size = feed.max_kept,
   entries: entries.Limits = entries.Limits {},

@@ -1,45 +1,49 @@
-// These tests run the real main on a simulated network, disk and clock.
+// Starts and restarts the real main on a simulated network, disk and clock.
 import runtime
 import tasks
-import server/slots
 import server/scenarios {
   checkpoint, close, power_loss, send_sigterm, set_disk_fault, start, wait, write_bytes,
   write_bytes_until,
 }
+import server/slots
 import ./entries { Limits }
+import ./scenes/client {
+  connect_observatory, observatory_token, open, open_with, read_to_end, read_to_looked, receive,
+  report, send, send_and_stall, subscribe, upload, visit,
+}
+import ./scenes/streams {
+  Spot, detection_lines, entry_lines, long_name, matched_ids, notice, notices, range_of,
+  read_versions, version_lines, whole_entries,
+}
 
 with scenarios
 
-const observatory_token = "rubin-0123456789abcdef"
-
-const settings: List<Text> = [
+const settings: [Str] = [
   "--listen", "127.0.0.1:8090", "OBSERVATORY_TOKENS=rubin:rubin-0123456789abcdef",
   "ASTRONOMER_TOKENS=ann:ann-0123456789abcdef,bo:bo-0123456789abcdef",
 ]
 
-// Starts the broker, with the observatory signed in on the connection "rubin".
-fn with_broker(scenario: fn()) {
-  scenarios.run(main, settings: settings.map(setting => setting[..]), () => {
-    connect_observatory("rubin")
-    scenario()
-  })
-}
-
-// The same, for a broker that keeps less of the past.
-fn with_history(history: History, scenario: fn()) {
+// Starts the broker, with the observatory signed in on the connection "rubin". Given a `history`,
+// it keeps less of the past than the real one does.
+pub fn with_broker(history: History? = none, scene: fn()) {
   scenarios.run(
-    () => exit_code_with(history),
-    settings: settings.map(setting => setting[..]),
+    () => if history is some(shorter) { main_with(shorter) } else { main() },
+    settings: settings,
     () => {
       connect_observatory("rubin")
-      scenario()
+      scene()
     },
   )
 }
 
+// For a scene that starts the broker itself, with settings of its own.
+pub fn with_stopped_broker(scene: fn()) {
+  scenarios.run(main, autostart: false, settings: settings, scene)
+}
+
 // A scene only gives new providers to a function that's named main. Without a table of its own,
 // this would go on counting the slots of a broker that was killed.
-fn exit_code_with(history: History) -> u8 {
+fn main_with(history: History) -> u8 {
   with slots.Slots = slots.SlotTable.new() {
     run(history) catch _ { return 1 }
   }
@@ -47,32 +51,30 @@ fn exit_code_with(history: History) -> u8 {
   0
 }
 
-fn restart() { start(["--listen", "127.0.0.1:8090"]) }
+// Starts a broker that the scene has stopped, on the same disk. Nobody is connected to it.
+pub fn start_stopped_broker() { start(["--listen", "127.0.0.1:8090"]) }
 
-// Sends text on the named connection, which stays open, and returns what arrives within a second.
-fn send(connection: Str, text: Str) -> Text {
-  write_bytes(connection, text, 1s).bytes().utf8_lossy()
+pub type Stop = sigterm | crash | power_cut
+
+// Stops the broker and starts it again, with only "rubin" connected.
+pub fn restart_broker(stop: Stop) {
+  match stop {
+    :sigterm => send_sigterm()
+    :crash => scenarios.kill()
+    :power_cut => power_loss()
+  }
+
+  close("rubin")
+  start_stopped_broker()
+  connect_observatory("rubin")
 }
 
-fn receive(connection: Str) -> Text { send(connection, "") }
-
-fn connect_observatory(connection: Str) {
-  expect send(connection, "PUBLISH {observatory_token}\n") == "OK\n"
+// Restarts the broker, and gives "ann" a new plain connection that watches RA 10, Dec 0.
+pub fn restart_and_resubscribe(stop: Stop) {
+  restart_broker(stop)
+  close("ann")
+  subscribe("ann", "star 10 0 1\n")
 }
-
-// Connects an astronomer, who uploads these lines.
-fn subscribe(connection: Str, targets: Str, astronomer: Str = "ann") {
-  expect send(connection, "SUBSCRIBE {astronomer}-0123456789abcdef\nWATCHLIST\n{targets}END\n")
-    == "OK\nOK {targets.count("\n")}\n"
-}
-
-// Reports a new detection at RA 10, Dec 0.
-fn report(id: Int) { expect send("rubin", "{id} 61000 10 0\n") == "OK {id}\n" }
-
-// The notice for such a detection, if just one target is there.
-fn notice(id: Int, target: Str) -> Text { "MATCH 1 {id} 61000 10 0\nNEAREST {target} 0.000000\n" }
-
-// ## Signing in
 
 test "a stranger can't report a detection, or use up its id" {
   with_broker(() => {
@@ -105,8 +107,6 @@ test "an astronomer has eight connections at most, which leaves room for others"
   })
 }
 
-// ## The observatory
-
 test "each line from the observatory is answered in order" {
   with_broker(() => {
     expect send("rubin", "2 61000 10 0\n3 61000 10 91\n1 61000 10 0\r\n2 61000 10 0\n")
@@ -136,7 +136,7 @@ test "an id is remembered through a power loss" {
   with_broker(() => {
     expect send("rubin", "1 61000 10 0\n") == "OK 1\n"
     power_loss()
-    restart()
+    start_stopped_broker()
     connect_observatory("again")
     expect send("again", "1 61000 10 0\n") == "DUPLICATE 1\n"
   })
@@ -170,8 +170,6 @@ test "a shutdown doesn't wait for an idle client" {
     expect receive("rubin") == "BYE shutdown\n"
   })
 }
-
-// ## Subscribers
 
 test "each subscriber hears of its own targets, from the time that it uploads them" {
   with_broker(() => {
@@ -253,32 +251,8 @@ test "a repeat reaches nobody, even after a new upload or a new connection" {
   })
 }
 
-// ## Forgotten ids
-
-type Stop = sigterm | crash | power_cut
-
-// Stops the broker and starts it again, with only "rubin" connected.
-fn restart_after(stop: Stop) {
-  match stop {
-    :sigterm => send_sigterm()
-    :crash => scenarios.kill()
-    :power_cut => power_loss()
-  }
-
-  close("rubin")
-  restart()
-  connect_observatory("rubin")
-}
-
-// The same, with "ann" connected as before.
-fn stop_and_restart(stop: Stop) {
-  restart_after(stop)
-  close("ann")
-  subscribe("ann", "star 10 0 1\n")
-}
-
 test "an id that has been forgotten is stale, and reaches nobody even after a restart" {
-  with_history(History { max_ids: 3 }, () => {
+  with_broker(History { max_ids: 3 }, () => {
     subscribe("ann", "star 10 0 1\n")
     expect send("rubin", detection_lines(1, 6)) == "OK 1\nOK 2\nOK 3\nOK 4\nOK 5\n"
     expect receive("ann") == notices(1, 6, "star")
@@ -286,16 +260,16 @@ test "an id that has been forgotten is stale, and reaches nobody even after a re
     expect send("rubin", detection_lines(0, 6)) == refusals
     expect receive("ann") == ""
 
-    stop_and_restart(each(Stop.all))
+    restart_and_resubscribe(each(Stop.all))
     expect send("rubin", detection_lines(0, 7)) == refusals + "OK 6\n"
     expect receive("ann") == notice(6, "star")
   })
 }
 
 test "an astronomer's connections don't count against her after a crash" {
-  with_history(History { max_ids: 3 }, () => {
+  with_broker(History { max_ids: 3 }, () => {
     subscribe("ann", "star 10 0 1\n")
-    for _ in 0..8 { stop_and_restart(:crash) }
+    for _ in 0..8 { restart_and_resubscribe(:crash) }
   })
 }
 
@@ -305,12 +279,12 @@ type Event = batch(FewIds) | stop(Stop)
 type Events = List<Event> where it.size <= 8
 
 test "through any batches and restarts, just the ids that are new are sent" (events: Events) {
-  with_history(History { max_ids: 3 }, () => {
+  with_broker(History { max_ids: 3 }, () => {
     subscribe("ann", "star 10 0 1\n")
     var accepted = List<Int>()
     for event in events {
       match event {
-        :stop(stop) => stop_and_restart(stop)
+        :stop(stop) => restart_and_resubscribe(stop)
         :batch(ids) => {
           var lines = "", replies = "", stream = ""
           for id in ids {
@@ -336,8 +310,6 @@ test "through any batches and restarts, just the ids that are new are sent" (eve
     }
   })
 }
-
-// ## Races and failures
 
 test "detections that race with an upload each meet one whole watchlist, in order" {
   with_broker(() => {
@@ -376,52 +348,9 @@ test "detections that race with an upload each meet one whole watchlist, in orde
   })
 }
 
-// Version n of a watchlist has n targets, whose names say which version they're from.
-fn version_targets(version: Int) -> List<Text> {
-  List.filled_by(version, i => "v{version}-{i}-{long_name}")
-}
-
-fn version_lines(version: Int) -> Text {
-  version_targets(version).map(name => "{name} 10 0 1\n").join("")
-}
-
-// What a subscriber was sent: each notice's id and version, the other replies, and the total
-// missed.
-data Heard { notices: List<(Int, Int)> = [], replies: List<Text> = [], missed: Int = 0 }
-
-// Expects each notice to be from the whole of the version that the latest OK before it named.
-fn read_versions(stream: Str, first_version: Int) -> Heard {
-  var heard = Heard {}, version = first_version
-  all_lines = stream.lines()
-  var lines = all_lines[..]
-  while not lines.is_empty() {
-    line = lines[0]
-    lines = lines[1..]
-    match line.words().list() {
-      ["MISSED", count] => heard.missed += count.to_int() else panic("that's not a count")
-      ["MATCH", count, id, ..] => {
-        expect count == "{version}"
-        for rank, name in version_targets(version) {
-          expect lines[rank] == "{if rank == 0 { "NEAREST" } else { "ALSO" }} {name} 0.000000"
-        }
-
-        lines = lines[version..]
-        heard.notices.push((id.to_int() else panic("that's not an id"), version))
-      }
-      ["OK", count] => {
-        version = count.to_int() else panic("that's not a count")
-        heard.replies.push(line)
-      }
-      else => heard.replies.push(line)
-    }
-  }
-
-  heard
-}
-
 test "a subscriber that's behind replaces its watchlist whole, and loses nothing unawares" {
   capacity = each(1000, 40)
-  with_history(History { max_detections: capacity }, () => {
+  with_broker(History { max_detections: capacity }, () => {
     subscribe("ann", version_lines(2))
     for i in 0..3 { connect_observatory("rubin-{i}") }
 
@@ -499,7 +428,7 @@ test "whatever fails, a detection that's sent again reaches an astronomer at mos
     before = receive("ann")
 
     power_loss()
-    restart()
+    start_stopped_broker()
     connect_observatory("again")
     subscribe("ann-again", "star 10 0 1\n")
     second_reply = send("again", "1 61000 10 0\n")
@@ -538,25 +467,6 @@ test "connections last through a silent day, and are told of a shutdown" {
   })
 }
 
-// ## Goodbyes
-
-// A name so long that 300 notices don't fit in a connection's buffer.
-const long_name = "x".repeat(900)
-
-fn detection_lines(from: Int, to: Int) -> Text {
-  List.filled_by(to - from, i => "{from + i} 61000 10 0\n").join("")
-}
-
-fn notices(from: Int, to: Int, target: Str) -> Text {
-  List.filled_by(to - from, i => notice(from + i, target)).join("")
-}
-
-// Sends text after a pause, and returns all that arrives until the broker closes the connection.
-fn read_to_end(connection: Str, pause: Duration = 0s, text: Str = "") -> Text {
-  _ = tasks.sleep(pause)
-  write_bytes_until(connection, text, 60s, _ => false).bytes().utf8_lossy()
-}
-
 test "a subscriber that's behind at a shutdown is sent the rest before its goodbye" {
   with_broker(() => {
     subscribe("ann", "{long_name} 10 0 1\n")
@@ -580,7 +490,7 @@ test "a detection that's being saved at a shutdown is sent, and a later one isn'
     expect stream == notice(1, "star") + "BYE shutdown\n"
 
     set_disk_fault(:ok)
-    restart()
+    start_stopped_broker()
     connect_observatory("again")
     expect send("again", detection_lines(1, 3)) == "DUPLICATE 1\nOK 2\n"
   })
@@ -652,11 +562,8 @@ test "whichever way detections race with a shutdown, each that gets an OK is sen
   })
 }
 
-// ## Privacy
-
 // A few names and places, so that the two astronomers' lists often overlap.
 type Name = vega | deneb
-type Spot = Int where 0 <= it < 3
 type Entry = target(Name, Spot) | wide(Name) | bad_line
 type Entries = List<Entry> where it.size <= 4
 
@@ -719,7 +626,7 @@ fn seen_by_others(moves: [Move], is_second_world: Bool) -> List<Text> {
 test "nothing that anyone else is sent depends on an astronomer's targets or look backs" (
   moves: Moves,
 ) {
-  scenarios.run(main, autostart: false, settings: settings.map(setting => setting[..]), () => {
+  with_stopped_broker(() => {
     first = seen_by_others(moves, false)
     expect first == seen_by_others(moves, true)
     expect first.any(text => text.starts_with("OK "))
@@ -736,20 +643,6 @@ test "a subscriber that's behind and partway through a line still gets the rest 
     (_, stream) = tasks.all(send_sigterm, () => read_to_end("ann", each(0s, 1s, 3s)))
     expect stream == notices(0, count, long_name) + "BYE shutdown\n"
   })
-}
-
-// ## Opening a standing list
-
-// Sends the greeting for a list, such as "novae 0", and returns what arrives.
-fn open(connection: Str, list: Str, astronomer: Str = "ann") -> Text {
-  send(connection, "SUBSCRIBE {astronomer}-0123456789abcdef {list}\n")
-}
-
-// The same, on a connection that's then closed.
-fn visit(list: Str, astronomer: Str = "ann") -> Text {
-  reply = open("visitor", list, astronomer)
-  close("visitor")
-  reply
 }
 
 test "a list's name and LAST have to be well formed" {
@@ -773,7 +666,7 @@ test "an astronomer has eight lists at most, even after a power loss" {
     expect visit("refused 1") == "BYE bad_position\n"
     for name in ["a", "A", "b", "c", "d", "e", "f", "g"] { expect visit("{name} 0") == "OK 0 0\n" }
     power_loss()
-    restart()
+    start_stopped_broker()
     expect visit("refused 0") == "BYE too_many_lists\n"
     expect visit("a 0") == "OK 0 0\n" and visit("h 0", "bo") == "OK 0 0\n"
   })
@@ -817,8 +710,6 @@ test "a list that can't be saved isn't opened" {
   })
 }
 
-// ## Housekeeping
-
 test "an astronomer lists and drops her own lists, on any connection" {
   with_broker(() => {
     for name in ["b", "a_", "a", "B", "a-"] { expect visit("{name} 0") == "OK 0 0\n" }
@@ -835,7 +726,7 @@ test "an astronomer lists and drops her own lists, on any connection" {
     expect send(ann, "DROP\nDROP B a-\nLISTS a\n") == "ERR bad_command\n".repeat(3)
 
     power_loss()
-    restart()
+    start_stopped_broker()
     subscribe("again", "")
     expect send("again", "LISTS\n") == "LISTS 4\n" + lines[..4].join("")
   })
@@ -864,10 +755,6 @@ test "a plain subscriber whose DROP can't be saved gets her notices before her g
   })
 }
 
-// ## Standing uploads
-
-fn upload(connection: Str, targets: Str) -> Text { send(connection, "WATCHLIST\n{targets}END\n") }
-
 test "an upload that gets an OK is saved, and a bad or unfinished one leaves the old list" {
   with_broker(() => {
     expect open("ann", "novae 0") == "OK 0 0\n"
@@ -878,7 +765,7 @@ test "an upload that gets an OK is saved, and a bad or unfinished one leaves the
     expect read_to_end("ann") == "BYE replaced\n"
     expect send("second", "END\n") == "ERR bad_command\n"
 
-    restart_after(each(Stop.all))
+    restart_broker(each(Stop.all))
     close("ann")
     expect open("ann", "novae 0") == "OK 2 0\n"
     expect upload("ann", "") == "OK 0\n"
@@ -914,14 +801,6 @@ test "a connection that takes over during an upload is told of the list that sta
   })
 }
 
-// ## Keeping watch
-
-// Gives Ann a list "novae" with these targets, and leaves it open on the connection "ann".
-fn open_with(targets: Str) {
-  expect open("ann", "novae 0") == "OK 0 0\n"
-  expect upload("ann", targets) == "OK {targets.count("\n")}\n"
-}
-
 test "a list goes on matching while she's away, and through a restart" {
   with_broker(() => {
     report(1)
@@ -931,21 +810,14 @@ test "a list goes on matching while she's away, and through a restart" {
       == "OK 2\nOK 3\nDUPLICATE 2\n"
     stop = each(Stop.all)
     if stop is not :sigterm { wait(5s) }
-    restart_after(stop)
+    restart_broker(stop)
     report(4)
     subscribe("plain", "")
     expect send("plain", "LISTS\n") == "LISTS 1\nLIST novae 1 0 2\n"
   })
 }
 
-// ## Being sent entries
-
-// The entries from number `first` on, for the detections from `from` up to `to`.
-fn entry_lines(first: Int, from: Int, to: Int, target: Str) -> Text {
-  List.filled_by(to - from, i => "ENTRY {first + i}\n{notice(from + i, target)}").join("")
-}
-
-test "the ticket's cases 1 to 5: away, a new token, a takeover, a crash and a drop" {
+test "a list lasts through an absence, a new token, a takeover and a crash, until it's dropped" {
   with_broker(() => {
     open_with("a 10 0 5\n")
     expect send("rubin", "1 61412 10 0\n") == "OK 1\n"
@@ -977,7 +849,7 @@ test "the ticket's cases 1 to 5: away, a new token, a takeover, a crash and a dr
     expect upload("second", "b 20 0 5\nc 20 0.001 5\n") == "OK 2\n"
     expect upload("second", "d 20 91 5\n") == "ERR bad_dec 1\n"
     wait(6s)
-    restart_after(:crash)
+    restart_broker(:crash)
     expect send("rubin", "5 61412 10 0\n6 61412 20 0\n") == "OK 5\nOK 6\n"
     expect open("ann", "novae 3", "new")
       == "OK 2 4\nENTRY 4\nMATCH 2 6 61412 20 0\nNEAREST b 0.000000\nALSO c 3.600000\n"
@@ -988,12 +860,12 @@ test "the ticket's cases 1 to 5: away, a new token, a takeover, a crash and a dr
       == "OK\nLISTS 1\nLIST novae 2 3 4\nERR in_use\n"
     close("ann")
     expect send("plain", "DROP novae\n") == "DROPPED novae\n"
-    restart_after(:sigterm)
+    restart_broker(:sigterm)
     expect visit("novae 4", "new") == "BYE bad_position\n" and visit("novae 0", "new") == "OK 0 0\n"
   })
 }
 
-test "the ticket's case 7: eight lists, all open" {
+test "with eight lists open, she can take one over, but can't create a ninth" {
   with_broker(() => {
     expect open("novae", "novae 0") == "OK 0 0\n"
     for i in 2..=8 { expect open("l{i}", "l{i} 0") == "OK 0 0\n" }
@@ -1011,11 +883,11 @@ test "entries that have gone are counted in their place" {
     Limits { max_entries: 3, segment_bytes: 60 },
     Limits { max_bytes: 3 * size, segment_bytes: 60 },
   )
-  with_history(History { entries: limits }, () => {
+  with_broker(History { entries: limits }, () => {
     open_with("star 10 0 1\n")
     close("ann")
     for id in 1..9 { report(id) }
-    restart_after(:sigterm)
+    restart_broker(:sigterm)
     expect visit("novae 0") == "OK 1 8\nEXPIRED 5\n" + entry_lines(6, 6, 9, "star")
     expect visit("novae 4") == "OK 1 8\nEXPIRED 1\n" + entry_lines(6, 6, 9, "star")
     expect visit("novae 5") == "OK 1 8\n" + entry_lines(6, 6, 9, "star")
@@ -1023,7 +895,7 @@ test "entries that have gone are counted in their place" {
 }
 
 test "a notice that's too large to keep is called missed, and expires nothing" {
-  with_history(History { entries: Limits { max_bytes: 500 } }, () => {
+  with_broker(History { entries: Limits { max_bytes: 500 } }, () => {
     large = each("{long_name} 20 0 1\n", "small 20 0 1\n".repeat(1001))
     open_with("star 10 0 1\n{large}")
     report(1)
@@ -1036,7 +908,7 @@ test "a notice that's too large to keep is called missed, and expires nothing" {
 }
 
 test "a notice of just the size that a list keeps is an entry" {
-  with_history(History { entries: Limits { max_bytes: notice(9, "star").size } }, () => {
+  with_broker(History { entries: Limits { max_bytes: notice(9, "star").size } }, () => {
     open_with("star 10 0 1\n")
     report(9)
     expect receive("ann") == entry_lines(1, 9, 10, "star")
@@ -1046,7 +918,7 @@ test "a notice of just the size that a list keeps is an entry" {
 }
 
 test "a list that the feed has moved on without has an entry for what it missed" {
-  with_history(History { max_detections: 2 }, () => {
+  with_broker(History { max_detections: 2 }, () => {
     open_with("star 10 0 1\n")
     expect send("rubin", detection_lines(0, 5)).count("OK") == 5
     expect receive("ann") == "ENTRY 1\nMISSED 3\n" + entry_lines(2, 3, 5, "star")
@@ -1124,15 +996,13 @@ test "entries that are unsent at a shutdown wait for her, with any that were bei
     expect stream == entry_lines(1, 0, sent, long_name) + "BYE shutdown\n"
 
     set_disk_fault(:ok)
-    restart()
+    start_stopped_broker()
     expect visit("novae {sent}") == "OK 1 301\n" + entry_lines(sent + 1, sent, 301, long_name)
   })
 }
 
-// ## Removing files
-
 test "what's replaced, expired or dropped leaves the disk, and no target reaches the log" {
-  with_history(History { entries: Limits { max_entries: 2, segment_bytes: 1 } }, () => {
+  with_broker(History { entries: Limits { max_entries: 2, segment_bytes: 1 } }, () => {
     since = checkpoint()
     expect open("bo", "novae 0", "bo") == "OK 0 0\n" and upload("bo", "spared 10 0 1\n") == "OK 1\n"
     open_with("secret-old 10 0 1\n")
@@ -1151,7 +1021,7 @@ test "what's replaced, expired or dropped leaves the disk, and no target reaches
     wait(3s)
     expect scenarios.count_files_containing("secret") == 0 and not since.was_logged("secret")
 
-    restart_after(:power_cut)
+    restart_broker(:power_cut)
     report(5)
     expect visit("novae 3", "bo") == "OK 1 5\n" + entry_lines(4, 4, 6, "spared")
   })
@@ -1165,7 +1035,7 @@ test "the targets of an upload that was cut off by a crash leave the disk" {
     expect scenarios.becomes_true(10s, () => scenarios.count_files_containing("secret") == 1)
     scenarios.kill()
     set_disk_fault(:ok)
-    restart()
+    start_stopped_broker()
     wait(3s)
     expect scenarios.count_files_containing("secret") == 0 and visit("novae 0") == "OK 1 0\n"
   })
@@ -1188,22 +1058,6 @@ test "a list that's dropped and made again while it's saving starts afresh" {
   })
 }
 
-// ## Standing lists through failures
-
-// The whole entries in a stream, by number, for a list whose notices have one match.
-fn whole_entries(stream: Str) -> List<(Int, Text)> {
-  var found = List<(Int, Text)>()
-  for part in stream.split_text("ENTRY ").list()[1..] {
-    pieces = part.split('\n').list()
-    line_count = if pieces.get(1)?.starts_with("MISSED") == true { 1 } else { 2 }
-    if pieces.size < line_count + 2 { break }
-    number = pieces[0].to_int() else panic("that's not a number")
-    found.push((number, pieces[1..1 + line_count].join("\n") + "\n"))
-  }
-
-  found
-}
-
 // Expects entries with no gaps, which account for each of the ids up to `count` just once.
 fn expect_accounted_for(received: [(Int, Text)], count: Int) {
   expect received.map(((number, _)) => number) == List.filled_by(received.size, i => i + 1)
@@ -1212,10 +1066,8 @@ fn expect_accounted_for(received: [(Int, Text)], count: Int) {
   expect sent.size + missed.size == received.size and sent.size + missed.sum() == count
 }
 
-fn range_of(count: Int) -> List<Int> { List.filled_by(count, i => i) }
-
-test "the ticket's case 8: whatever fails, each detection comes once or is counted as missed" {
-  with_history(History { entries: Limits { segment_bytes: 80 } }, () => {
+test "whatever fails, each detection comes once or is counted as missed" {
+  with_broker(History { entries: Limits { segment_bytes: 80 } }, () => {
     open_with("star 10 0 1\n")
     report(0)
     var received = whole_entries(simulate(() => {
@@ -1229,7 +1081,7 @@ test "the ticket's case 8: whatever fails, each detection comes once or is count
     expect send("again", detection_lines(5, 6)) == "OK 5\n"
     wait(3s)
     earlier = whole_entries(visit("novae 0"))
-    restart_after(:power_cut)
+    restart_broker(:power_cut)
 
     replies = send("rubin", detection_lines(0, 7))
     expect replies.count("OK") + replies.count("DUPLICATE") == 7
@@ -1253,7 +1105,7 @@ test "whatever fails, the list is the old one or the new one, and the new one af
     connect_observatory("again")
     expect send("again", detection_lines(1, 2)) == "OK 1\n"
     before = visit("novae 0")
-    restart_after(:power_cut)
+    restart_broker(:power_cut)
     report(2)
 
     new_entries = [1, 2].map(id => {
@@ -1277,7 +1129,7 @@ type Turns = List<Turn> where it.size <= 10
 test "through any drops and restarts, she gets each detection once or a count of it" (
   turns: Turns,
 ) {
-  with_history(History { max_detections: 3, entries: Limits { segment_bytes: 80 } }, () => {
+  with_broker(History { max_detections: 3, entries: Limits { segment_bytes: 80 } }, () => {
     open_with("star 10 0 1\n")
     set_disk_fault(:slow(10ms), optional: true)
     var received = List<(Int, Text)>(), count = 0, link = "ann"
@@ -1291,7 +1143,7 @@ test "through any drops and restarts, she gets each detection once or a count of
         }
         :read_on => received.append(whole_entries(receive(link)))
         :hang_up | :take_over | :stop(_) => {
-          if turn is :stop(stop) { restart_after(stop) }
+          if turn is :stop(stop) { restart_broker(stop) }
           if turn is not :take_over { close(link) }
           link = "link-{i}"
           received.append(whole_entries(open(link, "novae {received.size}")))
@@ -1318,7 +1170,7 @@ test "a list only misses what it hadn't saved its progress past" {
     )
     if pause > 0s { wait(pause) }
     for _ in 0..2 {
-      restart_after(stop)
+      restart_broker(stop)
       expect visit("novae 0") == expected
     }
   })
@@ -1333,7 +1185,7 @@ test "a detection whose save is rolled back isn't counted as missed" {
     wait(1m)
     connect_observatory("again")
     expect send("again", detection_lines(0, 2)) == "OK 0\nOK 1\n"
-    restart_after(:sigterm)
+    restart_broker(:sigterm)
     expect visit("novae 0") == "OK 1 2\n" + entry_lines(1, 0, 2, "star")
   })
 }
@@ -1370,9 +1222,7 @@ test "astronomers who act at once on lists of the same name each have their own"
   })
 }
 
-// ## Looking back on a plain connection
-
-// The ticket's cases 1 and 2, which leave "ann" and "bo" connected.
+// Ann and Bo each connect after a burst, and look back for it. Both stay connected.
 fn look_back_at_a_burst() {
   subscribe("ann", "")
   expect send("ann", "LOOKBACK 10\n") == "LOOKED 0\n"
@@ -1407,7 +1257,7 @@ fn expect_bad_look_backs_refused(connection: Str) {
 test "a look back finds what went by before she connected, and a bad one is refused" {
   with_broker(() => {
     report(1)
-    restart_after(:sigterm)
+    restart_broker(:sigterm)
     look_back_at_a_burst()
     expect_bad_look_backs_refused("bo")
   })
@@ -1447,13 +1297,6 @@ test "a subscriber that's behind catches up, looks back, and only then has her n
   })
 }
 
-// Sends a line without reading what it brings, so that the connection fills.
-fn send_and_stall(connection: Str, line: Str) -> Text {
-  early = write_bytes(connection, line, 0s).bytes().utf8_lossy()
-  wait(1s)
-  early
-}
-
 test "a stalled look back holds nobody up, and takes turns with new detections" {
   with_broker(() => {
     expect send("rubin", detection_lines(0, 300)).count("OK") == 300
@@ -1475,7 +1318,7 @@ test "a stalled look back holds nobody up, and takes turns with new detections" 
 }
 
 test "what the feed drops during a look back is counted as missed" {
-  with_history(History { max_detections: 300 }, () => {
+  with_broker(History { max_detections: 300 }, () => {
     expect send("rubin", detection_lines(0, 310)).count("OK") == 310
     subscribe("ann", "{long_name} 10 0 1\n")
     report(310)
@@ -1507,8 +1350,6 @@ test "a shutdown cuts a look back short, but not the new detections" {
   })
 }
 
-// ## Looking back on a standing list
-
 test "a look back's matches are entries, which outlast a restart" {
   with_broker(() => {
     look_back_at_a_burst()
@@ -1521,7 +1362,7 @@ test "a look back's matches are entries, which outlast a restart" {
     second = "ENTRY 2\nMATCH 2 300005 61412 40 0.001\nNEAREST q 0.000000\nALSO p 3.600000\n"
     expect receive("late") == second
 
-    restart_after(:sigterm)
+    restart_broker(:sigterm)
     expect open("again", "late 0", "bo") == "OK 2 2\n" + first + second
     expect send("again", "LOOKBACK 10\n") == "LOOKED 0\n"
   })
@@ -1550,7 +1391,7 @@ test "a list's look back doesn't repeat a detection on any connection, until the
 }
 
 test "a look back's notice that's too large to keep is called missed, once" {
-  with_history(History { entries: Limits { max_bytes: 500 } }, () => {
+  with_broker(History { entries: Limits { max_bytes: 500 } }, () => {
     report(0)
     open_with("{long_name} 10 0 1\n")
     expect send("ann", "LOOKBACK 1\nLOOKBACK 1\n") == "ENTRY 1\nMISSED 1\nLOOKED 1\nLOOKED 1\n"
@@ -1558,15 +1399,13 @@ test "a look back's notice that's too large to keep is called missed, once" {
 }
 
 test "a look back's entries that expire unread are counted before the LOOKED" {
-  with_history(History { entries: Limits { max_entries: 2 } }, () => {
+  with_broker(History { entries: Limits { max_entries: 2 } }, () => {
     expect send("rubin", detection_lines(0, 5)).count("OK") == 5
     open_with("star 10 0 1\n")
     expect send("ann", "LOOKBACK 5\n")
       == "EXPIRED 3\n" + entry_lines(4, 3, 5, "star") + "LOOKED 5\n"
   })
 }
-
-// ## Looking back, through races and failures
 
 type Count = Int where 1 <= it <= 6
 type Spots = List<Spot> where it.size <= 3
@@ -1593,7 +1432,7 @@ test "through any uploads and look backs, she's sent each match once" (
   acts: Acts,
   is_standing: Bool,
 ) {
-  with_history(History { max_detections: 4 }, () => {
+  with_broker(History { max_detections: 4 }, () => {
     var model = Model { is_standing }
     if is_standing { open_with("") } else { subscribe("ann", "") }
     for act in acts + [:watch([0, 1, 2]), :look(6)] {
@@ -1632,11 +1471,6 @@ test "through any uploads and look backs, she's sent each match once" (
       }
     }
   })
-}
-
-// The ids of the notices in a stream, in order.
-fn matched_ids(stream: Str) -> List<Int> {
-  stream.lines().filter_map(line => line.strip_prefix("MATCH ")?.words().get(1)?.to_int())
 }
 
 test "look backs that race with detections and each other miss nothing, and repeat nothing" {
@@ -1687,19 +1521,8 @@ fn begin_slow_look_back() -> Text {
   send_and_stall("ann", "LOOKBACK 600\n")
 }
 
-fn read_to_looked(connection: Str, text: Str = "") -> Text {
-  write_bytes_until(
-    connection,
-    text,
-    60s,
-    so_far => so_far.bytes().last_items(20).contains("LOOKED"),
-  )
-    .bytes()
-    .utf8_lossy()
-}
-
 test "a list checks new detections during a look back, and counts what's dropped meanwhile" {
-  with_history(History { max_detections: 600 }, () => {
+  with_broker(History { max_detections: 600 }, () => {
     early = begin_slow_look_back()
     _ = write_bytes("rubin", detection_lines(600, 900), 0s)
     stream = early + read_to_looked("ann")
@@ -1742,7 +1565,7 @@ test "a look back that can't be saved isn't confirmed, and can be made again" {
 }
 
 test "whatever fails, a look back's entries are saved by its LOOKED, and none is made twice" {
-  with_history(History { entries: Limits { segment_bytes: 80 } }, () => {
+  with_broker(History { entries: Limits { segment_bytes: 80 } }, () => {
     expect send("rubin", detection_lines(0, 2)) == "OK 0\nOK 1\n"
     open_with("star 10 0 1\n")
     report(2)
@@ -1761,7 +1584,7 @@ test "whatever fails, a look back's entries are saved by its LOOKED, and none is
     wait(2m)
     _ = open("again", "novae 0")
     again = read_to_looked("again", "LOOKBACK 3\n")
-    restart_after(:power_cut)
+    restart_broker(:power_cut)
     everything = whole_entries(visit("novae 0"))
     expect everything.first_items(received.size) == received
 
@@ -1770,8 +1593,6 @@ test "whatever fails, a look back's entries are saved by its LOOKED, and none is
       or (not has_looked and again == "LOOKED 0\n" and everything == whole_entries(all)[..1])
   })
 }
-
-// ## Many standing lists
 
 const crowd_tokens: Text =
   "ASTRONOMER_TOKENS=" + List.filled_by(40, n => "u{n}:u{n}-0123456789abcdef").join(",")
@@ -1797,7 +1618,7 @@ fn steps_to_resume(id: Int) -> Int {
 // The lists are empty, since the simulated disk's own work for a file grows with their number.
 test "after a restart, watching a list takes no more work for there being many others" {
   set_time_limit(120s)
-  scenarios.run(main, autostart: false, settings: settings.map(setting => setting[..]), () => {
+  with_stopped_broker(() => {
     start_for_crowd()
     var steps = List<Int>()
     for n in 0..320 {
@@ -1814,8 +1635,6 @@ test "after a restart, watching a list takes no more work for there being many o
     expect visit("l7 0", "u39") == "OK 0 0\n"
   })
 }
-
-// ## Damaged entries
 
 const first_segment: Text = "data/lists/1-1.entries"
 
@@ -1835,7 +1654,7 @@ test "an entry that has been changed is counted as expired" {
     saved[(saved.find_bytes("2 61000 10 0") else panic("it was saved")) + 8] = '7'
     scenarios.write_file(first_segment, saved)
     since = checkpoint()
-    restart()
+    start_stopped_broker()
     expect visit("novae 0")
       == "OK 1 3\n"
         + entry_lines(1, 1, 2, "secret")
@@ -1850,7 +1669,7 @@ test "a list whose entries were cut short goes on saving and sending new ones" {
     saved = save_three_entries()
     scenarios.write_file(first_segment, saved[..saved.size - 10])
     since = checkpoint()
-    restart()
+    start_stopped_broker()
     connect_observatory("rubin")
     report(4)
     expect since.was_logged("damaged") and not since.was_logged("secret")
@@ -1865,7 +1684,7 @@ test "entries that can't be read aren't called expired, and don't hold up new on
   with_broker(() => {
     saved = save_three_entries()
     scenarios.remove_file(first_segment)
-    restart()
+    start_stopped_broker()
     connect_observatory("rubin")
     report(4)
     expect visit("novae 0") == "OK 1 4\nBYE down\n"
