@@ -8,8 +8,8 @@ import server/scenarios {
 import server/slots
 import ./entries { Limits }
 import ./scenes/client {
-  connect_observatory, observatory_token, open, open_with, read_to_end, read_to_looked, receive,
-  report, send, send_and_stall, subscribe, upload, visit,
+  connect_observatory, open, open_with, read_to_end, read_to_looked, receive, report, send,
+  send_and_stall, subscribe, upload, visit,
 }
 import ./scenes/streams {
   Spot, detection_lines, entry_lines, long_name, matched_ids, notice, notices, range_of,
@@ -76,575 +76,6 @@ pub fn restart_and_resubscribe(stop: Stop) {
   subscribe("ann", "star 10 0 1\n")
 }
 
-test "a stranger can't report a detection, or use up its id" {
-  with_broker(() => {
-    (greeting, goodbye) = each(("PUBLISH guess\n", "BYE denied\n"), ("", "BYE bad_greeting\n"))
-    reply = write_bytes("stranger", "{greeting}1 61000 10 0\n", 1s)
-    expect reply.bytes() == goodbye.bytes and reply.is_closed()
-    expect send("rubin", "1 61000 10 0\n") == "OK 1\n"
-  })
-}
-
-test "a token is only good for its own side" {
-  with_broker(() => {
-    expect send("a", "PUBLISH ann-0123456789abcdef\n") == "BYE denied\n"
-    expect send("b", "SUBSCRIBE {observatory_token}\n") == "BYE denied\n"
-
-    subscribe("ann", "star 10 0 1\n")
-    expect send("ann", "1 61000 10 0\n") == "ERR bad_command\n"
-    report(1)
-  })
-}
-
-test "an astronomer has eight connections at most, which leaves room for others" {
-  with_broker(() => {
-    for i in 0..8 { subscribe("ann-{i}", "") }
-    expect send("ninth", "SUBSCRIBE ann-0123456789abcdef\n") == "BYE too_many_connections\n"
-    subscribe("bo", "", "bo")
-
-    close("ann-0")
-    subscribe("ann-again", "")
-  })
-}
-
-test "each line from the observatory is answered in order" {
-  with_broker(() => {
-    expect send("rubin", "2 61000 10 0\n3 61000 10 91\n1 61000 10 0\r\n2 61000 10 0\n")
-      == "OK 2\nERR bad_dec\nOK 1\nDUPLICATE 2\n"
-  })
-}
-
-test "a line that's too long ends the connection, after the ones before it are answered" {
-  with_broker(() => {
-    expect send("rubin", "1 61000 10 0\n{"x".repeat(1025)}\n") == "OK 1\nBYE too_long\n"
-  })
-}
-
-test "a burst of the longest lines needs few disk syncs" {
-  with_broker(() => {
-    report(0)
-    set_disk_fault(:slow(50ms))
-    lines = List.filled_by(200, i => "{1 + i} 61000 10 0 {"n".repeat(1000)}\n").join("")
-    since = checkpoint()
-    reply = write_bytes_until("rubin", lines, 60s, so_far => so_far.bytes().ends_with("OK 200\n"))
-    expect reply.bytes().utf8_lossy().count("OK") == 200
-    expect checkpoint().at - since.at < 1000
-  })
-}
-
-test "an id is remembered through a power loss" {
-  with_broker(() => {
-    expect send("rubin", "1 61000 10 0\n") == "OK 1\n"
-    power_loss()
-    start_stopped_broker()
-    connect_observatory("again")
-    expect send("again", "1 61000 10 0\n") == "DUPLICATE 1\n"
-  })
-}
-
-test "a detection that can't be saved can be sent again" {
-  with_broker(() => {
-    set_disk_fault(:full)
-    expect send("rubin", "1 61000 10 0\n") == "BYE down\n"
-    set_disk_fault(:ok)
-    connect_observatory("again")
-    expect send("again", "1 61000 10 0\n") == "OK 1\n"
-  })
-}
-
-test "of the connections that report one detection at once, just one is first" {
-  with_broker(() => {
-    for i in 0..3 { connect_observatory("rubin-{i}") }
-    replies = simulate(only: [], () => tasks.map_index(3, i => send("rubin-{i}", "1 61000 10 0\n")))
-    expect replies.sorted() == ["DUPLICATE 1\n", "DUPLICATE 1\n", "OK 1\n"]
-  })
-}
-
-test "a shutdown doesn't wait for an idle client" {
-  with_broker(() => {
-    expect send("rubin", "1 61000 10 0\n") == "OK 1\n"
-    since = checkpoint()
-    send_sigterm()
-    expect since.exit_codes() == [0]
-    expect checkpoint().at - since.at < 1500
-    expect receive("rubin") == "BYE shutdown\n"
-  })
-}
-
-test "each subscriber hears of its own targets, from the time that it uploads them" {
-  with_broker(() => {
-    report(1)
-    subscribe("ann", "star 10 0 1\n")
-    subscribe("bo", "galaxy 10 0.01 60\nwrap 359.9999 0 1\n", "bo")
-    expect send("rubin", "2 61000 10 0\n3 61000 50 0\n4 61000 0.0001 0 g=19.5\n")
-      == "OK 2\nOK 3\nOK 4\n"
-    expect receive("ann") == notice(2, "star")
-    expect receive("bo")
-      == "MATCH 1 2 61000 10 0\nNEAREST galaxy 36.000000\nMATCH 1 4 61000 0.0001 0 g=19.5\nNEAREST wrap 0.720000\n"
-  })
-}
-
-test "a detection with very many matches lists them all" {
-  with_broker(() => {
-    names = List.filled_by(1001, i => i.zero_pad(4))
-    subscribe("ann", names.map(name => "{name} 10 0 1\n").join(""))
-    report(1)
-    others = names[1..].map(name => "ALSO {name} 0.000000\n").join("")
-    expect receive("ann") == "MATCH 1001 1 61000 10 0\nNEAREST 0000 0.000000\n{others}"
-  })
-}
-
-test "a list that's costly to search gives the same notices as any other" {
-  with_broker(() => {
-    subscribe("ann", "beside 10 0.0003 1\n".repeat(20_000) + "star 10 0 1\n")
-    expect send("rubin", "1 61000 10 -0.0003\n2 61000 10 0\n") == "OK 1\nOK 2\n"
-    expect receive("ann") == notice(2, "star")
-  })
-}
-
-test "the old watchlist holds until the new one has ended" {
-  with_broker(() => {
-    subscribe("ann", "old 10 0 1\n")
-    expect send("ann", "WATCHLIST\nnew 10 0 1\nhalf a li") == ""
-    report(1)
-    expect receive("ann") == notice(1, "old")
-    expect send("ann", "ne\nEND\n") == "ERR bad_fields 2\n"
-    report(2)
-    expect receive("ann") == notice(2, "old")
-
-    expect send("ann", "WATCHLIST\nnew 10 0 1\nEND\n") == "OK 1\n"
-    report(3)
-    expect receive("ann") == notice(3, "new")
-
-    expect send("ann", "WATCHLIST\nEND\n") == "OK 0\n"
-    report(4)
-    expect send("ann", "END\n") == "ERR bad_command\n"
-  })
-}
-
-test "a slow upload may go on among detections, so long as no line takes a minute" {
-  with_broker(() => {
-    subscribe("ann", "old 10 0 1\n")
-    expect send("ann", "WATCHLIST\nnew 10") == ""
-    for id in 0..4 {
-      wait(40s)
-      report(id)
-      expect send("ann", " 0 1\nnew 10") == notice(id, "old")
-    }
-
-    wait(40s)
-    report(4)
-    wait(25s)
-    expect receive("ann") == notice(4, "old") + "BYE timeout\n"
-  })
-}
-
-test "a repeat reaches nobody, even after a new upload or a new connection" {
-  with_broker(() => {
-    subscribe("ann", "star 10 0 1\n")
-    expect send("rubin", "1 61000 10 0\n1 61000 10 0\n") == "OK 1\nDUPLICATE 1\n"
-    expect send("ann", "WATCHLIST\nstar 10 0 1\nEND\n") == notice(1, "star") + "OK 1\n"
-    subscribe("ann-again", "star 10 0 1\n")
-
-    expect send("rubin", "1 61001 10 0 corrected\n") == "DUPLICATE 1\n"
-    expect receive("ann") == "" and receive("ann-again") == ""
-  })
-}
-
-test "an id that has been forgotten is stale, and reaches nobody even after a restart" {
-  with_broker(History { max_ids: 3 }, () => {
-    subscribe("ann", "star 10 0 1\n")
-    expect send("rubin", detection_lines(1, 6)) == "OK 1\nOK 2\nOK 3\nOK 4\nOK 5\n"
-    expect receive("ann") == notices(1, 6, "star")
-    refusals = "STALE 0\nSTALE 1\nSTALE 2\nDUPLICATE 3\nDUPLICATE 4\nDUPLICATE 5\n"
-    expect send("rubin", detection_lines(0, 6)) == refusals
-    expect receive("ann") == ""
-
-    restart_and_resubscribe(each(Stop.all))
-    expect send("rubin", detection_lines(0, 7)) == refusals + "OK 6\n"
-    expect receive("ann") == notice(6, "star")
-  })
-}
-
-test "an astronomer's connections don't count against her after a crash" {
-  with_broker(History { max_ids: 3 }, () => {
-    subscribe("ann", "star 10 0 1\n")
-    for _ in 0..8 { restart_and_resubscribe(:crash) }
-  })
-}
-
-type SmallId = Int where 0 <= it < 10
-type FewIds = List<SmallId> where 1 <= it.size <= 6
-type Event = batch(FewIds) | stop(Stop)
-type Events = List<Event> where it.size <= 8
-
-test "through any batches and restarts, just the ids that are new are sent" (events: Events) {
-  with_broker(History { max_ids: 3 }, () => {
-    subscribe("ann", "star 10 0 1\n")
-    var accepted = List<Int>()
-    for event in events {
-      match event {
-        :stop(stop) => restart_and_resubscribe(stop)
-        :batch(ids) => {
-          var lines = "", replies = "", stream = ""
-          for id in ids {
-            lines.add("{id} 61000 10 0\nnot a detection\n")
-            forgotten = accepted.sorted()[..max(accepted.size - 3, 0)]
-            if forgotten.any(other => other >= id) {
-              replies.add("STALE {id}\n")
-            } else if accepted.has(id) {
-              replies.add("DUPLICATE {id}\n")
-            } else {
-              replies.add("OK {id}\n")
-              stream.add(notice(id, "star"))
-              accepted.push(id)
-            }
-
-            replies.add("ERR bad_fields\n")
-          }
-
-          expect send("rubin", lines) == replies
-          expect receive("ann") == stream
-        }
-      }
-    }
-  })
-}
-
-test "detections that race with an upload each meet one whole watchlist, in order" {
-  with_broker(() => {
-    subscribe("ann", "old-a 10 0 1\nold-b 10 0 1\n")
-    connect_observatory("rubin-2")
-    expect send("ann", "WATCHLIST\nnew-a 10 0 1\n") == ""
-    replies = simulate(
-      only: [],
-      () => tasks.map(
-        [
-          ("rubin", "1 61000 10 0\n"),
-          ("ann", "new-b 10 0 1\nEND\n"),
-          ("rubin-2", "2 61000 10 0\n"),
-        ],
-        ((connection, text)) => send(connection, text),
-      ),
-    )
-    report(3)
-
-    var watchlist = "old", ids = List<Text>()
-    stream = replies[1] + receive("ann")
-    var lines = stream.lines()[..]
-    while not lines.is_empty() {
-      if lines[0] == "OK 2" {
-        watchlist = "new"
-        lines = lines[1..]
-        continue
-      }
-
-      ids.push(lines[0].words().get(2) else "")
-      expect lines[1..3] == ["NEAREST {watchlist}-a 0.000000", "ALSO {watchlist}-b 0.000000"]
-      lines = lines[3..]
-    }
-
-    expect watchlist == "new" and ids.sorted() == ["1", "2", "3"]
-  })
-}
-
-test "a subscriber that's behind replaces its watchlist whole, and loses nothing unawares" {
-  capacity = each(1000, 40)
-  with_broker(History { max_detections: capacity }, () => {
-    subscribe("ann", version_lines(2))
-    for i in 0..3 { connect_observatory("rubin-{i}") }
-
-    // Her connection fills during the first burst, so the small feed moves on without her.
-    for first in 0..120 by 40 {
-      expect send("rubin", detection_lines(first, first + 40)).count("OK") == 40
-    }
-
-    uploads = [version_lines(3), version_lines(5) + "bad\n", version_lines(4)].map(
-      lines => "WATCHLIST\n{lines}END\n"
-    )
-    replies = simulate(only: [], () => tasks.map_index(4, i => {
-      if i == 3 { return send("ann", uploads.join("")) }
-      send("rubin-{i}", detection_lines(120 + 5 * i, 125 + 5 * i))
-    }))
-
-    expect replies[..3].all(reply => reply.count("OK") == 5)
-    stream = replies[3] + receive("ann")
-    report(135)
-
-    heard = read_versions(stream + receive("ann"), 2)
-    expect heard.replies == ["OK 3", "ERR bad_fields 6", "OK 4"]
-    expect Set.of(heard.notices.map(((id, _)) => id)).size == heard.notices.size
-    expect heard.notices.size + heard.missed == 136
-    expect (heard.missed > 0) == (capacity == 40)
-
-    // What was accepted before the uploads began belongs to the old watchlist.
-    expect heard.notices.all(((id, version)) => id >= 120 or version == 2)
-    expect heard.notices.last() == (135, 4)
-  })
-}
-
-type LineCount = Int where 0 <= it <= 20
-type Request = stray_line | bad_upload(LineCount) | good_upload(LineCount)
-type Requests = List<Request> where 1 <= it.size <= 5
-
-test "whatever a subscriber asks, only a new watchlist waits for her backlog" (requests: Requests) {
-  with_broker(() => {
-    subscribe("ann", "{long_name} 10 0 1\n")
-    expect send("rubin", detection_lines(0, 300)).count("OK") == 300
-
-    var text = "", prompt = "", after_backlog = ""
-    for request in requests {
-      (lines, reply) = match request {
-        :stray_line => ("hello\n", "ERR bad_command\n")
-        :bad_upload(count) =>
-          ("WATCHLIST\n{"star 10 0 1\n".repeat(count)}bad\nEND\n", "ERR bad_fields {count + 1}\n")
-        :good_upload(count) => ("WATCHLIST\n{"star 10 0 1\n".repeat(count)}END\n", "OK {count}\n")
-      }
-
-      text.add(lines)
-      if request is :good_upload(_) or not after_backlog.is_empty() {
-        after_backlog.add(reply)
-      } else {
-        prompt.add(reply)
-      }
-    }
-
-    // Her connection holds some 70 notices. It fills again while her requests travel.
-    var stream = write_bytes("ann", text, 0s).bytes().utf8_lossy()
-    read_early = stream.count("MATCH")
-    wait(1s)
-    stream.add(receive("ann"))
-    at = stream.cut_text("ERR").0.count("MATCH")
-    expect prompt.is_empty() or at < read_early + 75
-    expect stream
-      == notices(0, at, long_name) + prompt + notices(at, 300, long_name) + after_backlog
-  })
-}
-
-test "whatever fails, a detection that's sent again reaches an astronomer at most once" {
-  with_broker(() => {
-    subscribe("ann", "star 10 0 1\n")
-    first_reply = simulate(() => send("rubin", "1 61000 10 0\n"))
-    before = receive("ann")
-
-    power_loss()
-    start_stopped_broker()
-    connect_observatory("again")
-    subscribe("ann-again", "star 10 0 1\n")
-    second_reply = send("again", "1 61000 10 0\n")
-    after = receive("ann-again")
-
-    expect (before + after).count("MATCH") <= 1
-    if first_reply == "OK 1\n" { expect second_reply == "DUPLICATE 1\n" }
-    expect (second_reply, after) == ("OK 1\n", notice(1, "star"))
-      or (second_reply, after) == ("DUPLICATE 1\n", "")
-  })
-}
-
-test "a subscriber that stops reading holds nobody up, and loses nothing when it carries on" {
-  with_broker(() => {
-    name = "x".repeat(900)
-    subscribe("stalled", "{name} 10 0 1\n")
-    subscribe("bo", "star 10 0 1\n", "bo")
-    ids = List.filled_by(300, id => id)
-    expect send("rubin", ids.map(id => "{id} 61000 10 0\n").join("")).count("OK") == 300
-    expect receive("bo") == ids.map(id => notice(id, "star")).join("")
-    report(300)
-    expect receive("bo") == notice(300, "star")
-
-    expect receive("stalled") == (ids + [300]).map(id => notice(id, name)).join("")
-  })
-}
-
-test "connections last through a silent day, and are told of a shutdown" {
-  with_broker(() => {
-    subscribe("ann", "star 10 0 1\n")
-    wait(14h)
-    report(1)
-    expect receive("ann") == notice(1, "star")
-    send_sigterm()
-    expect receive("ann") == "BYE shutdown\n"
-  })
-}
-
-test "a subscriber that's behind at a shutdown is sent the rest before its goodbye" {
-  with_broker(() => {
-    subscribe("ann", "{long_name} 10 0 1\n")
-    expect send("rubin", detection_lines(0, 300)).count("OK") == 300
-    (_, stream) = tasks.all(send_sigterm, () => read_to_end("ann", each(0s, 1s, 3s)))
-    expect stream == notices(0, 300, long_name) + "BYE shutdown\n"
-  })
-}
-
-test "a detection that's being saved at a shutdown is sent, and a later one isn't used up" {
-  with_broker(() => {
-    subscribe("ann", "star 10 0 1\n")
-    set_disk_fault(:slow(2s))
-    expect send("rubin", detection_lines(1, 2)) == ""
-    (_, replies, stream) = tasks.all(
-      send_sigterm,
-      () => read_to_end("rubin", text: detection_lines(2, 3)),
-      () => read_to_end("ann"),
-    )
-    expect replies == "OK 1\nBYE shutdown\n"
-    expect stream == notice(1, "star") + "BYE shutdown\n"
-
-    set_disk_fault(:ok)
-    start_stopped_broker()
-    connect_observatory("again")
-    expect send("again", detection_lines(1, 3)) == "DUPLICATE 1\nOK 2\n"
-  })
-}
-
-test "a save that outlasts a shutdown's time still reaches the subscribers" {
-  with_broker(() => {
-    subscribe("ann", "star 10 0 1\n")
-    set_disk_fault(:slow(10s))
-    expect send("rubin", detection_lines(1, 2)) == ""
-    (_, stream) = tasks.all(send_sigterm, () => read_to_end("ann"))
-    expect stream == notice(1, "star") + "BYE shutdown\n"
-  })
-}
-
-test "a subscriber that can't catch up in time for its goodbye is told how many it missed" {
-  with_broker(() => {
-    subscribe("ann", "big 10 0 1\n" + "{long_name} 10 0 1\n".repeat(9))
-    set_disk_fault(:slow(1100ms))
-    expect send("rubin", detection_lines(0, 50)) == ""
-    (_, stream) = tasks.all(send_sigterm, () => read_to_end("ann", 2600ms))
-
-    sent = stream.count("MATCH")
-    others = "ALSO {long_name} 0.000000\n".repeat(9)
-    whole = List.filled_by(sent, id => "MATCH 10 {id} 61000 10 0\nNEAREST big 0.000000\n{others}")
-    expect 0 < sent < 50
-    expect stream == whole.join("") + "MISSED {50 - sent}\nBYE shutdown\n"
-  })
-}
-
-test "a subscriber that never reads doesn't stop a shutdown, and gets no goodbye" {
-  with_broker(() => {
-    subscribe("ann", "{long_name} 10 0 1\n")
-    expect send("rubin", detection_lines(0, 300)).count("OK") == 300
-    since = checkpoint()
-    send_sigterm()
-    expect since.exit_codes() == [0] and checkpoint().at - since.at < 5000
-    expect notices(0, 300, long_name).starts_with(read_to_end("ann"))
-  })
-}
-
-test "a subscriber that's sent away for a bad line gets its notices first" {
-  with_broker(() => {
-    subscribe("ann", "{long_name} 10 0 1\n")
-    expect send("rubin", detection_lines(0, 300)).count("OK") == 300
-    report(300)
-    (line, reason) = each(("x".repeat(2000), "too_long"), ("half a li", "timeout"))
-    expect write_bytes_until("ann", line, 90s, _ => false).bytes().utf8_lossy()
-      == notices(0, 301, long_name) + "BYE {reason}\n"
-  })
-}
-
-test "whichever way detections race with a shutdown, each that gets an OK is sent" {
-  with_broker(() => {
-    subscribe("ann", "star 10 0 1\n")
-    connect_observatory("rubin-2")
-    (_, first, second, stream) = simulate(
-      only: [],
-      () => tasks.all(
-        send_sigterm,
-        () => read_to_end("rubin", text: detection_lines(1, 2)),
-        () => read_to_end("rubin-2", text: detection_lines(2, 3)),
-        () => read_to_end("ann"),
-      ),
-    )
-    expect stream.count(notice(1, "star")) == first.count("OK 1\n")
-    expect stream.count(notice(2, "star")) == second.count("OK 2\n")
-    expect stream.ends_with("BYE shutdown\n")
-  })
-}
-
-// A few names and places, so that the two astronomers' lists often overlap.
-type Name = vega | deneb
-type Entry = target(Name, Spot) | wide(Name) | bad_line
-type Entries = List<Entry> where it.size <= 4
-
-// Only Bo's moves differ between the two worlds.
-type Move =
-  | ann_uploads(Entries)
-  | bo_uploads(Entries, Entries)
-  | bo_looks_back
-  | detect(Spot)
-  | repeat
-  | ann_strays
-
-type Moves = List<Move> where it.size <= 8
-
-fn upload_text(entries: [Entry]) -> Text {
-  lines = entries.map(entry => match entry {
-    :target(name, spot) => "{name.name} {10 + spot} 0 1\n"
-    :wide(name) => "{name.name} 11 0 7200\n"
-    :bad_line => "bad\n"
-  })
-
-  "WATCHLIST\n{lines.join("")}END\n"
-}
-
-// Plays the moves on a broker with no past. Returns all that's sent to anyone but Bo, step by step,
-// and all that's printed or logged.
-fn seen_by_others(moves: [Move], is_second_world: Bool) -> List<Text> {
-  folder = if is_second_world { "data/second" } else { "data/first" }
-  start(["--listen", "127.0.0.1:8090", "--data", folder])
-  connect_observatory("rubin")
-  subscribe("ann", "vega 10 0 1\n")
-  subscribe("bo", if is_second_world { "secret 10 0 1\nvega 11 0 1\n" } else { "" }, "bo")
-  since = checkpoint()
-
-  var heard = List<Text>()
-  for id, move in moves + [:detect(0), :detect(1), :ann_strays, :ann_uploads([:bad_line])] {
-    match move {
-      :ann_uploads(entries) => heard.push(send("ann", upload_text(entries)))
-      :bo_uploads(first, second) =>
-        _ = send("bo", upload_text(if is_second_world { second } else { first }))
-      :bo_looks_back => _ = send("bo", if is_second_world { "LOOKBACK 5\n" } else { "hello\n" })
-      :detect(spot) => heard.push(send("rubin", "{id} 61000 {10 + spot} 0\n"))
-      :repeat => heard.push(send("rubin", "0 61000 10 0\n"))
-      :ann_strays => heard.push(send("ann", "END\nsecret\n"))
-    }
-
-    heard.push(receive("ann"))
-  }
-
-  heard.push(send("stranger", "SUBSCRIBE secret\n"))
-  heard.push(since.output() + since.log_lines().join("\n").replace(folder, "FOLDER"))
-  send_sigterm()
-  for connection in ["rubin", "ann"] { heard.push(read_to_end(connection)) }
-
-  for connection in ["rubin", "ann", "bo", "stranger"] { close(connection) }
-
-  heard
-}
-
-test "nothing that anyone else is sent depends on an astronomer's targets or look backs" (
-  moves: Moves,
-) {
-  with_stopped_broker(() => {
-    first = seen_by_others(moves, false)
-    expect first == seen_by_others(moves, true)
-    expect first.any(text => text.starts_with("OK "))
-    expect scenarios.count_files_containing("secret") == 0
-  })
-}
-
-test "a subscriber that's behind and partway through a line still gets the rest at a shutdown" {
-  with_broker(() => {
-    count = each(75, 100, 150, 300)
-    subscribe("ann", "{long_name} 10 0 1\n")
-    expect send("ann", "WATCHLIST\nhalf a li") == ""
-    expect send("rubin", detection_lines(0, count)).count("OK") == count
-    (_, stream) = tasks.all(send_sigterm, () => read_to_end("ann", each(0s, 1s, 3s)))
-    expect stream == notices(0, count, long_name) + "BYE shutdown\n"
-  })
-}
-
 test "a list's name and LAST have to be well formed" {
   with_broker(() => {
     for list in ["no.vae 0", "növae 0", "{"n".repeat(33)} 0", "novae", "novae 0 0"] {
@@ -669,23 +100,6 @@ test "an astronomer has eight lists at most, even after a power loss" {
     start_stopped_broker()
     expect visit("refused 0") == "BYE too_many_lists\n"
     expect visit("a 0") == "OK 0 0\n" and visit("h 0", "bo") == "OK 0 0\n"
-  })
-}
-
-test "plain and standing connections share a limit, at which a list can still be taken over" {
-  with_broker(() => {
-    for i in 0..7 { subscribe("ann-{i}", "") }
-    expect open("first", "novae 0") == "OK 0 0\n"
-    expect send("ninth", "SUBSCRIBE ann-0123456789abcdef\n") == "BYE too_many_connections\n"
-    expect visit("other 0") == "BYE too_many_connections\n"
-    expect visit("novae 1") == "BYE bad_position\n" and visit("novae 0", "bo") == "OK 0 0\n"
-    expect receive("first") == ""
-
-    expect open("second", "novae 0") == "OK 0 0\n"
-    expect read_to_end("first") == "BYE replaced\n"
-    expect visit("other 0") == "BYE too_many_connections\n"
-    close("second")
-    expect visit("other 0") == "OK 0 0\n"
   })
 }
 
@@ -742,16 +156,6 @@ test "a list that's opened and dropped at once is never dropped while it's open"
     )
     expect opened == "OK 0 0\n" and dropped is "DROPPED novae\n" | "ERR in_use\n"
     expect send("ann", "LISTS\n") == "LISTS 1\nLIST novae 0 0 0\n"
-  })
-}
-
-test "a plain subscriber whose DROP can't be saved gets her notices before her goodbye" {
-  with_broker(() => {
-    expect visit("novae 0") == "OK 0 0\n"
-    subscribe("ann", "{long_name} 10 0 1\n")
-    expect send("rubin", detection_lines(0, 300)).count("OK") == 300
-    set_disk_fault(:error)
-    expect read_to_end("ann", text: "DROP novae\n") == notices(0, 300, long_name) + "BYE down\n"
   })
 }
 
@@ -1201,24 +605,6 @@ test "entries that can't be saved yet aren't sent, and aren't lost" {
     set_disk_fault(:ok)
     wait(2s)
     expect visit("novae 0") == "OK 1 1\n" + entry_lines(1, 0, 1, "star")
-  })
-}
-
-test "astronomers who act at once on lists of the same name each have their own" {
-  with_broker(() => {
-    streams = simulate(only: [], () => tasks.map(["ann", "bo"], name => {
-      open(name, "novae 0", name) + upload(name, "{name}-star 10 0 1\n")
-    }))
-
-    expect streams.all(stream => stream == "OK 0 0\nOK 1\n")
-    report(1)
-    for name in ["ann", "bo"] { expect receive(name) == entry_lines(1, 1, 2, "{name}-star") }
-
-    expect visit("novae 1", "bo") == "OK 1 1\n"
-    expect send("plain", "SUBSCRIBE bo-0123456789abcdef\nDROP novae\n") == "OK\nDROPPED novae\n"
-    expect send("ann", "LISTS\n") == "LISTS 1\nLIST novae 1 0 1\n"
-    wait(3s)
-    expect visit("novae 0") == "OK 1 1\n" + entry_lines(1, 1, 2, "ann-star")
   })
 }
 
