@@ -6,6 +6,7 @@ import ./client {
   connect_observatory, open, open_with, read_to_end, receive, report, send, subscribe, upload,
   visit,
 }
+import ./streams { entry_lines }
 
 with scenarios
 
@@ -70,6 +71,30 @@ test "a list lasts through an absence, a new token, a takeover and a crash, unti
     expect send("plain", "DROP novae\n") == "DROPPED novae\n"
     restart_broker(:sigterm)
     expect visit("novae 4", "new") == "BYE bad_position\n" and visit("novae 0", "new") == "OK 0 0\n"
+  })
+}
+
+// Shuts the broker down, and starts it with these `name:token` pairs for the astronomers.
+fn change_tokens(pairs: Str) {
+  send_sigterm()
+  close("rubin")
+  start(["--listen", "127.0.0.1:8090", "ASTRONOMER_TOKENS={pairs}"])
+  connect_observatory("rubin")
+}
+
+test "a list goes on matching while its owner has no token, and any token of hers opens it" {
+  with_broker(() => {
+    open_with("star 10 0 1\n")
+    for id in 1..=2 { report(id) }
+    change_tokens("bo:bo-0123456789abcdef")
+    report(3)
+    wait(2s)
+
+    change_tokens("ann:one-0123456789abcdef,ann:two-0123456789abcdef")
+    expect open("first", "novae 2", "one") == "OK 1 3\n" + entry_lines(3, 3, 4, "star")
+    expect open("second", "novae 3", "two") == "OK 1 3\n"
+    expect read_to_end("first") == "BYE replaced\n"
+    expect send("second", "LISTS\n") == "LISTS 1\nLIST novae 1 3 3\n"
   })
 }
 

@@ -1,7 +1,7 @@
 // What a plain subscriber is sent for a detection.
 import server/scenarios
 import ../main { with_broker }
-import ./client { receive, report, send, subscribe }
+import ./client { open, receive, report, send, subscribe, upload }
 import ./streams { notice }
 
 with scenarios
@@ -49,5 +49,25 @@ test "a subscriber that stops reading holds nobody up, and loses nothing when it
     expect receive("bo") == notice(300, "star")
 
     expect receive("stalled") == (ids + [300]).map(id => notice(id, name)).join("")
+  })
+}
+
+test "a notice or an entry has the observatory's own words, up to the longest line" {
+  with_broker(() => {
+    targets = "END 120 0 5\nWATCHLIST 120 0.001 5\n"
+    subscribe("plain", targets, "bo")
+    expect open("t", "t 0", "bo") == "OK 0 0\n" and upload("t", targets) == "OK 2\n"
+    found = "NEAREST END 0.000000\nALSO WATCHLIST 3.600000\n"
+
+    expect send("rubin", "004000001 61412 120 0\n4000001 61412 120 0\n")
+      == "OK 4000001\nDUPLICATE 4000001\n"
+    first = "MATCH 2 004000001 61412 120 0\n{found}"
+    expect receive("plain") == first
+
+    longest = "4000002 61412 120 0 {"n".repeat(1004)}"
+    expect longest.size == 1024 and send("rubin", "{longest}\n") == "OK 4000002\n"
+    second = "MATCH 2 {longest}\n{found}"
+    expect receive("plain") == second
+    expect receive("t") == "ENTRY 1\n{first}ENTRY 2\n{second}"
   })
 }

@@ -83,3 +83,16 @@ test "a shutdown cuts a look back short, but not the new detections" {
         + "BYE shutdown\n"
   })
 }
+
+test "only a new connection finds a new target in a detection that she has had" {
+  with_broker(() => {
+    subscribe("bo", "field 120 0 5\n", "bo")
+    line = "4000002 61412 120 0 {"n".repeat(1004)}"
+    expect send("rubin", "{line}\n4000003 61412 122 0\n") == "OK 4000002\nOK 4000003\n"
+    expect receive("bo") == "MATCH 1 {line}\nNEAREST field 0.000000\n"
+    expect upload("bo", "grb 120 0 5\n") == "OK 1\n" and send("bo", "LOOKBACK 2\n") == "LOOKED 2\n"
+
+    subscribe("again", "grb 120 0 5\n", "bo")
+    expect send("again", "LOOKBACK 2\n") == "MATCH 1 {line}\nNEAREST grb 0.000000\nLOOKED 2\n"
+  })
+}

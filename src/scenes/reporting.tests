@@ -39,3 +39,11 @@ test "a detection that can't be saved can be sent again" {
     expect send("again", "1 61000 10 0\n") == "OK 1\n"
   })
 }
+
+test "a detection that's refused for its text doesn't use up its id" {
+  with_broker(() => {
+    mark = each("\u{200F}", "\u{2028}", "\u{2029}")
+    expect send("rubin", "4000003 61412 122 0 a{mark}\n") == "ERR bad_text\n"
+    expect send("rubin", "4000003 61412 122 0\n") == "OK 4000003\n"
+  })
+}
