@@ -8,6 +8,7 @@ import ./protocol { Detection, Problem, max_line_size }
 import ./rota
 import ./seen { Verdict }
 import ./state { State, database, save_timeout }
+import ./wire
 
 // The lines that have already arrived are saved together, so that a flood needs few disk syncs.
 const max_batch_size = 500
@@ -46,8 +47,8 @@ fn read_batch(edit connection: listener.Connection) -> List<Report> {
     reports.push(parse_report(connection.read_line(max_line_size)))
     if reports.size == max_batch_size { return reports }
 
-    // A read only takes in 4 KB. This takes in more of what has arrived, without waiting.
-    if not has_whole_line(connection) { _ = connection.wait_for(feed.has_grown, 0s, () => false) }
+    // A read only takes in 4 KB, though more may have arrived.
+    if not has_whole_line(connection) { wire.buffer_input(edit connection) }
     if not has_whole_line(connection) { return reports }
   }
 }

@@ -13,9 +13,9 @@ import ./protocol { Goodbye, LookBackCount, max_line_size }
 import ./rota
 import ./seats { Seat }
 import ./state
-import ./subscriber { receive_more, tell }
 import ./upload { Upload }
 import ./watchers
+import ./wire { tell }
 
 // While a command waits for the list's watcher, it looks for a shutdown this often.
 const poll_time = 250ms
@@ -125,7 +125,7 @@ fn Session.listen(edit self, edit connection: listener.Connection, deadline: Mon
     @check_seat()
     if line is some(bytes) {
       @handle_line(edit connection, bytes)
-    } else if not (had_news and receive_more(edit connection)) {
+    } else if not (had_news and wire.has_more_input(edit connection)) {
       return
     }
 

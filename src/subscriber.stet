@@ -23,6 +23,7 @@ import ./state
 import ./told { Told }
 import ./upload { Upload }
 import ./watchers
+import ./wire { tell }
 
 const max_batch_size = 1000
 
@@ -117,18 +118,12 @@ fn Subscriber.listen(edit self, edit connection: listener.Connection, deadline: 
     line = connection.read_line_or(max_line_size, feed.has_grown, () => feed.end() > position)
     if line is some(bytes) {
       @handle_line(edit connection, bytes)
-    } else if not (is_behind and receive_more(edit connection)) {
+    } else if not (is_behind and wire.has_more_input(edit connection)) {
       return
     }
 
     if Clock.monotonic() >= deadline { return }
   }
-}
-
-// Returns whether there's more input to read, without waiting for any. A read that begins while a
-// detection is waiting only looks at what was received before.
-pub fn receive_more(edit connection: listener.Connection) -> Bool {
-  connection.wait_for_more_input_or(feed.has_grown, 0s, () => false) is :input
 }
 
 // Runs before a goodbye. Each detection that's left is checked, or else counted as missed. The
@@ -215,13 +210,7 @@ fn Subscriber.finish_backlog(edit self, edit connection: listener.Connection) {
   loop {
     @take_turn(edit connection, end)
     if @position >= end { return }
-    fail_if_closed(edit connection)
-  }
-}
-
-fn fail_if_closed(edit connection: listener.Connection) {
-  if connection.wait_for(feed.has_grown, 0s, () => false) is :peer_closed {
-    fail listener.EndReason.closed
+    wire.fail_if_closed(edit connection)
   }
 }
 
@@ -235,7 +224,7 @@ fn Subscriber.look_back(edit self, edit connection: listener.Connection, count: 
     @take_turn_looking(edit connection, edit look)
     if look.is_done() { break }
     @take_turn(edit connection, feed.end())
-    fail_if_closed(edit connection)
+    wire.fail_if_closed(edit connection)
   }
 
   tell(edit connection, look.reply())
@@ -407,17 +396,4 @@ fn Subscriber.check(
   }
 
   @told.add(position)
-}
-
-// Sends a whole message. Unless it's marked as whole, a goodbye after it would be a reset.
-pub fn tell(edit connection: listener.Connection, text: Str) {
-  claim before listener.Connection.send(_, bytes) { bytes == text.bytes }
-  claim if succeeds { listener.Connection.send returned _ }
-  claim if fails { fails :aborted or listener.Connection.send never called }
-
-  if tasks.is_canceled() { fail listener.EndReason.draining }
-
-  // There's no knowing how much of it went, so nothing can safely follow.
-  connection.send(text) catch _ { fail listener.EndReason.aborted }
-  connection.mark_idle()
 }
