@@ -43,17 +43,8 @@ pub fn open(key: Key, last: Size) -> Seat {
   })
 }
 
-// Returns the reply to a line that's no part of an upload, and doesn't begin a look back.
-pub fn answer(owner: Str, line: [u8]) -> Text {
-  match line.utf8_lossy().words().list() {
-    ["LISTS"] => describe_lists(owner)
-    ["DROP", name] => drop(Key { owner, name })
-    ["LOOKBACK", _] => "ERR bad_count\n"
-    else => "ERR bad_command\n"
-  }
-}
-
-fn describe_lists(owner: Str) -> Text {
+// Returns the reply to LISTS.
+pub fn describe_lists(owner: Str) -> Text {
   lines = database.state().lists.owned_by(owner).map(((name, list)) => {
     "LIST {name} {list.target_count} {list.last} {list.history.newest()}\n"
   })
@@ -61,7 +52,8 @@ fn describe_lists(owner: Str) -> Text {
   "LISTS {lines.size}\n{lines.join("")}"
 }
 
-fn drop(key: Key) -> Text {
+// Returns the reply to DROP.
+pub fn drop(key: Key) -> Text {
   in_turn(key.owner, () => {
     if seats.is_open(key) { return "ERR in_use\n" }
     if not state.change_lists(key, frees_room: true, saved => saved.drop(key)) {

@@ -38,12 +38,13 @@ claim never uses observatory.serve except [talk.handle_connection]
 // Nor to reach a standing list's entries, or to open, replace or drop one.
 claim never uses Archive.read_entries except [standing.serve]
 claim never uses standing.serve except [talk.handle_connection]
-claim never uses housekeeping.answer except [standing.serve, subscriber.serve]
+claim never uses housekeeping.describe_lists except [standing.serve, subscriber.serve]
+claim never uses housekeeping.drop except [standing.serve, subscriber.serve]
 claim never uses subscriber.serve except [talk.handle_connection]
 
 claim never uses state.change_lists except [
   standing.serve,
-  housekeeping.answer,
+  housekeeping.drop,
   watchers.run,
   sweeper.run,
 ]

@@ -21,6 +21,11 @@ pub type Problem =
   | too_many_targets
   | full
 
+pub type Command = watchlist | look_back(LookBackCount) | lists | drop(Text)
+
+// Why a line isn't a command. The astronomer is told the case's name.
+pub type BadCommand = bad_command | bad_count
+
 // Why the broker itself ends an astronomer's connection. She's told the case's name.
 pub type Goodbye = bad_position | too_many_lists | too_many_connections | replaced | down
 
@@ -103,8 +108,15 @@ pub fn parse_last(word: Str) -> Size? {
   (if parse_id(word) is some(number) { Size.of(number) } else { none }) else Size.largest()
 }
 
-// Reads `LOOKBACK count`. Returns none for any other line, or a bad count.
-pub fn parse_look_back(line: [u8]) -> LookBackCount? {
-  ["LOOKBACK", word] = line.utf8_lossy().words().list() else return none
-  LookBackCount.of(try parse_id(word))
+// Reads an astronomer's line that's no part of an upload.
+pub fn parse_command(line: [u8]) -> Command fails BadCommand {
+  match line.utf8_lossy().words().list() {
+    ["WATCHLIST"] => :watchlist
+    ["LOOKBACK", word] => :look_back(parse_count(word) else fail BadCommand.bad_count)
+    ["LISTS"] => :lists
+    ["DROP", name] => :drop(name)
+    else => fail BadCommand.bad_command
+  }
 }
+
+fn parse_count(word: Str) -> LookBackCount? { LookBackCount.of(try parse_id(word)) }

@@ -43,24 +43,14 @@ test "the extremes of each range are accepted" {
 test "no line makes a parser panic" (line: List<u8>) {
   _ = parse_detection(line) catch _ {}
   _ = parse_target(line) catch _ {}
-  _ = parse_look_back(line)
+  _ = parse_command(line) catch _ {}
 }
 
 test "a look back's count is digits alone, from 1 to 200,000" {
-  expect parse_look_back("LOOKBACK 1") == 1 and parse_look_back("LOOKBACK\t200000") == 200_000
-  expect parse_look_back("LOOKBACK {"0".repeat(30)}7") == 7
-  bad = each(
-    "0",
-    "200001",
-    "-1",
-    "+1",
-    "1.0",
-    "1e3",
-    "1_0",
-    "ten",
-    "18446744073709551617",
-    "1 2",
-    "",
-  )
-  expect parse_look_back("LOOKBACK {bad}") is none
+  expect parse_command("LOOKBACK 1") == :look_back(1)
+  expect parse_command("LOOKBACK\t200000") == :look_back(200_000)
+  expect parse_command("LOOKBACK {"0".repeat(30)}7") == :look_back(7)
+  bad = each("0", "200001", "-1", "+1", "1.0", "1e3", "1_0", "ten", "18446744073709551617")
+  expect parse_command("LOOKBACK {bad}") fails :bad_count
+  expect parse_command("LOOKBACK {each("1 2", "")}") fails :bad_command
 }

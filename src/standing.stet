@@ -134,17 +134,20 @@ fn Session.listen(edit self, edit connection: listener.Connection, deadline: Mon
 }
 
 fn Session.handle_line(edit self, edit connection: listener.Connection, line: [u8]) {
-  command = line.trim()
-  if command == "END" and @upload.take() is some(upload) {
-    @replace_watchlist(edit connection, upload)
-  } else if edit @upload is some(upload) {
-    upload.add_if_room(line, edit @room)
-  } else if command == "WATCHLIST" {
-    @upload = Upload()
-  } else if protocol.parse_look_back(command) is some(count) {
-    @look_back(edit connection, count)
-  } else {
-    tell(edit connection, housekeeping.answer(@key.owner, command))
+  if line.trim() == "END" and @upload.take() is some(upload) {
+    return @replace_watchlist(edit connection, upload)
+  }
+
+  if edit @upload is some(upload) { return upload.add_if_room(line, edit @room) }
+  command = protocol.parse_command(line) catch problem {
+    return tell(edit connection, "ERR {problem.name}\n")
+  }
+
+  match command {
+    :watchlist => @upload = Upload()
+    :look_back(count) => @look_back(edit connection, count)
+    :lists => tell(edit connection, housekeeping.describe_lists(@key.owner))
+    :drop(name) => tell(edit connection, housekeeping.drop(Key { owner: @key.owner, name }))
   }
 }
 

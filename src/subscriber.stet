@@ -11,6 +11,7 @@ import server/slots
 import ./feed
 import ./housekeeping
 import ./index { Index }
+import ./lists { Key }
 import ./loans
 import ./look_back { LookBack }
 import ./matching
@@ -53,11 +54,15 @@ pub fn serve(edit connection: listener.Connection, owner: Str) fails listener.En
       saved_state.Store, rota.Shared, loans.Shared, watchers.Shared {
   // The targets can only leave by this connection. Apart from housekeeping, which is only given a
   // command, it can't save anything, and it only reads the state that it shares with the others.
-  claim never uses saved_state.Store except [housekeeping.answer, memory.yet_to_be_used]
-  claim never uses seats.Shared except [housekeeping.answer]
-  claim never uses rota.Shared except [housekeeping.answer]
+  claim never uses saved_state.Store except [
+    housekeeping.describe_lists,
+    housekeeping.drop,
+    memory.yet_to_be_used,
+  ]
+  claim never uses seats.Shared except [housekeeping.drop]
+  claim never uses rota.Shared except [housekeeping.drop]
   claim never uses watchers.Shared except [watchers.ledger_bytes]
-  claim never uses slots.Slots except [housekeeping.answer]
+  claim never uses slots.Slots except [housekeeping.drop]
   claim never uses feed.Shared except [
     feed.first,
     feed.end,
@@ -65,8 +70,8 @@ pub fn serve(edit connection: listener.Connection, owner: Str) fails listener.En
     feed.batch_from,
     feed.wait_for_pending,
   ]
-  claim never uses shared_state.change except [housekeeping.answer]
-  claim never uses Log except [listener.Connection.send, housekeeping.answer]
+  claim never uses shared_state.change except [housekeeping.drop]
+  claim never uses Log except [listener.Connection.send, housekeeping.drop]
   claim never uses network.io except [
     listener.Connection.send,
     listener.Connection.flush,
@@ -152,17 +157,20 @@ fn Subscriber.handle_line(edit self, edit connection: listener.Connection, line:
     line.trim() == "END" and identical(some(ended), old @upload)
   }
 
-  command = line.trim()
-  if command == "END" and @upload.take() is some(upload) {
-    @replace_watchlist(edit connection, upload)
-  } else if edit @upload is some(upload) {
-    upload.add_if_room(line, edit @room)
-  } else if command == "WATCHLIST" {
-    @upload = Upload()
-  } else if protocol.parse_look_back(command) is some(count) {
-    @look_back(edit connection, count)
-  } else {
-    tell(edit connection, housekeeping.answer(@owner, command))
+  if line.trim() == "END" and @upload.take() is some(upload) {
+    return @replace_watchlist(edit connection, upload)
+  }
+
+  if edit @upload is some(upload) { return upload.add_if_room(line, edit @room) }
+  command = protocol.parse_command(line) catch problem {
+    return tell(edit connection, "ERR {problem.name}\n")
+  }
+
+  match command {
+    :watchlist => @upload = Upload()
+    :look_back(count) => @look_back(edit connection, count)
+    :lists => tell(edit connection, housekeeping.describe_lists(@owner))
+    :drop(name) => tell(edit connection, housekeeping.drop(Key { owner: @owner, name }))
   }
 }
 
