@@ -1,34 +1,24 @@
 // A connection to a standing list: uploads come in, and the entries that its watcher saves go out.
-import cores
 import tasks
 import server/listener
 import ./archive { Archive, Cursor }
+import ./commands { Commands }
 import ./feed
 import ./housekeeping
 import ./index { Index }
 import ./lists { Key, Lists, StandingList }
 import ./look_back { LookBack }
-import ./memory
 import ./protocol { Goodbye, LookBackCount, max_line_size }
 import ./rota
 import ./seats { Seat }
 import ./state
-import ./upload { Upload }
 import ./watchers
 import ./wire { tell }
 
 // While a command waits for the list's watcher, it looks for a shutdown this often.
 const poll_time = 250ms
 
-// `room` is for indexing the upload.
-type Session {
-  archive: Archive,
-  key: Key,
-  seat: Seat,
-  cursor: Cursor,
-  upload: Upload? = none,
-  room: memory.Room? = none,
-}
+type Session { archive: Archive, key: Key, seat: Seat, cursor: Cursor, commands: Commands }
 
 pub fn serve(edit connection: listener.Connection, archive: Archive, key: Key, last: Size) {
   var session = Session {
@@ -36,6 +26,7 @@ pub fn serve(edit connection: listener.Connection, archive: Archive, key: Key, l
     key,
     seat: housekeeping.open(key, last),
     cursor: Cursor { next: last + 1 },
+    commands: Commands(key.owner),
   }
 
   list = session.list()
@@ -134,20 +125,20 @@ fn Session.listen(edit self, edit connection: listener.Connection, deadline: Mon
 }
 
 fn Session.handle_line(edit self, edit connection: listener.Connection, line: [u8]) {
-  if line.trim() == "END" and @upload.take() is some(upload) {
-    return @replace_watchlist(edit connection, upload)
+  // What's saved is the whole of a good upload, at its END.
+  claim before Archive.save_targets(_, _, saved) {
+    (old @commands).ended_by(line) is some(targets) and is_permutation(saved, targets)
   }
 
-  if edit @upload is some(upload) { return upload.add_if_room(line, edit @room) }
-  command = protocol.parse_command(line) catch problem {
-    return tell(edit connection, "ERR {problem.name}\n")
+  // Until that has replaced the list, she's told nothing.
+  claim before tell(_, _) {
+    (old @commands).ended_by(line) is none or Session.commit returned _
   }
 
-  match command {
-    :watchlist => @upload = Upload()
+  job = @commands.read(edit connection, line) else return
+  match job {
+    :replace_watchlist(watchlist) => @replace_watchlist(edit connection, watchlist)
     :look_back(count) => @look_back(edit connection, count)
-    :lists => tell(edit connection, housekeeping.describe_lists(@key.owner))
-    :drop(name) => tell(edit connection, housekeeping.drop(Key { owner: @key.owner, name }))
   }
 }
 
@@ -161,31 +152,20 @@ fn Session.look_back(edit self, edit connection: listener.Connection, count: Loo
   tell(edit connection, look.reply())
 }
 
-fn Session.replace_watchlist(edit self, edit connection: listener.Connection, take upload: Upload) {
-  // What's saved is the whole of a good upload, and it's on disk before it replaces the old list.
-  claim before Archive.save_targets(_, _, saved) {
-    (old upload).refusal is none and is_permutation(saved, (old upload).targets)
-  }
-
+fn Session.replace_watchlist(
+  edit self,
+  edit connection: listener.Connection,
+  watchlist: Frozen<Index>,
+) {
+  // The targets are on disk before they replace the old ones, and the OK comes after that.
+  claim before Archive.save_targets(_, _, saved) { identical(saved, watchlist.targets[..]) }
   claim before Session.commit(_, version, committed) {
     any Archive.save_targets(_, saved_as, saved) returned _ {
       saved_as == version and identical(saved, committed.targets)
     }
   }
 
-  // Until it has, she's told nothing but a refusal.
-  claim before tell(_, _) {
-    (old upload).refusal is not none or Session.commit returned _
-  }
-
-  room = @room.take()
-  targets = upload.finish() catch refusal {
-    return tell(edit connection, "ERR {refusal.problem.name} {refusal.line_number}\n")
-  }
-
-  connection.flush()
-  watchlist = cores.compute(() => Frozen.of(Index(targets))) else fail listener.EndReason.draining
-  _ = take room
+  claim before tell(_, _) { Session.commit returned _ }
 
   version = @save_draft(watchlist)
   @wait_for_backlog(edit connection)

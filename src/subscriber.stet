@@ -2,16 +2,15 @@
 //
 // The connection's task owns its watchlist and does its own matching. So nobody else can see the
 // targets, and the watchlist can only change between two detections.
-import cores
 import shared_state
 import tasks
 import server/listener
 import server/saved_state
 import server/slots
+import ./commands { Commands }
 import ./feed
 import ./housekeeping
 import ./index { Index }
-import ./lists { Key }
 import ./loans
 import ./look_back { LookBack }
 import ./matching
@@ -22,7 +21,6 @@ import ./rota
 import ./seats
 import ./state
 import ./told { Told }
-import ./upload { Upload }
 import ./watchers
 import ./wire { tell }
 
@@ -35,15 +33,8 @@ const turn_time = 100ms
 const last_catch_up_time = 2s
 const last_write_time = 1s
 
-// `position` is that of the next detection in the feed to check. `room` is for indexing the upload.
-type Subscriber {
-  owner: Text,
-  watchlist: Frozen<Index>,
-  position: Int,
-  told: Told = Told(),
-  upload: Upload? = none,
-  room: memory.Room? = none,
-}
+// `position` is that of the next detection in the feed to check.
+type Subscriber { commands: Commands, watchlist: Frozen<Index>, position: Int, told: Told = Told() }
   // The watchlist stays the same while detections are being checked.
   claim every method except [follow, listen, handle_line, replace_watchlist] {
     identical(@watchlist, old @watchlist)
@@ -88,7 +79,11 @@ pub fn serve(edit connection: listener.Connection, owner: Str) fails listener.En
     Subscriber.settle_up returned _ or Subscriber.follow never called
   }
 
-  var subscriber = Subscriber { owner, watchlist: Frozen.of(Index([])), position: feed.end() }
+  var subscriber = Subscriber {
+    commands: Commands(owner),
+    watchlist: Frozen.of(Index([])),
+    position: feed.end(),
+  }
 
   // A subscriber may only listen. TCP keepalive drops a dead one.
   connection.idle_timeout = forever
@@ -151,59 +146,39 @@ fn Subscriber.settle_up(edit self, edit connection: listener.Connection) {
 }
 
 fn Subscriber.handle_line(edit self, edit connection: listener.Connection, line: [u8]) {
-  // Only an END replaces the watchlist, and by the upload that it ends.
-  claim identical(@watchlist, old @watchlist) or Subscriber.replace_watchlist called
-  claim before Subscriber.replace_watchlist(_, _, ended) {
-    line.trim() == "END" and identical(some(ended), old @upload)
+  // Only the END of a good upload replaces the watchlist, and by the whole of that upload.
+  claim identical(@watchlist, old @watchlist) or Subscriber.replace_watchlist returned _
+  claim before Subscriber.replace_watchlist(_, _, watchlist) {
+    (old @commands).ended_by(line) is some(targets) and is_permutation(watchlist.targets, targets)
   }
 
-  if line.trim() == "END" and @upload.take() is some(upload) {
-    return @replace_watchlist(edit connection, upload)
+  claim if succeeds and (old @commands).ended_by(line) is some(targets) {
+    is_permutation(@watchlist.targets, targets)
+      and last tell(_, text) returned _
+      and text == "OK {targets.size}\n"
   }
 
-  if edit @upload is some(upload) { return upload.add_if_room(line, edit @room) }
-  command = protocol.parse_command(line) catch problem {
-    return tell(edit connection, "ERR {problem.name}\n")
-  }
-
-  match command {
-    :watchlist => @upload = Upload()
+  job = @commands.read(edit connection, line) else return
+  match job {
+    :replace_watchlist(watchlist) => @replace_watchlist(edit connection, watchlist)
     :look_back(count) => @look_back(edit connection, count)
-    :lists => tell(edit connection, housekeeping.describe_lists(@owner))
-    :drop(name) => tell(edit connection, housekeeping.drop(Key { owner: @owner, name }))
   }
 }
 
 fn Subscriber.replace_watchlist(
   edit self,
   edit connection: listener.Connection,
-  take upload: Upload,
+  watchlist: Frozen<Index>,
 ) {
-  // A bad upload leaves the old watchlist in place. A good one takes its place, whole.
-  claim identical(@watchlist, old @watchlist)
-    or ((old upload).refusal is none and is_permutation(@watchlist.targets, (old upload).targets))
-  claim if succeeds and (old upload).refusal is none {
-    is_permutation(@watchlist.targets, (old upload).targets)
-  }
-
   // Until the OK, detections meet the old watchlist, and nothing is sent here after it.
-  claim if fails { identical(@watchlist, old @watchlist) }
+  claim identical(@watchlist, if succeeds { watchlist } else { old @watchlist })
   claim before Subscriber.check(checker, _, _, _, _) {
     identical(checker.watchlist, old @watchlist)
   }
 
-  claim if succeeds and (old upload).refusal is none {
-    last tell(_, text) returned _ and text == "OK {(old upload).targets.size}\n"
+  claim if succeeds {
+    last tell(_, text) returned _ and text == "OK {watchlist.targets.size}\n"
   }
-
-  room = @room.take()
-  targets = upload.finish() catch refusal {
-    return tell(edit connection, "ERR {refusal.problem.name} {refusal.line_number}\n")
-  }
-
-  connection.flush()
-  watchlist = cores.compute(() => Frozen.of(Index(targets))) else fail listener.EndReason.draining
-  _ = take room
 
   // Whatever has been accepted so far belongs to the old watchlist.
   @finish_backlog(edit connection)

@@ -1,4 +1,7 @@
 // A watchlist that's still arriving. It has no effect until it's whole.
+import cores
+import server/listener
+import ./index { Index }
 import ./memory
 import ./protocol { Problem }
 import ./target { Target }
@@ -15,6 +18,7 @@ pub type Upload {
   bytes: Int = 0,
   line_count: Int = 0,
   pub readonly refusal: Refusal? = none,
+  room: memory.Room? = none,  // for indexing the targets so far
 }
 
 pub fn Upload.new() -> Upload { Upload {} }
@@ -22,15 +26,15 @@ pub fn Upload.new() -> Upload { Upload {} }
 // While the index is built, the targets are also on a helper thread, and in its result.
 fn Upload.memory_to_index(self) -> Size { 2 * @bytes }
 
-// Adds a line, with `room` grown to what it will take to index the upload.
-pub fn Upload.add_if_room(edit self, line: [u8], edit room: memory.Room?) {
-  room = none  // so that the old room doesn't count against the new
-  room = memory.for_watchlist(@memory_to_index())
-  @add_line(line, room is not none)
+// Adds a line, and grows the room to what it will take to index the upload.
+pub fn Upload.add_if_room(edit self, line: [u8]) {
+  @room = none  // so that the old room doesn't count against the new
+  @room = memory.for_watchlist(@memory_to_index())
+  @add_line(line, @room is not none)
 }
 
 // After a bad line, the rest are only counted, so that the client gets one reply, at the end.
-pub fn Upload.add_line(edit self, line: [u8], has_memory: Bool) {
+fn Upload.add_line(edit self, line: [u8], has_memory: Bool) {
   // A line is never passed over: it adds its target, or the whole upload is refused for good.
   claim if old @refusal is not none { @refusal == old @refusal }
   claim if @refusal is none {
@@ -59,10 +63,23 @@ fn Upload.add_target(edit self, line: [u8], has_memory: Bool) fails Problem {
   @targets.push(target)
 }
 
-pub fn Upload.finish(take self) -> List<Target> fails Refusal {
+fn Upload.finish(take self) -> List<Target> fails Refusal {
   claim fails == (old @refusal is not none)
   claim if succeeds { identical(result, old @targets) }
 
   if @refusal is some(refusal) { fail refusal }
   take @targets
+}
+
+// Indexes the targets on a helper thread, in the room that was kept for that. It may take seconds,
+// so the client is first sent any replies that were held back.
+pub fn Upload.into_index(take self, edit connection: listener.Connection) -> Frozen<Index>
+    fails Refusal | listener.EndReason {
+  claim (fails Refusal(_)) == (old @refusal is not none)
+  claim if succeeds { is_permutation(result.targets, old @targets) }
+
+  _room = @room.take()
+  targets = @finish()
+  connection.flush()
+  cores.compute(() => Frozen.of(Index(targets))) else fail listener.EndReason.draining
 }
