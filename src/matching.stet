@@ -1,4 +1,4 @@
-// Composes a detection's notice without holding up the other tasks. It's empty if nothing matches.
+// Composes a detection's notice without holding up the other tasks.
 import cores
 import server/listener
 import ./index { Index }
@@ -11,8 +11,39 @@ import ./protocol { Detection }
 const max_quick_checks = 20_000
 const max_quick_matches = 1000
 
-// Returns none if it's a job for `compose_on_helper`.
-pub fn compose_quickly(watchlist: Index, detection: Detection) -> Text? {
+// Returns what a subscriber is to be told of a detection, or none if nothing matches. It calls
+// `before_waiting` first if the work goes to a helper thread, which may take a while.
+pub fn notice_for<E>(
+  watchlist: Frozen<Index>,
+  detection: Detection,
+  purpose: memory.Purpose,
+  before_waiting: fn() fails E,
+) -> Frozen<Text>? {
+  // Whichever thread does the work, it's the notice from the whole watchlist. It's called missed
+  // instead just if there's no memory for it.
+  claim if succeeds and result is some(text) {
+    text.value
+      == if memory.for_notice returned none {
+        "MISSED 1\n"
+      } else {
+        notice.compose(watchlist, detection)
+      }
+  }
+
+  claim if succeeds {
+    (result is none) == every target in watchlist.targets { not target.matches(detection.sighting) }
+  }
+
+  if compose_quickly(watchlist, detection) is some(text) {
+    return if text.is_empty() { none } else { Frozen.of(text) }
+  }
+
+  before_waiting()
+  compose_on_helper(watchlist, detection, purpose)
+}
+
+// Returns none if it's a job for a helper thread. The text is empty if nothing matches.
+fn compose_quickly(watchlist: Index, detection: Detection) -> Text? {
   claim if result is some(text) and not text.is_empty() {
     text == notice.compose(watchlist, detection)
   }
@@ -28,23 +59,16 @@ pub fn compose_quickly(watchlist: Index, detection: Detection) -> Text? {
   if bytes < memory.small_notice_bytes { notice.compose(watchlist, detection) } else { none }
 }
 
-// Returns none if there's no memory for the notice.
-pub fn compose_on_helper(
+fn compose_on_helper(
   watchlist: Frozen<Index>,
   detection: Detection,
   purpose: memory.Purpose,
 ) -> Frozen<Text>? {
-  claim if succeeds { (result is none) == (memory.for_notice returned none) }
-  claim if succeeds and result is some(text) { text.value == notice.compose(watchlist, detection) }
-  claim if succeeds and result is some(text) and text.is_empty() {
-    every target in watchlist.targets { not target.matches(detection.sighting) }
-  }
-
   bytes = cores.compute(() => notice.memory_to_compose(watchlist, detection.sighting))
     else fail listener.EndReason.draining
-  if bytes == 0 { return Frozen.of("") }
+  if bytes == 0 { return none }
 
-  _room = try memory.for_notice(bytes, purpose)
+  _room = memory.for_notice(bytes, purpose) else return Frozen.of("MISSED 1\n")
   cores.compute(() => Frozen.of(notice.compose(watchlist, detection)))
     else fail listener.EndReason.draining
 }

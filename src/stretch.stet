@@ -172,12 +172,8 @@ fn Stretch.check_one(
       or every target in watchlist.targets { not target.matches(detection.sighting) }
   }
 
-  if matching.compose_quickly(watchlist, detection) is some(quick) {
-    if not quick.is_empty() { @add_notice(Frozen.of(quick), position) }
-  } else {
-    text = matching.compose_on_helper(watchlist, detection, purpose) else Frozen.of("MISSED 1\n")
-    if not text.is_empty() { @add_notice(text, position) }
-  }
+  text = matching.notice_for(watchlist, detection, purpose, () => {}) else return
+  @add_notice(text, position)
 }
 
 fn Stretch.add_notice(edit self, take text: Frozen<Text>, position: Int) {

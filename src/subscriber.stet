@@ -368,15 +368,7 @@ fn Subscriber.check(
     tell returned _ or every target in @watchlist.targets { not target.matches(detection.sighting) }
   }
 
-  if matching.compose_quickly(@watchlist, detection) is some(quick) {
-    if quick.is_empty() { return }
-    tell(edit connection, quick)
-  } else {
-    connection.flush()
-    text = matching.compose_on_helper(@watchlist, detection, purpose) else Frozen.of("MISSED 1\n")
-    if text.is_empty() { return }
-    tell(edit connection, text.value)
-  }
-
+  text = matching.notice_for(@watchlist, detection, purpose, () => connection.flush()) else return
+  tell(edit connection, text.value)
   @told.add(position)
 }
