@@ -9,7 +9,8 @@ const settling_time = 100ms
 
 pub shared port Shared = Loans { lend, repay, recall, is_recalled, lent_to_others }
 
-// Held by a look back for as long as it holds its notices.
+// A look back needs one of these to get room for a large notice, and its loans are repaid when this
+// is dropped. So it keeps it until the notices have been sent or saved, which frees their memory.
 pub unique type Borrower { task: tasks.UnitId } cleanup repay(task)
 
 type Loan { task: tasks.UnitId, bytes: Size, since: MonotonicTime }
@@ -24,8 +25,10 @@ pub fn Loans.new() -> Loans { Loans {} }
 
 pub fn Borrower.new() -> Borrower { Borrower { task: tasks.current_unit() } }
 
-fn Loans.lend(edit self, bytes: Size, now: MonotonicTime) {
-  @open.push(Loan { task: tasks.current_unit(), bytes, since: now })
+pub fn Borrower.borrow(self, bytes: Size) { Shared.lend(@task, bytes, Clock.monotonic()) }
+
+fn Loans.lend(edit self, task: tasks.UnitId, bytes: Size, now: MonotonicTime) {
+  @open.push(Loan { task, bytes, since: now })
 }
 
 fn repay(task: tasks.UnitId) { Shared.repay(task, Clock.monotonic()) }

@@ -2,8 +2,8 @@ with Shared = Loans()
 
 fn borrow_for(time: Duration) {
   tasks.isolated(() => {
-    _borrower = Borrower()
-    Shared.lend(1000, Clock.monotonic())
+    borrower = Borrower()
+    borrower.borrow(1000)
     _ = tasks.sleep(time)
   })
 }

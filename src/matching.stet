@@ -16,7 +16,7 @@ const max_quick_matches = 1000
 pub fn notice_for<E>(
   watchlist: Frozen<Index>,
   detection: Detection,
-  purpose: memory.Purpose,
+  purpose: any memory.Purpose,
   before_waiting: fn() fails E,
 ) -> Frozen<Text>? {
   // Whichever thread does the work, it's the notice from the whole watchlist. It's called missed
@@ -39,7 +39,10 @@ pub fn notice_for<E>(
   }
 
   before_waiting()
-  compose_on_helper(watchlist, detection, purpose)
+  bytes = measure_on_helper(watchlist, detection)
+  if bytes == 0 { return none }
+  _room = memory.for_notice(bytes, purpose) else return Frozen.of("MISSED 1\n")
+  compose_on_helper(watchlist, detection)
 }
 
 // Returns none if it's a job for a helper thread. The text is empty if nothing matches.
@@ -59,16 +62,19 @@ fn compose_quickly(watchlist: Index, detection: Detection) -> Text? {
   if bytes < memory.small_notice_bytes { notice.compose(watchlist, detection) } else { none }
 }
 
-fn compose_on_helper(
-  watchlist: Frozen<Index>,
-  detection: Detection,
-  purpose: memory.Purpose,
-) -> Frozen<Text>? {
-  bytes = cores.compute(() => notice.memory_to_compose(watchlist, detection.sighting))
-    else fail listener.EndReason.draining
-  if bytes == 0 { return none }
+// Returns the memory that composing will take, which is 0 if nothing matches.
+fn measure_on_helper(watchlist: Frozen<Index>, detection: Detection) -> Size {
+  claim if succeeds {
+    (result == 0) == every target in watchlist.targets { not target.matches(detection.sighting) }
+  }
 
-  _room = memory.for_notice(bytes, purpose) else return Frozen.of("MISSED 1\n")
+  cores.compute(() => notice.memory_to_compose(watchlist, detection.sighting))
+    else fail listener.EndReason.draining
+}
+
+fn compose_on_helper(watchlist: Frozen<Index>, detection: Detection) -> Frozen<Text> {
+  claim if succeeds { result.value == notice.compose(watchlist, detection) }
+
   cores.compute(() => Frozen.of(notice.compose(watchlist, detection)))
     else fail listener.EndReason.draining
 }

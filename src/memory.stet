@@ -3,7 +3,7 @@ import runtime
 import serving { Split }
 import tasks
 import ./feed
-import ./loans
+import ./loans { Borrower }
 import ./seen
 import ./state { database }
 import ./watchers
@@ -21,10 +21,27 @@ pub const small_notice_bytes = 1 << 20
 // Work that's waiting for room looks again this often.
 const retry_time = 20ms
 
-pub type Purpose = new_detection | look_back
+// Who a large notice is for, which decides what happens when there's no room for it. A new
+// detection takes precedence. A look back, which is a `Borrower`, gives way.
+pub trait Purpose {
+  type Failure
+  find_room(self, bytes: Size) -> Room? fails Self.Failure
+}
 
-// A look back has to give way, and ask again later.
-pub data NotNow {}
+pub data NewDetection {}
+
+// A look back has to leave this detection for now, and come back to it in a later turn.
+pub data MustGiveWay {}
+
+pub NewDetection is Purpose {
+  fn find_room(self, bytes: Size) -> Room? fails nothing {
+    take_precedence(bytes, is_lasting: false)
+  }
+}
+
+pub Borrower is Purpose {
+  fn find_room(self, bytes: Size) -> Room? fails MustGiveWay { lend(self, bytes) }
+}
 
 // Memory that's promised to one piece of work, and to no other, until this is dropped.
 pub unique type Room { reservation: runtime.Reservation? }
@@ -47,14 +64,8 @@ fn for_turns(limit: Int) -> Int { limit / 32 }
 // leaves room for the turns, and some for the notices.
 pub fn for_watchlist(bytes: Size) -> Room? { take_precedence(bytes, is_lasting: true) }
 
-pub fn for_notice(bytes: Size, purpose: Purpose) -> Room? fails NotNow {
-  claim if fails { purpose is :look_back }
-
-  if bytes < small_notice_bytes { return Room { reservation: none } }
-  match purpose {
-    :new_detection => take_precedence(bytes, is_lasting: false)
-    :look_back => lend(bytes)
-  }
+pub fn for_notice(bytes: Size, purpose: any Purpose) -> Room? {
+  if bytes < small_notice_bytes { Room { reservation: none } } else { purpose.find_room(bytes) }
 }
 
 // If there's no room, this waits for any that look backs have borrowed.
@@ -69,16 +80,16 @@ fn take_precedence(bytes: Size, is_lasting: Bool) -> Room? {
 
 // A look back only joins others if that leaves as much room as they'd have between them, since a
 // reader who stalls keeps her notice.
-fn lend(bytes: Size) -> Room? fails NotNow {
+fn lend(borrower: Borrower, bytes: Size) -> Room? fails MustGiveWay {
   lent = loans.Shared.lent_to_others()
   if loans.Shared.is_recalled(Clock.monotonic())
       or (lent > 0 and set_aside(lent + 2 * bytes, is_lasting: false) is none) {
     _ = tasks.sleep(retry_time)
-    fail NotNow {}
+    fail MustGiveWay {}
   }
 
   room = try set_aside(bytes, is_lasting: false)
-  loans.Shared.lend(bytes, Clock.monotonic())
+  borrower.borrow(bytes)
   room
 }
 

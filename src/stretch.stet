@@ -1,10 +1,12 @@
 // Checks a stretch of the feed against a standing list, to make the entries that it will save.
 import tasks
+import server/listener
 import ./feed
 import ./index { Index }
+import ./loans { Borrower }
 import ./look_back { LookBack }
 import ./matching
-import ./memory
+import ./memory { MustGiveWay, NewDetection }
 import ./notice
 import ./progress { Progress }
 import ./protocol { Detection }
@@ -37,39 +39,54 @@ pub fn check(
   end = feed.progress()
   var stretch = Stretch { max_notice_size, progress: from.skip_lost(end) }
   stretch.add_missed(stretch.progress.total() - from.total())
-  while stretch.progress.position < end.position {
-    batch = feed.batch_from(stretch.progress.position, max_batch_size)
-    if not stretch.check_batch(watchlist, batch, deadline) { break }
-  }
+  until_canceled(() => {
+    while stretch.progress.position < end.position {
+      batch = feed.batch_from(stretch.progress.position, max_batch_size)
+      if not stretch.check_batch(watchlist, batch, deadline) { break }
+    }
+  })
 
   stretch
 }
 
 // Goes on with a look back in the same way, for a list that's at `progress` and stays there.
+// The caller keeps `borrower` until it has saved the entries.
 pub fn look_back(
   watchlist: Frozen<Index>,
   progress: Progress,
   edit look: LookBack,
   told: Told,
+  borrower: Borrower,
   max_notice_size: Size,
   deadline: MonotonicTime,
 ) -> Stretch {
   var stretch = Stretch { max_notice_size, progress }
-  while not look.is_done() {
-    batch = look.read_on(told)
-    stretch.add_missed(batch.missed)
-    if not stretch.look_at(watchlist, edit look, told, batch.detections, deadline) { break }
-  }
+  until_canceled(() => {
+    while not look.is_done() {
+      batch = look.read_on(told)
+      stretch.add_missed(batch.missed)
+      if not stretch.look_at(watchlist, edit look, told, borrower, batch.detections, deadline) {
+        break
+      }
+    }
+  })
 
   stretch
 }
 
-// `detections` are the ones from `look.next` on. Returns false if it had to stop early.
+// A cancel fails a check that's waiting for a helper thread. The entries before it are still good.
+fn until_canceled(work: fn() fails listener.EndReason) {
+  work() catch _ {}
+}
+
+// `detections` are the ones from `look.next` on. Returns false if it had to stop early, as it does
+// to give way.
 fn Stretch.look_at(
   edit self,
   watchlist: Frozen<Index>,
   edit look: LookBack,
   told: Told,
+  borrower: Borrower,
   detections: [Frozen<Detection>],
   deadline: MonotonicTime,
 ) -> Bool {
@@ -90,8 +107,7 @@ fn Stretch.look_at(
   for detection in detections {
     if not @may_go_on(deadline) { return false }
     if not told.has(look.next) {
-      // It was canceled, or has to give way.
-      @check_one(watchlist, detection, look.next, :look_back) catch _ { return false }
+      @check_one(watchlist, detection, look.next, borrower) catch MustGiveWay(_) { return false }
     }
 
     look.step()
@@ -136,9 +152,7 @@ fn Stretch.check_batch(
   @progress.position += batch.missed
   for detection in batch.detections {
     if not @may_go_on(deadline) { return false }
-
-    // It was canceled.
-    @check_one(watchlist, detection, @progress.position, :new_detection) catch _ { return false }
+    @check_one(watchlist, detection, @progress.position, NewDetection {})
     @progress.position += 1
   }
 
@@ -150,7 +164,7 @@ fn Stretch.check_one(
   watchlist: Frozen<Index>,
   detection: Detection,
   position: Int,
-  purpose: memory.Purpose,
+  purpose: any memory.Purpose,
 ) {
   // A detection gets one entry, unless nothing matches.
   claim if fails { identical(self, old self) }

@@ -11,10 +11,10 @@ import ./commands { Commands }
 import ./feed
 import ./housekeeping
 import ./index { Index }
-import ./loans
+import ./loans { Borrower }
 import ./look_back { LookBack }
 import ./matching
-import ./memory
+import ./memory { MustGiveWay, NewDetection }
 import ./notice
 import ./protocol { Detection, Goodbye, LookBackCount, max_line_size }
 import ./rota
@@ -229,7 +229,7 @@ fn Subscriber.take_turn_looking(
   connection.flush()
 }
 
-// `detections` are the ones from `look.next` on.
+// `detections` are the ones from `look.next` on. It stops early at the deadline, or to give way.
 fn Subscriber.look_at(
   edit self,
   edit connection: listener.Connection,
@@ -253,8 +253,7 @@ fn Subscriber.look_at(
     if not tasks.yield_now() { fail listener.EndReason.draining }
     if Clock.monotonic() >= deadline { return }
     if not @told.has(look.next) {
-      _borrower = loans.Borrower()
-      @check(edit connection, detection, look.next, :look_back) catch memory.NotNow(_) { return }
+      @check(edit connection, detection, look.next, Borrower()) catch MustGiveWay(_) { return }
     }
 
     look.step()
@@ -320,10 +319,7 @@ fn Subscriber.check_batch(
   for detection in batch.detections {
     if not tasks.yield_now() { fail listener.EndReason.draining }
     if Clock.monotonic() >= deadline { return }
-    @check(edit connection, detection, @position, :new_detection) catch memory.NotNow(_) {
-      panic("only a look back gives way")
-    }
-
+    @check(edit connection, detection, @position, NewDetection {})
     @position += 1
   }
 }
@@ -346,7 +342,7 @@ fn Subscriber.check(
   edit connection: listener.Connection,
   detection: Detection,
   position: Int,
-  purpose: memory.Purpose,
+  purpose: any memory.Purpose,
 ) {
   // Whichever thread does the work, what's sent is the notice from the whole watchlist, once. It's
   // only called missed instead if there's no memory for it.

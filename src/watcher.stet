@@ -11,7 +11,7 @@ import ./feed
 import ./index { Index }
 import ./ledger { Ledger }
 import ./lists { Key, Lists, StandingList }
-import ./loans
+import ./loans { Borrower }
 import ./look_back { LookBack }
 import ./progress { Progress }
 import ./rota { NextTurn }
@@ -114,11 +114,18 @@ fn Watcher.look_back(
   request: Request,
   deadline: MonotonicTime,
 ) {
-  _borrower = loans.Borrower()
+  borrower = Borrower()  // for the memory of large notices, until they've been saved
   var look = request.look
   told = watchers.told_by(@basis)
-  found =
-    stretch.look_back(watchlist, @progress, edit look, told, archive.limits.max_bytes, deadline)
+  found = stretch.look_back(
+    watchlist,
+    @progress,
+    edit look,
+    told,
+    borrower,
+    archive.limits.max_bytes,
+    deadline,
+  )
   if found.texts.is_empty()
       or tasks.uncanceled(state.save_timeout, () => @save(archive, found, request.look)) {
     seats.update_request(@key, Request { ..request, look })
