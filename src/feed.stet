@@ -12,7 +12,7 @@ pub const max_kept = 200_000
 const bytes_per_detection = 128  // apart from its text
 
 pub const has_grown = tasks.Notify.new()
-const has_settled = tasks.Notify.new()
+const has_none_pending = tasks.Notify.new()
 
 pub shared port Shared = SharedState<Feed>
 
@@ -47,7 +47,7 @@ pub type Feed {
 fn bytes_of(detection: Detection) -> Int { bytes_per_detection + detection.text.size * 3 / 2 }
 
 // Held while a batch's ids are being saved, so that a shutdown can wait for its detections.
-pub unique type Pending { task: tasks.UnitId } cleanup settle(task)
+pub unique type Pending { task: tasks.UnitId } cleanup end_pending(task)
 
 // What a reader gets in one turn. `missed` counts those that were dropped before it got to them,
 // and `next` is the position for its next turn.
@@ -135,7 +135,7 @@ pub fn progress() -> Progress {
 pub fn count_lost(accepted: Int) {
   // Whatever stopped a task may have stopped its cleanup too.
   for task in shared_state.read(Shared, feed => feed.pending) {
-    if task.has_ended() { settle(task) }
+    if task.has_ended() { end_pending(task) }
   }
 
   shared_state.change(Shared, (feed, _) => {
@@ -153,16 +153,16 @@ pub fn Pending.new() -> Pending {
   Pending { task }
 }
 
-fn settle(task: tasks.UnitId) {
+fn end_pending(task: tasks.UnitId) {
   shared_state.change(Shared, (feed, tx) => {
     feed.pending.retain(other => other != task)
-    if feed.pending.is_empty() { tx.wake_all(has_settled) }
+    if feed.pending.is_empty() { tx.wake_all(has_none_pending) }
   })
 }
 
 // Waits until no batch is on its way, or the task's time is up.
 pub fn wait_for_pending() {
-  _ = has_settled.wait_until(
+  _ = has_none_pending.wait_until(
     forever,
     () => shared_state.read(Shared, feed => feed.pending.is_empty()),
   )

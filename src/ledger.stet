@@ -5,22 +5,23 @@
 // count once the list's record has its entries.
 import ./told { Told }
 
-// `pending` has the positions of the latest save's detections, and `newest` is the number that its
-// last entry was to have.
-pub type Ledger { settled: Told = Told(), pending: List<Int> = [], newest: Int = 0 }
+// `confirmed` has the detections of saves that are known to have happened. `pending` has the
+// positions of the latest save's detections, and `newest` is the number that its last entry was to
+// have.
+pub type Ledger { confirmed: Told = Told(), pending: List<Int> = [], newest: Int = 0 }
 
 pub fn Ledger.new() -> Ledger { Ledger {} }
 
 // Whether a detection counts as told, for a list whose newest entry is `newest`.
 spec fn Ledger.counts(self, position: Size, newest: Int) -> Bool {
-  @settled.has(position) or (newest >= @newest and @pending.has(position))
+  @confirmed.has(position) or (newest >= @newest and @pending.has(position))
 }
 
 // Returns the detections that are in the list's entries up to `newest`.
 pub fn Ledger.told_through(self, newest: Int) -> Told {
   claim every position: Size { result.has(position) == @counts(position, newest) }
 
-  var told = copy @settled
+  var told = copy @confirmed
   if newest >= @newest {
     for position in @pending { told.add(position) }
   }
@@ -39,12 +40,12 @@ pub fn Ledger.note_save(edit self, from: Int, to: Int, positions: [Int]) {
     @counts(position, to) == ((old self).counts(position, from) or positions.has(position))
   }
 
-  @settled = @told_through(from)
+  @confirmed = @told_through(from)
   @pending = copy positions
   @newest = to
 }
 
-pub fn Ledger.forget_before(edit self, position: Int) { @settled.forget_before(position) }
+pub fn Ledger.forget_before(edit self, position: Int) { @confirmed.forget_before(position) }
 
 // Frees the positions of a save that's known to have happened, which take more than their bits.
 pub fn Ledger.confirm_save(edit self) {
@@ -55,4 +56,4 @@ pub fn Ledger.confirm_save(edit self) {
   @note_save(@newest, @newest, [])
 }
 
-pub fn Ledger.bytes(self) -> Int { @settled.bytes() }
+pub fn Ledger.bytes(self) -> Int { @confirmed.bytes() }

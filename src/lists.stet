@@ -157,7 +157,7 @@ pub fn Lists.record(
 
 // Returns whether `basis` is up to date. It uses up an id so as to write something. Once that's on
 // disk, no earlier change that seemed to fail can turn up after a crash.
-pub fn Lists.settle(edit self, key: Key, basis: StandingList) -> Bool {
+pub fn Lists.make_certain(edit self, key: Key, basis: StandingList) -> Bool {
   claim identical(@rows, old @rows)
 
   _ = @new_id()

@@ -5,7 +5,7 @@ import tasks
 const patience = 5s
 
 // Memory that has been freed takes a moment to show, and work that's waiting a moment to take it.
-const settling_time = 100ms
+const grace_time = 100ms
 
 pub shared port Shared = Loans { lend, repay, recall, is_recalled, lent_to_others }
 
@@ -56,5 +56,5 @@ fn Loans.recall(edit self, now: MonotonicTime) -> Bool {
 fn Loans.is_recalled(self, now: MonotonicTime) -> Bool { is_recent(@last_recalled, now) }
 
 fn is_recent(time: MonotonicTime?, now: MonotonicTime) -> Bool {
-  time is some(then) and now - then < settling_time
+  time is some(then) and now - then < grace_time
 }

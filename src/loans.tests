@@ -21,10 +21,10 @@ test "a loan is waited for until it's repaid, but not for long" {
         expect Shared.is_recalled(Clock.monotonic())
       }
 
-      expect Clock.monotonic() - began == min(time + settling_time, patience)
+      expect Clock.monotonic() - began == min(time + grace_time, patience)
     },
   )
 
-  _ = tasks.sleep(settling_time)
+  _ = tasks.sleep(grace_time)
   expect Shared.lent_to_others() == 0 and not Shared.is_recalled(Clock.monotonic())
 }

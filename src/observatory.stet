@@ -36,7 +36,7 @@ pub fn serve(edit connection: listener.Connection, max_ids: Size) {
 
     connection.send(replies(reports, verdicts))
     connection.flush()
-    rota.give_way(max_pause_per_detection * detections.size)
+    rota.wait_for_due_lists(max_pause_per_detection * detections.size)
   }
 }
 

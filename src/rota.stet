@@ -73,6 +73,6 @@ fn Rota.has_due(edit self, feed_end: Int) -> Bool {
 }
 
 // Waits until every list that's due has begun its turn, or the time is up.
-pub fn give_way(time: Duration) {
+pub fn wait_for_due_lists(time: Duration) {
   _ = has_none_due.wait_until(time, () => not Shared.has_due(feed.end()))
 }

@@ -32,13 +32,13 @@ test "each list that needs a turn gets one, and none has two at once" (steps: Li
   expect owed.is_empty()
 }
 
-test "giving way lasts until the lists that are due have begun, or the time is up"
+test "a wait for the lists that are due lasts until they have begun, or the time is up"
     with Shared = Rota(), feed.Shared = feed.new(5, 1000, 0) {
   Shared.call(Key { owner: "ann", name: "novae" })
   (began, delay) = (Clock.monotonic(), each(3ms, 1s))
   (ended, _) = tasks.all(
     () => {
-      give_way(10ms)
+      wait_for_due_lists(10ms)
       Clock.monotonic()
     },
     () => {

@@ -74,9 +74,9 @@ pub fn serve(edit connection: listener.Connection, owner: Str) fails listener.En
   // Only a line from its client can replace its watchlist.
   claim never uses Subscriber.replace_watchlist except [Subscriber.handle_line]
 
-  // A subscriber is never sent a goodbye before it has been settled up with.
+  // A subscriber is never sent a goodbye before every detection has been accounted for.
   claim if fails and not fails listener.EndReason(:closed | :aborted | :stopped(_)) {
-    Subscriber.settle_up returned _ or Subscriber.follow never called
+    Subscriber.account_for_the_rest returned _ or Subscriber.follow never called
   }
 
   var subscriber = Subscriber {
@@ -90,7 +90,7 @@ pub fn serve(edit connection: listener.Connection, owner: Str) fails listener.En
   tell(edit connection, "OK\n")
   subscriber.follow(edit connection) catch reason {
     if reason is listener.EndReason(:closed | :aborted) { fail reason }
-    subscriber.settle_up(edit connection) catch _ { fail listener.EndReason.aborted }
+    subscriber.account_for_the_rest(edit connection) catch _ { fail listener.EndReason.aborted }
     fail reason
   }
 }
@@ -128,7 +128,7 @@ fn Subscriber.listen(edit self, edit connection: listener.Connection, deadline: 
 
 // Runs before a goodbye. Each detection that's left is checked, or else counted as missed. The
 // listener cancels a session at a shutdown, so each part has a time limit of its own.
-fn Subscriber.settle_up(edit self, edit connection: listener.Connection) {
+fn Subscriber.account_for_the_rest(edit self, edit connection: listener.Connection) {
   claim if succeeds { last feed.end returned end and @position == end }
 
   if listener.is_draining() { tasks.uncanceled(state.save_timeout, feed.wait_for_pending) }
@@ -260,7 +260,7 @@ fn Subscriber.look_at(
   }
 }
 
-// Catches up for one turn at most. At a shutdown, it leaves that to `settle_up`.
+// Catches up for one turn at most. At a shutdown, it leaves that to `account_for_the_rest`.
 fn Subscriber.take_turn(edit self, edit connection: listener.Connection, end: Int) {
   if @position >= end { return }
   if listener.is_draining() { fail listener.EndReason.draining }

@@ -26,14 +26,14 @@ const turn_time = 100ms
 const checkpoint_time = 1s
 
 // `basis` is the record that the last turn started from, and `progress` may be ahead of it.
-// `is_settled` is false while an earlier save may yet turn out to have happened.
+// `is_basis_certain` is false while an earlier save may yet turn out to have happened.
 pub type Watcher {
   key: Key,
   basis: StandingList,
   progress: Progress,
   watchlist: Frozen<Index>? = none,
   next_checkpoint: MonotonicTime,
-  is_settled: Bool = false,
+  is_basis_certain: Bool = false,
   has_just_looked: Bool = false,
 }
 
@@ -84,7 +84,7 @@ fn Watcher.take_turn(edit self, archive: Archive, list: StandingList, is_urgent:
   @watchlist = watchlist
 
   deadline = Clock.monotonic() + turn_time
-  if request is some(asked) and @is_due(asked.look) {
+  if request is some(asked) and @should_look_back(asked.look) {
     @has_just_looked = true
     return @look_back(archive, watchlist, asked, deadline)
   }
@@ -101,9 +101,9 @@ fn Watcher.take_turn(edit self, archive: Archive, list: StandingList, is_urgent:
   @next_checkpoint = Clock.monotonic() + checkpoint_time
 }
 
-// The list catches up first, so that it can't later come to a detection that the look back has
-// sent.
-fn Watcher.is_due(self, look: LookBack) -> Bool {
+// Whether this turn goes to the look back. The list catches up first, so that it can't later come
+// to a detection that the look back has sent.
+fn Watcher.should_look_back(self, look: LookBack) -> Bool {
   not @has_just_looked and @progress.skip_lost(feed.progress()).position >= look.end
 }
 
@@ -154,11 +154,12 @@ fn Watcher.save(edit self, archive: Archive, checked: Stretch, look: LookBack?) 
   (key, basis) = (copy @key, copy @basis)
 
   // If an earlier save did happen, the segment has entries that mustn't be overwritten.
-  if not @is_settled and not state.change_lists(key, saved => saved.settle(key, basis)) {
+  if not @is_basis_certain
+      and not state.change_lists(key, saved => saved.make_certain(key, basis)) {
     return false
   }
 
-  @is_settled = false
+  @is_basis_certain = false
   history = archive.append(basis.id, basis.history, checked.texts)
 
   // A look back may yet have to count some that the feed has dropped.
@@ -169,10 +170,10 @@ fn Watcher.save(edit self, archive: Archive, checked: Stretch, look: LookBack?) 
   })
 
   progress = checked.progress
-  @is_settled = state.change_lists(key, saved => saved.record(key, basis, progress, history))
-  if @is_settled and not checked.matched.is_empty() {
+  @is_basis_certain = state.change_lists(key, saved => saved.record(key, basis, progress, history))
+  if @is_basis_certain and not checked.matched.is_empty() {
     watchers.edit_ledger(basis, ledger => ledger.confirm_save())
   }
 
-  @is_settled
+  @is_basis_certain
 }

@@ -21,7 +21,7 @@ const poll_time = 1s
 const last_catch_up_time = 1s
 
 // A task goes on taking turns for this long, which is quicker than starting one for each. One that
-// ran for a millisecond would have to give way to the connections.
+// ran for a millisecond would have to yield to the connections.
 const shift_time = 500us
 
 pub shared port Shared = SharedState<Watchers>
