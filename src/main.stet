@@ -13,7 +13,9 @@ import server/saved_state
 import ./archive { Archive }
 import ./entries
 import ./feed
+import ./handover
 import ./housekeeping
+import ./ledgers
 import ./loans
 import ./memory
 import ./observatory
@@ -90,11 +92,12 @@ fn run(history: History) {
   with saved_state.Store = database.open_in(folder, saved_state.Options {}) {
     earlier = database.state().seen.accepted
     with feed.Shared = feed.new(history.max_detections, memory.for_feed(), earlier),
+        handover.Shared = handover.new(),
+        ledgers.Shared = ledgers.new(),
         loans.Shared = loans.Loans(),
         rota.Shared = rota.Rota(),
-        seats.Shared = seats.new(),
-        watchers.Shared = watchers.new() {
-      watchers.load_all(archive)
+        seats.Shared = seats.new() {
+      handover.load_all(archive)
 
       // The watchers outlast the listener, so that they see the last detections of a shutdown.
       database.upkeep().run(

@@ -3,10 +3,10 @@ import runtime
 import serving { Split }
 import tasks
 import ./feed
+import ./ledgers
 import ./loans { Borrower }
 import ./seen
 import ./state { database }
-import ./watchers
 
 const bytes_per_id = 16
 const min_bytes_for_feed = 48 << 20   // for a full feed of lines up to 80 bytes long
@@ -109,6 +109,6 @@ pub fn yet_to_be_used() -> Size {
   for_ids = bytes_per_id * (seen.max_remembered - saved.seen.count())
 
   // A dropped list's ledger is held for up to a second.
-  for_ledgers = max(bytes_per_ledger * saved.lists.count() - watchers.ledger_bytes(), 0)
+  for_ledgers = max(bytes_per_ledger * saved.lists.count() - ledgers.measured_bytes(), 0)
   feed.spare_bytes() + for_ids + for_ledgers
 }

@@ -4,6 +4,7 @@ import server/listener
 import ./archive { Archive, Cursor }
 import ./commands { Commands }
 import ./feed
+import ./handover
 import ./housekeeping
 import ./index { Index }
 import ./lists { Key, Lists, StandingList }
@@ -12,7 +13,6 @@ import ./protocol { Goodbye, LookBackCount, max_line_size }
 import ./rota
 import ./seats { Seat }
 import ./state
-import ./watchers
 import ./wire { tell }
 
 // While a command waits for the list's watcher, it looks for a shutdown this often.
@@ -207,7 +207,7 @@ fn Session.commit(self, version: Int, watchlist: Frozen<Index>) -> StandingList 
 
   housekeeping.in_turn(@key.owner, () => {
     @check_seat()
-    offer = watchers.offer(@key, version, watchlist)
+    offer = handover.offer(@key, version, watchlist)
     size = watchlist.targets.size
     list = state.change_lists(@key, saved => saved.finish_upload(@key, version, size))
       else fail Goodbye.down

@@ -11,6 +11,7 @@ import ./commands { Commands }
 import ./feed
 import ./housekeeping
 import ./index { Index }
+import ./ledgers
 import ./loans { Borrower }
 import ./look_back { LookBack }
 import ./matching
@@ -21,7 +22,6 @@ import ./rota
 import ./seats
 import ./state
 import ./told { Told }
-import ./watchers
 import ./wire { tell }
 
 const max_batch_size = 1000
@@ -42,7 +42,7 @@ type Subscriber { commands: Commands, watchlist: Frozen<Index>, position: Int, t
 
 pub fn serve(edit connection: listener.Connection, owner: Str) fails listener.EndReason | Goodbye
     uses network.io, tasks, Clock, Log, Random, feed.Shared, seats.Shared, slots.Slots,
-      saved_state.Store, rota.Shared, loans.Shared, watchers.Shared {
+      saved_state.Store, rota.Shared, loans.Shared, ledgers.Shared {
   // The targets can only leave by this connection. Apart from housekeeping, which is only given a
   // command, it can't save anything, and it only reads the state that it shares with the others.
   claim never uses saved_state.Store except [
@@ -52,7 +52,7 @@ pub fn serve(edit connection: listener.Connection, owner: Str) fails listener.En
   ]
   claim never uses seats.Shared except [housekeeping.drop]
   claim never uses rota.Shared except [housekeeping.drop]
-  claim never uses watchers.Shared except [watchers.ledger_bytes]
+  claim never uses ledgers.Shared except [ledgers.measured_bytes]
   claim never uses slots.Slots except [housekeeping.drop]
   claim never uses feed.Shared except [
     feed.first,

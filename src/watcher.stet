@@ -8,8 +8,9 @@
 import tasks
 import ./archive { Archive }
 import ./feed
+import ./handover
 import ./index { Index }
-import ./ledger { Ledger }
+import ./ledgers { Ledger }
 import ./lists { Key, Lists, StandingList }
 import ./loans { Borrower }
 import ./look_back { LookBack }
@@ -18,7 +19,6 @@ import ./rota { NextTurn }
 import ./seats { Request }
 import ./state
 import ./stretch { Stretch }
-import ./watchers
 
 const turn_time = 100ms
 
@@ -80,7 +80,7 @@ fn Watcher.take_turn(edit self, archive: Archive, list: StandingList, is_urgent:
   if list.version != @basis.version { @watchlist = none }
   if not list.is_level_with(@basis) { @progress = list.progress }
   @basis = list
-  watchlist = @watchlist else watchers.fetch(archive, @key, list)
+  watchlist = @watchlist else handover.fetch(archive, @key, list)
   @watchlist = watchlist
 
   deadline = Clock.monotonic() + turn_time
@@ -116,7 +116,7 @@ fn Watcher.look_back(
 ) {
   borrower = Borrower()  // for the memory of large notices, until they've been saved
   var look = request.look
-  told = watchers.told_by(@basis)
+  told = ledgers.told_by(@basis)
   found = stretch.look_back(
     watchlist,
     @progress,
@@ -164,7 +164,7 @@ fn Watcher.save(edit self, archive: Archive, checked: Stretch, look: LookBack?) 
 
   // A look back may yet have to count some that the feed has dropped.
   oldest_needed = if look is some(going) { min(going.next, feed.first()) } else { feed.first() }
-  watchers.edit_ledger(basis, ledger => {
+  ledgers.update(basis, ledger => {
     ledger.note_save(basis.history.newest(), history.newest(), checked.matched)
     ledger.forget_before(oldest_needed)
   })
@@ -172,7 +172,7 @@ fn Watcher.save(edit self, archive: Archive, checked: Stretch, look: LookBack?) 
   progress = checked.progress
   @is_basis_certain = state.change_lists(key, saved => saved.record(key, basis, progress, history))
   if @is_basis_certain and not checked.matched.is_empty() {
-    watchers.edit_ledger(basis, ledger => ledger.confirm_save())
+    ledgers.update(basis, ledger => ledger.confirm_save())
   }
 
   @is_basis_certain
