@@ -4,7 +4,7 @@
 // A save that fails may still have happened. So its detections are noted before it's made, and they
 // count once the list's record has its entries.
 import shared_state { SharedState, Table, Visitor }
-import ./lists { StandingList }
+import ./lists { Lists, StandingList }
 import ./told { Told }
 
 pub shared port Shared = SharedState<Ledgers>
@@ -80,9 +80,8 @@ pub fn update(list: StandingList, change: pure fn(edit Ledger)) {
   })
 }
 
-// `remaining` are all the lists that there are.
-pub fn forget_dropped(remaining: [StandingList]) {
-  ids = Set.of(remaining.map(list => list.id))
+pub fn forget_dropped(saved: Lists) {
+  ids = saved.ids()
   shared_state.change(Shared, (ledgers, _) => ledgers.by_list.retain((id, _) => ids.has(id)))
 }
 

@@ -180,6 +180,12 @@ pub fn Lists.owned_by(self, owner: Str) -> List<(Text, StandingList)> {
 
 pub fn Lists.count(self) -> Size { @rows.size() }
 
+pub fn Lists.keys(self) -> List<Key> {
+  @rows.all().keys().map(((owner, name)) => Key { owner, name })
+}
+
+pub fn Lists.ids(self) -> Set<Int> { Set.of(@rows.all().values().map(list => list.id)) }
+
 pub fn Lists.all(self) -> List<(Key, StandingList)> {
   @rows.all().to_list().map((((owner, name), list)) => (Key { owner, name }, list))
 }

@@ -19,6 +19,7 @@ import ./ledgers
 import ./loans
 import ./memory
 import ./observatory
+import ./poller
 import ./rota
 import ./seats
 import ./seen
@@ -27,7 +28,7 @@ import ./state { database }
 import ./subscriber
 import ./sweeper
 import ./talk
-import ./watchers
+import ./turns
 
 // There's no other way to publish a detection, or to change the record of ids.
 claim never uses feed.publish except [observatory.accept]
@@ -47,7 +48,7 @@ claim never uses subscriber.serve except [talk.handle_connection]
 claim never uses state.change_lists except [
   standing.serve,
   housekeeping.drop,
-  watchers.run,
+  turns.run,
   sweeper.run,
 ]
 
@@ -103,7 +104,7 @@ fn run(history: History) {
       database.upkeep().run(
         () => tasks.cancel_when(
           () => serve(options.listen, tokens, history.max_ids, archive),
-          () => _ = tasks.all(() => watchers.run(archive), () => sweeper.run(archive)),
+          () => _ = tasks.all(poller.run, () => turns.run(archive), () => sweeper.run(archive)),
         )
       )
     }

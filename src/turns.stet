@@ -3,16 +3,11 @@
 import tasks
 import ./archive { Archive }
 import ./feed
-import ./handover
-import ./ledgers
 import ./memory
+import ./poller
 import ./rota { NextTurn, Turn }
-import ./state { database }
+import ./state
 import ./watcher { Watcher }
-
-// Every list is called this often. A turn may have failed, or left progress unsaved. And a save
-// that was given up on may still change a list or lose a detection, and nobody is woken for it.
-const poll_time = 1s
 
 // At a shutdown, the lists have this long to catch up, though each gets at least one turn.
 const last_catch_up_time = 1s
@@ -24,14 +19,11 @@ const shift_time = 500us
 // Runs until it's canceled. Then it saves all the progress that it can, so that the next start
 // doesn't call it missed.
 pub fn run(archive: Archive) {
-  _ = tasks.all(
-    keep_polling,
-    () => take_turns(wait_for_turn, watcher => watcher.keep_watch(archive)),
-  )
+  take_turns(wait_for_turn, watcher => watcher.keep_watch(archive))
 
   deadline = Clock.monotonic() + last_catch_up_time
   tasks.uncanceled(state.save_timeout, () => {
-    poll()
+    poller.recheck_lists()
     take_turns(begin_turn, watcher => {
       tasks.uncanceled(last_catch_up_time, () => watcher.finish(archive, deadline))
       :when_called
@@ -72,24 +64,4 @@ fn wait_for_turn() -> Turn? {
   }
 
   none
-}
-
-fn keep_polling() {
-  loop {
-    tasks.isolated(poll) catch stop {
-      if not tasks.is_canceled() { Log.line("couldn't call the standing lists: {stop}") }
-    }
-
-    if tasks.sleep(poll_time) is not :woke { return }
-  }
-}
-
-fn poll() {
-  saved = database.state()
-  feed.count_lost(saved.seen.accepted)
-  all = saved.lists.all()
-  rota.Shared.call_all(all.map(((key, _)) => key))
-  handover.forget_dropped(saved.lists)
-  ledgers.forget_dropped(all.map(((_, list)) => list))
-  ledgers.measure()
 }
