@@ -109,7 +109,6 @@ fn Archive.append_to_one_segment(
   }
 
   extended = history.extended(sizes, @limits, begins_segment: reopened is none)
-  if extended.segments.is_empty() { return extended }
   last = @segment_of(list_id, extended, history.end)
   if reopened is none { io.make_folders(@folder) }
   last.write(reopened else io.open_to_write(last.path), history.end, texts)

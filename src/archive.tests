@@ -193,6 +193,12 @@ test "an older broker's entries are sent unless they're cut short, and later one
   expect read_from(history, 1) == "{expected}ENTRY 4\nd\n"
 }
 
+test "a list that an older broker left with entries but no files counts them as expired" {
+  bare = History { end: Place { number: 3, offset: 60_000_000 } }
+  expect read_from(bare, 1) == "EXPIRED 2\n"
+  expect read_from(save(bare, ["c\n"]), 1) == "EXPIRED 2\nENTRY 3\nc\n"
+}
+
 test "another list's file doesn't pass for this one's" {
   history = save(History {}, ["mine\n"])
   _ = archive.append(2, History {}, [Frozen.of("hers\n")])

@@ -17,7 +17,7 @@ pub fn Place.after(self, size: Int) -> Place {
 
 // A segment is a file of consecutive entries. `segments` has the start of each, oldest first, and
 // `end` is where the next entry will start. The entries from `checked_from` on have checksums,
-// which an older broker didn't write.
+// which an older broker didn't write. It could also leave a list with entries but no segments.
 pub data History { segments: List<Place> = [], end: Place = Place {}, checked_from: Int? = none }
 
 pub fn History.newest(self) -> Int { @end.number - 1 }
@@ -51,16 +51,12 @@ pub fn History.segment_with_room(self, bytes: Int, limits: Limits) -> Place? {
   if fits and @has_checksum(start) { start } else { none }
 }
 
-// Returns the history with entries of these sizes added. They all go in its last segment, unless it
-// has none, since the newest is itself too large to keep.
+// Returns the history with entries of these sizes added, all in its last segment.
 pub fn History.extended(self, sizes: [Int], limits: Limits, begins_segment: Bool) -> History {
   claim result.end.number == @end.number + sizes.size
     and result.end.offset == @end.offset + sizes.sum()
 
-  newest_size = sizes.last() else return self
   end = Place { number: @end.number + sizes.size, offset: @end.offset + sizes.sum() }
-  if newest_size > limits.max_bytes { return History { ..self, segments: [], end } }
-
   var segments = copy @segments
   if begins_segment { segments.push(@end) }
   while segments.size > 1 and not limits.keep(segments[1], end) { _ = segments.remove(0) }
