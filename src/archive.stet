@@ -20,6 +20,9 @@ pub data Archive { folder: Path, limits: Limits = Limits {} }
 // for it has got. If that's beyond it, those between have gone.
 pub data Cursor { next: Int, known: Place = Place {} }
 
+// What's about to be sent to a reader. `next` is the number of the entry that's due after it.
+type Page { next: Int, text: List<u8> = [] }
+
 // A file of targets is a series of these, each after its size and its checksum.
 data Block { targets: List<Target> }
 
@@ -115,13 +118,6 @@ fn Archive.append_to_one_segment(
   extended
 }
 
-// Moves on to an entry, and returns the line that counts any that were due before it.
-fn Cursor.expire_before(edit self, number: Int) -> Text {
-  count = number - @next
-  @next = number
-  if count == 0 { "" } else { "EXPIRED {count}\n" }
-}
-
 // Passes `send` up to a page of what's due to a reader, or one larger entry, and returns her new
 // cursor. Together its calls give whole entries, up to `through`, and an EXPIRED for any that have
 // gone or are damaged.
@@ -140,34 +136,65 @@ pub fn Archive.read_entries<E>(
     last Reader.check(_, checked) returned found and checked == sent and found == size
   }
 
-  var cursor = from, place = history.search_from(from.next, from.known), text = List<u8>()
+  var page = Page { next: from.next }, place = history.search_from(from.next, from.known)
   if place.number <= through {
     var reader = Reader(@segment_of(list_id, history, place))
-    while place.number <= through and place != reader.segment.end {
-      size = reader.check(place) else {
-        place = reader.pass_damage(place)
-        continue
-      }
-
-      if place.number >= cursor.next and @limits.keep(place, history.end) {
-        if not text.is_empty() and text.size + size > page_size { break }
-        text.extend(cursor.expire_before(place.number))
-        text.extend("ENTRY {place.number}\n")
-        reader.each_page(place, size, part => {
-          if size > page_size { send(replace(edit text, [])) }
-          text.extend(part)
-        })
-
-        cursor.next += 1
-      }
-
+    while @seek_due(edit reader, edit place, history, page.next, through) is some(size)
+        and page.has_room(size) {
+      page.add_entry(edit reader, place, size, send)
       place = place.after(size)
     }
   }
 
-  if place.number > through { text.extend(cursor.expire_before(through + 1)) }
-  send(text)
-  Cursor { ..cursor, known: place }
+  if place.number > through { page.expire_before(through + 1) }
+  send(page.text)
+  Cursor { next: page.next, known: place }
+}
+
+// Moves `place` on to the first whole entry from `first` to `last` that's still kept, and returns
+// its size. Returns none if the segment has no such entry.
+fn Archive.seek_due(
+  self,
+  edit reader: Reader,
+  edit place: Place,
+  history: History,
+  first: Int,
+  last: Int,
+) -> Int? {
+  while reader.seek_whole(edit place, last) is some(size) {
+    if place.number >= first and @limits.keep(place, history.end) { return size }
+    place = place.after(size)
+  }
+
+  none
+}
+
+fn Page.has_room(self, size: Int) -> Bool { @text.is_empty() or @text.size + size <= page_size }
+
+// Moves on to an entry, and counts any that were due before it as expired.
+fn Page.expire_before(edit self, number: Int) {
+  if number != @next { @text.extend("EXPIRED {number - @next}\n") }
+  @next = number
+}
+
+// Adds the entry that the reader has just checked.
+fn Page.add_entry<E>(
+  edit self,
+  edit reader: Reader,
+  place: Place,
+  size: Int,
+  send: fn([u8]) fails E,
+) fails E | io.Error | error.Error {
+  @expire_before(place.number)
+  @text.extend("ENTRY {place.number}\n")
+  reader.each_page(place, size, part => {
+    // An entry may be 50 MB, and many readers may be sent one at once. So one that's larger than a
+    // page is sent on as it's read, and only its latest part is held.
+    if size > page_size { send(replace(edit @text, [])) }
+    @text.extend(part)
+  })
+
+  @next += 1
 }
 
 pub fn Archive.file_names(self) -> List<Text> {

@@ -17,7 +17,7 @@ pub fn Place.after(self, size: Int) -> Place {
 
 // A segment is a file of consecutive entries. `segments` has the start of each, oldest first, and
 // `end` is where the next entry will start. The entries from `checked_from` on have checksums,
-// which an older broker didn't write. It could also leave a list with entries but no segments.
+// which an older broker didn't write. That broker could also leave entries with no segments at all.
 pub data History { segments: List<Place> = [], end: Place = Place {}, checked_from: Int? = none }
 
 pub fn History.newest(self) -> Int { @end.number - 1 }

@@ -112,8 +112,19 @@ fn Reader.add_to_sum(edit self, sum: u32, at: Int, size: Int) -> u32? {
   if @load(at, size) { crc.crc32c(sum, @loaded(at, size)) } else { none }
 }
 
+// Moves `place` past any damage, and returns the size of the whole entry that's there. Returns none
+// once it's past the entry `last`, or at the segment's end.
+pub fn Reader.seek_whole(edit self, edit place: Place, last: Int) -> Int? {
+  while place.number <= last and place != @segment.end {
+    if @check(place) is some(size) { return size }
+    place = @pass_damage(place)
+  }
+
+  none
+}
+
 // Returns the size of the entry at `place`, or none if it has been changed or cut short.
-pub fn Reader.check(edit self, place: Place) -> Int? {
+fn Reader.check(edit self, place: Place) -> Int? {
   (at, header_size, end) = (@segment.position(place), @segment.header_size(), @segment.end)
   if not @load(at, header_size) { return none }
   header = @loaded(at, header_size)
@@ -147,7 +158,7 @@ pub fn Reader.each_page<E>(edit self, place: Place, size: Int, f: fn([u8]) fails
 }
 
 // Returns the place of the first whole entry after a damaged one, or else the segment's end.
-pub fn Reader.pass_damage(edit self, place: Place) -> Place {
+fn Reader.pass_damage(edit self, place: Place) -> Place {
   next = @find_after(place) else @segment.end
   Log.line("entries {place.number} to {next.number - 1} count as expired: {damaged(@file)}")
   next
