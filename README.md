@@ -172,6 +172,6 @@ A detection is marked as *told* once you've had its notice, or a `MISSED 1` in i
 - Proved: an entry's text is only read out to be sent once the check of that entry has passed.
 - Only tested: that the check finds any change or cut, that damage only costs the entries nearby and is logged, and that the list goes on.
 
-Parsing, the text of the other replies and the limits are only tested. test/run.stet runs the built broker with a million targets, over a million ids, and a subscriber that's minutes behind when it uploads, hangs up or is shut down, or whose look back would take minutes. test/memory.stet crowds its memory with watchlists, uploads, notices and notes. test/standing_lists.stet overflows a list by count and by size, kills the broker in a flood, and restarts it with its memory full of lists. test/look_back.stet looks back at 200,000 matches on each kind of connection, and gives a list a notice of 55 MB. test/look_backs_give_way.stet sets large look backs against another astronomer's notices. test/night.stet uploads after long nights, test/burst.stet sends bursts to brokers that are full of lists, and test/many_lists.stet restarts one with 8,000.
+Parsing, the text of the other replies and the limits are only tested. test/largest_watchlist.stet runs the built broker with a million targets, test/forgotten_ids.stet with over a million ids, and test/costly_lists.stet with a subscriber that's minutes behind when it uploads, hangs up or is shut down, or whose look back would take minutes. test/memory.stet crowds its memory with watchlists, uploads, notices and notes. test/standing_lists.stet overflows a list by count and by size, kills the broker in a flood, and restarts it with its memory full of lists. test/look_back.stet looks back at 200,000 matches on each kind of connection, and gives a list a notice of 55 MB. test/look_backs_give_way.stet sets large look backs against another astronomer's notices. test/night.stet uploads after long nights, test/burst.stet sends bursts to brokers that are full of lists, and test/many_lists.stet restarts one with 8,000.
 
 Checked at run time: the range of each number that comes in, and of the vectors that are worked out from them, that a full search checks no more targets than there are, and that a look back stays within its range.
