@@ -1,19 +1,21 @@
 # Sky Watchlist Matcher
 
-A broker that matches each new telescope detection against astronomers' lists of sky positions, allowing for stars that move. An observatory reports detections over TCP. Each astronomer uploads a watchlist, and is sent the detections that match it, with the nearest target, its separation and any other targets that could be the match. A standing list is saved, and goes on matching while she's away. If she adds a target late, she can look back for it.
+Every night, an observatory reports a flood of things in the sky that have changed brightness. This broker tells each astronomer which of those detections are at the places that she cares about.
+
+She connects over TCP and uploads a *watchlist* of up to a million *targets*. Each is a position with a radius, and perhaps a yearly drift, since stars move. For each detection that matches, she's sent a *notice* with the nearest target, its separation and any other targets that could be the match.
+
+On a *plain connection*, her watchlist lasts until she hangs up. A *standing list* is saved, goes on matching while she's away, and keeps its notices for her as numbered *entries*. If she adds a target late, she can *look back* over the latest detections for it.
 
 ## Running it
+Build the broker and start it with a token for each client. Give it at least 160 MB of memory, as here.
 
     stet build
     export OBSERVATORY_TOKENS=rubin:rubin-0123456789abcdef
     export ASTRONOMER_TOKENS=ann:ann-0123456789abcdef,bo:bo-0123456789abcdef
+    export STET_MEMORY=160M
     tmp/main --listen 127.0.0.1:7400 --data data
 
-Use random tokens of your own. There's no TLS, so put a tunnel in front of it on an open network. The data folder holds the ids of past detections, and the standing lists with their targets and entries. Only the broker's user can read it. To back it up, stop the broker and copy all of it, since Stet's backup tool leaves out lists/. An older data folder opens as it is, but an older broker can't open it afterwards. The broker doesn't start if another is using the folder, when it exits with code 3, or if a list's targets can't be read. If they're damaged, the code is 4.
-
-`STET_MEMORY` sets the most memory that the broker may use, which is otherwise the machine's. At any time of night, it takes about 100 MB to accept an upload, and 1 GB to replace a million targets.
-
-In a second terminal, watch Barnard's Star and the field that it's crossing. This needs bash.
+Once it says that it's listening, open a second terminal, and watch Barnard's Star and the field that it's crossing. This needs bash.
 
     exec 3<>/dev/tcp/127.0.0.1/7400
     printf '%s\n' 'SUBSCRIBE ann-0123456789abcdef' WATCHLIST \
@@ -27,13 +29,27 @@ In a third, report a detection from January 2027, when the star has moved 114 ar
     printf '%s\n' 'PUBLISH rubin-0123456789abcdef' '1001 61412.35 269.44604 4.77114 band=r' >&3
     head -2 <&3
 
-The astronomer sees:
+The observatory gets `OK` and `OK 1001`, and the astronomer sees:
 
     OK
     OK 2
     MATCH 2 1001 61412.35 269.44604 4.77114 band=r
     NEAREST barnard 0.033114
     ALSO field-7 14.787517
+
+Stop the broker with Ctrl-C. It remembers the id 1001, so use another if you try this again.
+
+### Tokens and data
+For real use, make random tokens of your own. There's no TLS, so put a tunnel in front of the broker on an open network.
+
+The data folder holds the ids of past detections, and the standing lists with their targets and entries. Only the broker's user can read it. To back it up, stop the broker and copy all of it, since Stet's backup tool leaves out lists/. An older data folder opens as it is, but an older broker can't open it afterwards. The broker doesn't start if another is using the folder, or if a list's targets can't be read. It exits with code 3 if the folder is in use, and 4 if the targets are damaged.
+
+### Memory
+`STET_MEMORY` sets the most memory that the broker may use, which is otherwise the machine's. At any time of night, it takes about 100 MB to accept an upload, and 1 GB to replace a million targets.
+
+A detection may carry notes. If their length changes sharply through a flood, freed memory is slow to be reused, which is why 160 MB is advised. It has cost a 128 MB broker up to 15 MB of its 24 MB of room for uploads, or all of it for a few seconds.
+
+It can cost more than that room, too. In one trial, two million detections were sent at full speed, and their notes' length changed every 250,000, within 0 to 1,000 bytes. With 100 MB, the observatory was cut off hundreds of times, and over 150,000 detections were lost. With 112, 128 or 160 MB, it was never cut off, and none was lost.
 
 ## The protocol
 Lines are UTF-8 words, and end in LF or CR LF. A client's may have up to 1,024 bytes, and the broker's up to 1,040. The first is `PUBLISH token` or `SUBSCRIBE token`, and the reply is `OK`, unless it opens a standing list (below). Keep reading while you send, and keep your sending side open while you listen.
@@ -88,90 +104,89 @@ A look back repeats nothing, even for a new target. If you were sent a detection
 
 When memory is short, a look back gives way. Its large notices wait for those of other look backs, and other people's notices and uploads wait a moment to have its memory back. Two limits remain. A notice that's being sent can't be taken back, so if you take over five seconds to read a large one, someone who needs that very memory gets a `MISSED 1` or `ERR full`, and other large look backs may wait for you. And a notice that takes under 1 MB to compose never gives way.
 
-## How it works
-- **sky** and **target** have the geometry. Places are unit vectors, so the poles and 0h aren't special.
-- **index** sorts a watchlist into bands of declination, in tiers by how far a target's radius and drift can reach.
-- **observatory** saves each id in **seen**, and then adds the detection to the **feed**.
-- **subscriber** follows the feed with its own watchlist, which comes from an **upload**, and sends each **notice**.
-- **lists** has each standing list's record, which is saved in the **state** beside the ids. Its targets and **entries** are in the **archive**'s files, which only count once the record names them. Each **segment** is a file of entries, with their checksums. The **sweeper** removes the rest.
-- **watchers** gives each list's **watcher** a turn when the **rota** says that it's due. It checks a **stretch** of the feed and saves the entries together with its **progress**. It shares **matching** with the subscriber.
-- **standing** sends a list's entries and saves its uploads. **housekeeping** opens, lists and drops lists, and **seats** says who's connected to which.
-- **look_back** says how far a look back has got, and **told** has the detections that it mustn't repeat, in about 25 KB for each subscriber. A standing list's look back is passed through its seat to its watcher, which keeps those in a **ledger**.
-- **memory** sets room aside for uploads and large notices, and keeps some for the feed, the ids and the standing lists. **loans** has what look backs have borrowed.
-- **protocol** parses lines, and **talk** signs clients in.
+## What's proved, and what's only tested
+Something that's *proved* holds for every input, and `stet prove` checks it. Something that's *only tested* has held in the cases that were tried.
 
+Each proof is about one step, such as checking one batch of up to 1,000 detections, or saving once. The code that joins the steps is only tested, including that each step is given the right input and that nothing is skipped between two batches. The proofs assume that Stet's libraries work as documented, and they say nothing about crashes, timing or how much memory is really used.
+
+### Finding your targets
+It's proved that the broker finds just the targets that checking every one would find, each once. That holds for every place, date, radius and drift, including at the poles and across 0h, and despite rounding. It's also proved that a notice has the right count and one line for each of those targets, that they go by separation and then by name, and that only the first is called nearest. There's no notice if nothing matches.
+
+The geometry itself is only tested. Matches, drifts and separations are compared with textbook spherical trigonometry, to two millionths of an arcsecond, and with Barnard's Star.
+
+### Getting a detection at most once
+It's proved that an id is accepted unless it's a duplicate or stale, and that it's never accepted again. Just the accepted detections are passed on, once each and in order, and only after their ids have been saved. A subscriber's next batch is proved to be the very detections that come next, apart from any that the broker has let go of. It only lets go of the oldest, and only to stay within its limits.
+
+It's only tested that this adds up to "at most once" through races, restarts, power losses and a bad disk. So are the replies to the observatory, and that an id is only stale behind enough higher ones.
+
+### Missing nothing without being told
+On a plain connection, it's proved that the broker goes through a batch in order, and only moves past a detection by sending its notice, finding no match or counting it in a `MISSED`. A notice is only replaced by `MISSED 1` if memory for it was refused. Once you've been told `OK`, you're only sent a `BYE` after the broker has reached the latest detection.
+
+It's only tested that each new detection wakes your connection, that the last `MISSED` before a `BYE` counts all that are left, and that a shutdown waits for a detection that's being saved.
+
+### Replacing a watchlist
+It's proved that each line that's added to an upload either gives it that line's target or gets the whole upload refused, and that a good line isn't refused if there's room for it. Of your lines, only the `END` of a good upload replaces a plain watchlist, with exactly that upload's targets, and only once its `OK` has been sent. Each notice is made from the whole watchlist of the time. For a standing list, it's proved that just a good upload's targets are passed on to be saved, that they're on the disk before they take the old ones' place, and that the `OK` comes after that.
+
+It's only tested that every line you send reaches its upload, and that detections which were accepted before an upload meet the old list. For a standing list, it's also only tested that the targets load again as they were, that the new ones are used from the `OK` on, and that a crash leaves the old list or the new one.
+
+### A standing list's entries
+It's proved that a list goes through a batch in order, and only moves past a detection by making one entry of its notice, finding no match or counting it in a `MISSED`. A notice becomes `MISSED 1` just if it's too large to keep or memory for it was refused. New entries are written first, and are then recorded in one change together with how far the list has got. That change is refused if the list has changed since the copy that it's based on. Opening a list or replacing its targets leaves its entries alone, and an existing list accepts just a LAST from your highest so far to its newest entry. An entry's text is only sent once it has passed a check for damage.
+
+It's only tested that this adds up to "exactly once, or counted" through dropped links, takeovers, shutdowns, crashes, power losses and a bad disk. The same goes for the count in a `MISSED` after a restart, and for which entries you're sent and which have expired. It's also only tested that the check finds any change or cut, that damage is logged and only costs the entries nearby, and that the list goes on.
+
+### Looking back
+The broker marks each detection that it has told you of, by a notice or by a `MISSED 1` in its place. It's proved that checking a detection marks it just if you were sent something or an entry was made for it, that a mark is never lost when old ones are freed, and that a standing list's marks count from when their entries are recorded. Within a batch, a look back never checks a marked detection, and only moves past one that's marked by then or matches nothing. If detections are pushed out once it has begun, it counts the unmarked ones. `LOOKED` is only sent once it has reached its end.
+
+It's only tested that it covers the latest `count` detections, that the n in `LOOKED n` is right, and that nothing else marks a detection that's still needed. So is that all this adds up to "told once by `LOOKED`", through races, takeovers, crashes and a bad disk.
+
+### Privacy
+It's proved that a client is only served after its token was found valid for that side, that an astronomer is served under the name that goes with her token, and that a change to one standing list's record leaves every other as it was. The compiler checks that only a signed-in observatory can report a detection, and that only a standing list's connection reads entries. It also checks that a plain connection uses no files, saves nothing except for a `DROP`, and reaches the network only by reading, waiting and sending on a connection.
+
+It's only tested that the lists you open, read, change and drop are those under your name, that two lists never share a file, and that no target is logged. So is that nothing others are sent depends on your plain watchlist or your look backs.
+
+### Speed and memory
+Nothing here is proved. It's tested that a stalled reader, a costly list or a look back holds nobody up, and that every standing list gets its turns, even after a restart. It's tested that a burst or a shortage of memory cuts nobody off, that a night leaves the room for uploads, and that look backs give way. Those rest on measured estimates of memory, and have the limits that are given above.
+
+Everyone shares one machine, so someone else's large list can slow you down, turn a very large notice of yours into a `MISSED`, or get your upload refused. The tests that clients don't affect each other leave that out.
+
+The reading of lines, the wording of the other replies and the limits are only tested. The range of each number that comes in is checked as the broker runs, as are a few of its own calculations.
+
+## How fast it is
 On a four-core machine, a million targets load in 1.5 s and take 135 MB, or three times that while they load. The broker takes about 35,000 detections a second with three such watchlists, and 3,000 with a hundred of 100,000 targets. A search of over 20,000 targets is done on a helper thread, so a costly list doesn't delay the rest. Lighter ones take turns of a millisecond on one core: 2,000 notices take 0.01 s alone or beside a million fast stars in one field, and 0.6 s beside eight lists that are each just under that limit.
 
-A standing list takes the same memory as a plain one, and its entries take none but their bits in the ledger. A million targets take 107 MB of disk, and load in 0.2 s at a restart. A hundred lists that all match every detection save about 19,000 entries a second each. With 8,000 lists, a start takes a tenth of a second, and the first entry comes within half a second.
-
-The room for uploads stays about the same through a night. But if the length of the notes changes sharply for a whole feed, freed memory is slow to be reused. That has cost a 128 MB broker up to 15 MB of its 24, or all of it for a few seconds in a flood at full speed, so give a broker 160 MB if that may happen.
+A standing list takes the same memory as a plain one, and its entries take none but a bit each. A million targets take 107 MB of disk, and load in 0.2 s at a restart. A hundred lists that all match every detection save about 19,000 entries a second each. With 8,000 lists, a start takes a tenth of a second, and the first entry comes within half a second.
 
 A look back at 200,000 detections that all match takes about a second. During eight at once, the observatory waited 11 ms at most for a reply.
 
-## What's proved, and what's tested
-The proofs assume that the libraries' tables, saves, files and connections work as documented, and say nothing of a crash or of timing. The *feed* is the latest detections, which the broker keeps in memory, and a *read* takes up to 1,000 of them.
+## Finding your way in the code
+The modules are in src/, and NOTES.md has the rules that they must keep.
 
-Two gaps apply throughout:
-- The proofs are about single steps, such as one read or one save. The code that joins the steps is only tested, including that each is given the right input and that nothing is skipped between two reads.
-- Everyone shares one machine's time, memory and disk. Someone else's large list can slow you down, turn a very large notice of yours into a `MISSED`, or get your upload refused. The tests that clients don't affect each other leave that out, and the limits on look backs above.
+- **talk** signs clients in, **protocol** parses their lines, and **wire** sends to their sockets and polls them.
+- **sky** and **target** have the geometry. Places are unit vectors, so the poles and 0h aren't special.
+- **index** sorts a watchlist into bands of declination, in tiers by how far a target's radius and drift can reach.
+- **notice** composes a notice. **matching** decides whether that's done at once or on a helper thread, or is missed.
+- **observatory** saves each id in **seen**, and then adds the detection to the **feed**, which keeps the latest in memory.
+- **commands** reads an astronomer's lines on either kind of connection, and gathers each **upload**.
+- **subscriber** serves a plain connection, by following the feed with its own watchlist.
+- **standing** serves a standing list's connection, by sending its entries and saving its uploads. **housekeeping** opens, lists and drops lists, and **seats** says who's connected to which.
+- **lists** has each standing list's record, which is saved in the **state** beside the ids. Its targets and **entries** are in the **archive**'s files, which only count once the record names them. Each **segment** is a file of entries, with their checksums. The **sweeper** removes the files that no list needs.
+- A list's **watcher** gets its targets through the **handover**, checks a **stretch** of the feed, and saves the entries together with its **progress**. **turns** runs a watcher when the **rota** says that its list is due, and the **poller** calls every list once a second.
+- **look_back** says how far a look back has got, and **told** has the detections that it mustn't repeat, in about 25 KB for each subscriber. A standing list's look back is passed through its seat to its watcher, which keeps those in **ledgers**.
+- **memory** sets room aside for uploads and large notices, and keeps some for the feed, the ids and the standing lists. **loans** has what look backs have borrowed.
 
-**Finding and listing targets**
-- Proved, for every place, date, radius and drift: the index keeps every target that it's given, and finds just those that checking every one would, each once. That includes the poles, 0h and floating-point rounding.
-- Proved: a notice's text has the right count, and one line for each target that matches and no other, even if two have the same name and place. They go by separation and then by name, and only the first is called nearest. There's no notice if nothing matches.
-- Only tested: that the match rule, the drift and the separations are right. They're compared with spherical trigonometry, to two millionths of an arcsecond, and with Barnard's Star.
+### The tests
+`stet test` runs each module's own tests, which are beside it, and the scenes in src/scenes/, which run the whole broker on a simulated network, disk and clock. `stet test --scripts` also runs the scripts in test/, which try the built broker at its largest sizes and with real limits on memory.
 
-**At most once**
-- Proved: the record of ids calls an id new unless it has had it or it's stale, and never calls it new again, in the same batch or a later one.
-- Proved: what's added to the feed for a batch is just the detections that were called new, once and in order, after their ids have been saved. The compiler checks that nothing else adds to the feed or changes the record.
-- Proved: a read of the feed gives the very detections that were added at those positions, and leaves out only those that it has dropped. It drops the oldest, and only to stay within its count and its bytes, which it always does. That those bytes cover its real memory is only tested.
-- Only tested: that those parts add up to "at most once", with repeats, races, restarts, power losses and a bad disk. So are the observatory's replies, and that an id is stale only behind enough higher ones.
+| Subject | Scenes, in src/scenes/ | Scripts, in test/ |
+|-|-|-|
+| Starting and signing in | starting, connections | |
+| The observatory's lines, and repeats | reporting, repeats | forgotten_ids |
+| Commands and uploads | commands, plain_uploads, standing_uploads | largest_watchlist |
+| Notices, slow subscribers and shutdowns | notices, goodbyes | costly_lists |
+| Opening and dropping standing lists | opening_lists, dropping_lists | |
+| A standing list's entries | keeping_watch, exactly_once, entry_limits, damage | standing_lists, many_lists |
+| Looking back | look_back, plain_look_back, standing_look_back | look_back, look_backs_give_way |
+| Privacy | privacy | |
+| Memory | | memory, night, burst |
 
-**Whole watchlists, on a plain connection**
-- Proved: each line that's added to an upload gives it that line's target, or the upload is refused for good. A good line that there's room for isn't refused.
-- Proved: of a client's lines, only an `END` replaces the watchlist, by exactly the upload's targets, and only once its `OK` has been sent. A refused upload leaves the old one. Each notice is made from the whole watchlist of the time, and neither checking a detection nor looking back changes it.
-- Only tested: that each of a client's lines reaches its upload, even while its subscriber is behind, that the loop which reads them leaves the watchlist alone, and that what was accepted before an upload meets the old list. One race has three uploads, three observatory connections and a subscriber that's far behind.
-
-**Nothing missed unawares, on a plain connection**
-- Proved: a subscriber goes through each read of the feed in order, even if it's cut off, and within that read moves past a detection only by sending its notice, finding no match or counting it in a `MISSED`. A notice gives way to a `MISSED` only if memory for it was refused. Once it's following the feed, it's only sent a `BYE` after it has reached the feed's end.
-- Only tested: that it's woken for each detection, that the last `MISSED` before a `BYE` counts all that are left, and that a shutdown waits for a save in progress. So is that neither a stalled subscriber nor a costly list holds anyone up, and that nobody is cut off when memory is short, which rests on measured estimates.
-
-**Signing in and privacy**
-- Proved: a client is only served as the observatory, or as an astronomer, after a token was found valid for that side. Checking the token is the library's job.
-- Checked by the compiler: the code that holds a plain watchlist can't use files or change the feed, only saves or logs by passing a command to housekeeping, and only reaches the network through a connection's reads, waits and sends.
-- Only tested: that what others are sent, and what's logged, is the same whatever an astronomer uploads to a plain watchlist.
-
-**A standing list's entries**
-- Proved: within each read of the feed, a list goes through the detections in order, and moves past one only by making one entry of its notice, finding no match or counting it in a `MISSED`. A notice becomes a `MISSED 1` just if it's over the list's limit on text or memory for it was refused. The saved count of accepted detections grows by just the ids that are called new.
-- Proved: a list's entries and its progress are recorded in one change, after the entries have been written. That change is given an earlier copy of the list, and is refused if the targets, entries or progress have changed since. That the copy is the one that the detections were checked against is only tested.
-- Proved: opening a list or replacing its targets leaves its entries and progress as they were. An existing list accepts just a LAST from the highest so far to the newest entry.
-- Only tested: that those parts add up to "exactly once, or covered", through dropped links, takeovers, shutdowns, kills, power losses and a bad disk. So are the count in a `MISSED` after a restart, the files' contents, and which entries a reader is sent and which have expired, which is compared with a plain model. A damaged file of targets stops the broker from starting.
-
-**Replacing a standing list**
-- Proved: the targets that are passed on to be saved are just those of an upload with no bad line. Their file is synced before the one change that puts them in the old ones' place, and the `OK` only comes after that change.
-- Only tested: that they load again as they were, in the same memory, and that a crash at any write leaves the old list or the new one. So are that each line reaches its upload, that nothing is saved before its `END`, that the new targets are the ones used from then on, and that the `OK` falls between the old list's entries and the new one's.
-
-**Whose lists they are**
-- Proved: an astronomer is served under the name that goes with her token. A change to one list's record leaves every other record as it was. The compiler checks that only the code for a standing list's connection reads entries.
-- Only tested: that the lists she opens, reads, changes and drops are those under that name, that two lists never share a file, and that no target is logged.
-
-**Looking back**
-
-A detection is marked as *told* once you've had its notice, or a `MISSED 1` in its place.
-- Proved: each read of a look back gives the feed's next detections, and only leaves out those that the feed has dropped. If they're dropped once it has begun, it counts those that aren't marked as told. `LOOKED` is only composed once it has reached its end.
-- Proved, on both kinds of connection: within each read, it never checks a detection that's marked as told. Each one that it moves past is marked by then, or matches nothing.
-- Proved: checking a detection marks it just if something was sent or made into an entry for it. Freeing old marks unmarks nothing. A standing list's marks count just from when their entries are recorded.
-- Only tested: that it goes back over the latest `count` detections, that the n in `LOOKED n` is right, and that nothing but a check marks a detection that's still needed.
-- Only tested: that those parts add up to "told once by `LOOKED`", which is compared with a plain model, and tried in races, takeovers, crashes and on a bad disk. That includes catching up first, sending the `MISSED` for a gap, and sending a list's entries before its `LOOKED`.
-- Only tested: that a look back holds nobody up, and that what others are sent is the same without it, even when memory is short.
-
-**Bursts and long nights**
-- Only tested: that a burst cuts nobody off, and that a night leaves the room for uploads. Both rest on measured estimates of memory.
-- Only tested: that each list gets its turns, one at a time, and as promptly after a restart.
-
-**Damaged entries**
-- Proved: an entry's text is only read out to be sent once the check of that entry has passed.
-- Only tested: that the check finds any change or cut, that damage only costs the entries nearby and is logged, and that the list goes on.
-
-Parsing, the text of the other replies and the limits are only tested. test/largest_watchlist.stet runs the built broker with a million targets, test/forgotten_ids.stet with over a million ids, and test/costly_lists.stet with a subscriber that's minutes behind when it uploads, hangs up or is shut down, or whose look back would take minutes. test/memory.stet crowds its memory with watchlists, uploads, notices and notes. test/standing_lists.stet overflows a list by count and by size, kills the broker in a flood, and restarts it with its memory full of lists. test/look_back.stet looks back at 200,000 matches on each kind of connection, and gives a list a notice of 55 MB. test/look_backs_give_way.stet sets large look backs against another astronomer's notices. test/night.stet uploads after long nights, test/burst.stet sends bursts to brokers that are full of lists, and test/many_lists.stet restarts one with 8,000.
-
-Checked at run time: the range of each number that comes in, and of the vectors that are worked out from them, that a full search checks no more targets than there are, and that a look back stays within its range.
+The scenes' helpers are in src/main.tests, src/scenes/client.tests and src/scenes/streams.tests, and the scripts' are in test/helpers/.

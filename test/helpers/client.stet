@@ -4,7 +4,7 @@ import server/listener
 import ./broker { broker_port, check, observatory_token, token_of }
 import ./inputs { grid }
 
-// Dropping this hangs up.
+// It holds the socket to keep it open, so dropping it hangs up.
 pub type Client { socket: net.Conn, connection: listener.Connection }
 
 // The reply is left to be read.
