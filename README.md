@@ -120,7 +120,7 @@ It's proved that an id is accepted unless it's a duplicate or stale, and that it
 It's only tested that this adds up to "at most once" through races, restarts, power losses and a bad disk. So are the replies to the observatory, and that an id is only stale behind enough higher ones.
 
 ### Missing nothing without being told
-On a plain connection, it's proved that the broker goes through a batch in order, and only moves past a detection by sending its notice, finding no match or counting it in a `MISSED`. A notice is only replaced by `MISSED 1` if memory for it was refused. Once you've been told `OK`, you're only sent a `BYE` after the broker has reached the latest detection.
+On a plain connection, it's proved that the broker goes through a batch in order, and only moves past a detection by sending its notice, finding no match or counting it in a `MISSED`. A notice is only replaced by `MISSED 1` if memory for it was refused. Once it has begun checking for you, you're only sent a `BYE` after the broker has reached the latest detection.
 
 It's only tested that each new detection wakes your connection, that the last `MISSED` before a `BYE` counts all that are left, and that a shutdown waits for a detection that's being saved.
 
@@ -135,7 +135,7 @@ It's proved that a list goes through a batch in order, and only moves past a det
 It's only tested that this adds up to "exactly once, or counted" through dropped links, takeovers, shutdowns, crashes, power losses and a bad disk. The same goes for the count in a `MISSED` after a restart, and for which entries you're sent and which have expired. It's also only tested that the check finds any change or cut, that damage is logged and only costs the entries nearby, and that the list goes on.
 
 ### Looking back
-The broker marks each detection that it has told you of, by a notice or by a `MISSED 1` in its place. It's proved that checking a detection marks it just if you were sent something or an entry was made for it, that a mark is never lost when old ones are freed, and that a standing list's marks count from when their entries are recorded. Within a batch, a look back never checks a marked detection, and only moves past one that's marked by then or matches nothing. If detections are pushed out once it has begun, it counts the unmarked ones. `LOOKED` is only sent once it has reached its end.
+The broker marks each detection that it has told you of, by a notice or by a `MISSED 1` in its place. It's proved that checking a detection marks it just if you were sent something or an entry was made for it, that a mark is never lost when old ones are freed, and that a standing list's marks count from when their entries are recorded. Within a batch, a look back never checks a marked detection, and only moves past one that's marked by then or matches nothing. If detections are pushed out once it has begun, it counts the unmarked ones. Its `LOOKED` is only composed once it has reached its end.
 
 It's only tested that it covers the latest `count` detections, that the n in `LOOKED n` is right, and that nothing else marks a detection that's still needed. So is that all this adds up to "told once by `LOOKED`", through races, takeovers, crashes and a bad disk.
 

@@ -1,4 +1,4 @@
-// An astronomer's side of the protocol: watchlists come in, and notices go out.
+// An astronomer's plain connection: watchlists come in, and notices go out.
 //
 // The connection's task owns its watchlist and does its own matching. So nobody else can see the
 // targets, and the watchlist can only change between two detections.
@@ -43,8 +43,8 @@ type Subscriber { commands: Commands, watchlist: Frozen<Index>, position: Int, t
 pub fn serve(edit connection: listener.Connection, owner: Str) fails listener.EndReason | Goodbye
     uses network.io, tasks, Clock, Log, Random, feed.Shared, seats.Shared, slots.Slots,
       saved_state.Store, rota.Shared, loans.Shared, ledgers.Shared {
-  // The targets can only leave by this connection. Apart from housekeeping, which is only given a
-  // command, it can't save anything, and it only reads the state that it shares with the others.
+  // The targets can only leave by this connection. Apart from a DROP, which is only given a list's
+  // name, it can't save anything, and it only reads the state that it shares with the others.
   claim never uses saved_state.Store except [
     housekeeping.describe_lists,
     housekeeping.drop,
